@@ -81,3 +81,71 @@ pub fn Timeline.planning(self, shortest: Minutes) -> List<Span> {
 
   @stretches(:free).filter(span => span.length() >= shortest)
 }
+
+// Returns the length of the longest part of lunch that nothing interrupted, or 0 if there was none.
+pub fn Timeline.unbroken_lunch(self) -> Minutes {
+  claim every lunch: Span {
+    if @is_all(lunch, :lunch) { lunch.length() <= result }
+  }
+
+  claim result == 0 or any lunch: Span { @is_all(lunch, :lunch) and lunch.length() == result }
+
+  longest = @stretches(:lunch).max_by(span => span.length()) else return 0
+  longest.length()
+}
+
+pub spec fn Timeline.has_no_teaching(self, span: Span) -> Bool {
+  every minute in span.start..span.end { @minutes[minute] != :teaching }
+}
+
+// Lists the runs of teaching. A gap below `shortest_break`, such as passing time, is part of its
+// run.
+pub fn Timeline.teaching_runs(self, shortest_break: Minutes) -> List<Span> {
+  // All teaching is in a run, and a run begins and ends with teaching.
+  claim every minute in 0..minutes_per_day {
+    if @minutes[minute] == :teaching {
+      any run in result { run.covers(minute) }
+    }
+  }
+
+  claim every run in result {
+    @minutes[run.start] == :teaching and @minutes[run.end - 1] == :teaching
+  }
+
+  // There is a whole break between runs, and never inside one.
+  claim every next in 1..result.size {
+    result[next].start - result[next - 1].end >= max(shortest_break, 1)
+  }
+
+  claim every run in result {
+    every gap: Span {
+      if run.start <= gap.start and gap.end <= run.end and @has_no_teaching(gap) {
+        gap.length() < shortest_break
+      }
+    }
+  }
+
+  lessons = @stretches(:teaching)
+  var runs = List<Span>()
+  for at, lesson in lessons {
+    invariant every done in lessons[..at] {
+      any run in runs { run.start <= done.start and done.end <= run.end }
+    }
+
+    invariant if at == 0 {
+      runs.is_empty()
+    } else {
+      runs.last() is some(run) and run.end == lessons[at - 1].end
+    }
+
+    if runs.last() is some(run) and lesson.start - run.end < shortest_break {
+      runs[runs.size - 1] = Span { start: run.start, end: lesson.end }
+    } else {
+      runs.push(lesson)
+    }
+  }
+
+  runs
+}
+
+pub fn Timeline.minutes_at_work(self) -> Int { @minutes.count(use => use != :off) }

@@ -26,3 +26,17 @@ test "a stretch can reach either end of the day" {
 test "the order of the marks makes no difference" (marks: List<(Span, Use)>) {
   expect timeline_of(marks) == timeline_of(marks.reversed())
 }
+
+test "only the longest part of an interrupted lunch counts" {
+  expect timeline_of([(span(660, 690), :lunch)]).unbroken_lunch() == 30
+  expect timeline_of([(span(660, 690), :lunch), (span(670, 672), :duty)]).unbroken_lunch() == 18
+  expect timeline_of([(span(660, 690), :free)]).unbroken_lunch() == 0
+}
+
+test "a teaching run goes on through a gap that is too short to be a break" {
+  lessons = [span(480, 530), span(539, 580), span(590, 640)]
+  timeline = timeline_of(lessons.map(lesson => (lesson, Use.teaching)))
+  expect timeline.teaching_runs(9) == lessons
+  expect timeline.teaching_runs(10) == [span(480, 580), span(590, 640)]
+  expect timeline.teaching_runs(11) == [span(480, 640)]
+}
