@@ -1,0 +1,64 @@
+// The days on which school is in session, and the filing deadlines that are counted on them.
+import time { Date }
+
+pub type Calendar { pub readonly days: List<Date> = [] }
+  claim every later in 0..@days.size {
+    every earlier in 0..later { @days[earlier] < @days[later] }
+  }
+
+// Days can be added in any order, and more than once.
+pub fn Calendar.add(edit self, date: Date) {
+  claim every day: Date { @days.has(day) == (day == date or (old @days).has(day)) }
+
+  at = @days.partition_point(day => day < date)
+  if @days.get(at) != date { @days.insert(at, date) }
+}
+
+pub type DayCount = Int where it >= 0
+
+// How long there is to file. The day of the event isn't counted.
+pub type FilingWindow = school_days(DayCount) | calendar_days(DayCount)
+
+// If the window outlasts the calendar, `date` is the calendar's last day. Filing by then is safe,
+// but the real deadline may be later.
+pub data Deadline { date: Date, outlasts_calendar: Bool = false }
+
+// Returns the last school day for filing a grievance about the school day `event`.
+pub fn Calendar.deadline(self, event: Date, window: FilingWindow) -> Deadline {
+  require @days.has(event)
+
+  claim @days.has(result.date) and result.date >= event
+  claim if result.outlasts_calendar {
+    every day in @days { day <= result.date }
+  }
+
+  claim if window is :school_days(allowed) {
+    used = @days.count(day => event < day and day <= result.date)
+    if result.outlasts_calendar { used < allowed } else { used == allowed }
+  }
+
+  claim if window is :calendar_days(allowed) {
+    every day in @days {
+      (day <= result.date) == (time.days_between(event, day) <= allowed)
+    }
+  }
+
+  from_event = @days[@days.partition_point(day => day < event)..]
+  last = from_event[from_event.size - 1]
+  match window {
+    :school_days(allowed) => {
+      date = from_event.get(allowed) else return Deadline { date: last, outlasts_calendar: true }
+      Deadline { date }
+    }
+    :calendar_days(allowed) => {
+      in_time = from_event.partition_point(day => time.days_between(event, day) <= allowed)
+      Deadline {
+        date: from_event[in_time - 1],
+        outlasts_calendar: time.days_between(event, last) < allowed,
+      }
+    }
+  }
+}
+
+// A deadline that the calendar can't place is never reported as missed.
+pub fn Deadline.has_passed(self, today: Date) -> Bool { not @outlasts_calendar and @date < today }

@@ -1,0 +1,41 @@
+import ./samples { january }
+
+// Monday the 18th is a holiday.
+fn sample() -> Calendar {
+  var calendar = Calendar {}
+  for day in [19, 14, 20, 15, 14, 13] { calendar.add(january(day)) }
+  calendar
+}
+
+test "days are kept in order, once each" {
+  expect sample().days == [13, 14, 15, 19, 20].map(january)
+}
+
+test "school days are counted from the next one, past weekends and holidays" {
+  expect sample().deadline(january(14), :school_days(0)) == Deadline { date: january(14) }
+  expect sample().deadline(january(14), :school_days(2)) == Deadline { date: january(19) }
+  expect sample().deadline(january(14), :school_days(3)) == Deadline { date: january(20) }
+}
+
+test "a window that ends on a day off closes on the school day before it" {
+  expect sample().deadline(january(14), :calendar_days(each(1..=4)))
+    == Deadline { date: january(15) }
+  expect sample().deadline(january(14), :calendar_days(5)) == Deadline { date: january(19) }
+  expect sample().deadline(january(14), :calendar_days(6)) == Deadline { date: january(20) }
+}
+
+test "a deadline beyond the calendar isn't guessed" {
+  window = each(
+    FilingWindow.school_days(4),
+    FilingWindow.calendar_days(7),
+    FilingWindow.school_days(Int.max_value()),
+  )
+  deadline = sample().deadline(january(14), window)
+  expect deadline == Deadline { date: january(20), outlasts_calendar: true }
+  expect not deadline.has_passed(january(31))
+}
+
+test "a grievance can still be filed on its last day" {
+  expect not Deadline { date: january(19) }.has_passed(january(19))
+  expect Deadline { date: january(19) }.has_passed(january(20))
+}
