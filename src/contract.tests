@@ -1,0 +1,38 @@
+import ./samples { sample_contract }
+
+fn minimums(contract: Contract) -> List<Int> {
+  [1, 2, 3, 4, 5, 6].map(workdays => contract.weekly_minimum(workdays))
+}
+
+test "a short week keeps the whole minimum unless the contract reduces it" {
+  expect minimums(sample_contract()) == [250, 250, 250, 250, 250, 250]
+}
+
+test "a prorated minimum rounds up, and a long week doesn't raise it" {
+  contract = Contract { ..sample_contract(), weekly_planning: 251, short_weeks: :prorated }
+  expect minimums(contract) == [51, 101, 151, 201, 251, 251]
+  expect minimums(Contract { ..contract, full_week: 4 }) == [63, 126, 189, 251, 251, 251]
+}
+
+test "only the lengths of week that the contract lists are reduced" {
+  contract = Contract {
+    ..sample_contract(),
+    short_weeks: :listed(Map.of_pairs([(4, 210), (2, 0)])),
+  }
+
+  expect minimums(contract) == [250, 0, 250, 210, 250, 250]
+}
+
+test "a weekly claim pays only what the daily claims didn't" {
+  expect sample_contract().weekly_payable([50, 50, 50, 50, 50]) == 0
+  expect sample_contract().weekly_payable([40, 40, 40, 40, 40]) == 50
+  expect sample_contract().weekly_payable([0, 50, 50, 50, 50]) == 10
+  expect sample_contract().weekly_payable([0, 70, 50, 50, 50]) == 0
+}
+
+test "pay is rounded to the nearest cent" {
+  expect pay_for(1, 37.50) == 0.63
+  expect pay_for(1, 37.49) == 0.62
+  expect pay_for(0, 37.50) == 0
+  expect pay_for(61, Money.units(Int.max_value())) fails PayTooLarge {}
+}
