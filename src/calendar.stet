@@ -6,6 +6,8 @@ pub type Calendar { pub readonly days: List<Date> = [] }
     every earlier in 0..later { @days[earlier] < @days[later] }
   }
 
+pub fn Calendar.new() -> Calendar { Calendar {} }
+
 // Days can be added in any order, and more than once.
 pub fn Calendar.add(edit self, date: Date) {
   claim every day: Date { @days.has(day) == (day == date or (old @days).has(day)) }

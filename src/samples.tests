@@ -1,6 +1,8 @@
 // Values that several modules' tests share.
 import time { Date }
+import ./clock { Span, parse_time }
 import ./contract { Contract }
+import ./district { District, Period, SchoolDay }
 
 // The Mondays of January 2027 are the 4th, 11th, 18th and 25th.
 pub fn january(day: Int) -> Date { Date.of(2027, 1, day) else panic("January has that day") }
@@ -16,5 +18,49 @@ pub fn sample_contract() -> Contract {
     shortest_break: 10,
     hourly_rate: 60,
     filing_window: :school_days(2),
+  }
+}
+
+// Reads a span such as 8:00-8:50.
+pub fn span_of(text: Str) -> Span {
+  times = text.split('-').map(time => parse_time(time) else panic("that's a time"))
+  Span { start: times[0], end: times[1] }
+}
+
+// Adds periods that are written as in "1=8:00-8:50 2=8:55-9:45". All staff attend one named Rally.
+pub fn add_bells(edit district: District, building: Str, schedule: Str, periods: Str) {
+  for period in periods.words() {
+    (name, some(times)) = period.cut('=') else panic("a period has times")
+    district.add_period(building, schedule, Period {
+      name,
+      span: span_of(times),
+      is_all_staff: name == "Rally",
+    })
+  }
+}
+
+pub const regular_bells =
+  "1=8:00-8:50 2=8:55-9:45 3=9:50-10:40 4=10:45-11:35 L=11:40-12:10 5=12:15-13:05"
+
+pub const late_bells =
+  "1=9:20-9:50 2=9:55-10:25 3=10:30-11:00 4=11:05-11:35 L=11:40-12:10 5=12:15-12:45"
+
+// North and South have the same two schedules, and are 15 minutes apart. Neither is open yet.
+pub fn sample_district() -> District {
+  var district = District()
+  for building in ["North", "South"] {
+    add_bells(edit district, building, "regular", regular_bells)
+    add_bells(edit district, building, "late", late_bells)
+  }
+
+  district.add_route("North", "South", 15)
+  district
+}
+
+pub fn open_all(edit district: District, days: [Int], schedule: Str) {
+  for building in district.buildings.keys() {
+    for day in days {
+      district.open(building, january(day), SchoolDay { schedule })
+    }
   }
 }
