@@ -9,6 +9,15 @@ pub type Problem =
   | route_within_building(building: Text)
   | unknown_building(building: Text)
   | unknown_schedule(building: Text, schedule: Text)
+  | unknown_period(building: Text, period: Text)
+  | unknown_rotation(building: Text, rotation: Text)
+  | unknown_teacher(teacher: Text)
+  | missing_rotation(building: Text, date: Date)
+  | ends_before_start
+  | planning_by_clock
+  | closed(building: Text, date: Date)
+  | period_not_held(building: Text, date: Date)
+  | not_a_workday(teacher: Text, date: Date)
 
 pub Problem is Shown {
   fn text(self) -> Text {
@@ -19,6 +28,15 @@ pub Problem is Shown {
       :route_within_building(building) => "a trip can't both start and end at {building}"
       :unknown_building(building) => "no bell schedule is for a building named {building}"
       :unknown_schedule(building, schedule) => "{building} has no bell schedule named {schedule}"
+      :unknown_period(building, period) => "no bell schedule at {building} has a period {period}"
+      :unknown_rotation(building, rotation) => "no day at {building} has the rotation {rotation}"
+      :unknown_teacher(teacher) => "no assignment is for a teacher named {teacher}"
+      :missing_rotation(building, date) => "the calendar gives {building} no rotation on {date}"
+      :ends_before_start => "the last day is before the first"
+      :planning_by_clock => "planning has to name a period, since only bell periods count"
+      :closed(building, date) => "{building} has no school on {date}"
+      :period_not_held(building, date) => "{building} didn't hold that period on {date}"
+      :not_a_workday(teacher, date) => "{date} isn't a workday for {teacher}"
     }
   }
 }

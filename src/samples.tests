@@ -3,6 +3,7 @@ import time { Date }
 import ./clock { Span, parse_time }
 import ./contract { Contract }
 import ./district { District, Period, SchoolDay }
+import ./roster { Activity, Assignment, Roster, Slot, Task }
 
 // The Mondays of January 2027 are the 4th, 11th, 18th and 25th.
 pub fn january(day: Int) -> Date { Date.of(2027, 1, day) else panic("January has that day") }
@@ -63,4 +64,18 @@ pub fn open_all(edit district: District, days: [Int], schedule: Str) {
       district.open(building, january(day), SchoolDay { schedule })
     }
   }
+}
+
+// Reads a task such as "class North 1" or "duty South 9:00-9:10".
+pub fn task_of(text: Str) -> Task {
+  [activity, building, when] = text.words().list() else panic("a task has three words")
+  slot: Slot = if when.has(':') { :clock(span_of(when)) } else { :period(when) }
+  Task { building, slot, activity: Activity.from_name(activity) else panic("that's an activity") }
+}
+
+// Makes a roster in which Ann has these tasks, separated by commas, every day.
+pub fn roster_of(take district: District, tasks: Str) -> Roster {
+  var roster = Roster(district)
+  for task in tasks.split(',') { roster.assign("Ann", Assignment { task: task_of(task) }) }
+  roster
 }

@@ -1,0 +1,136 @@
+// What each teacher is assigned to, and when that falls on a given day's bells.
+import time { Date }
+import ./clock { Span }
+import ./district { District }
+import ./problem { Problem }
+import ./timeline { Use }
+
+// Planning needn't be assigned, since any free period counts. Assigning it says where it's spent.
+pub table Activity | use: Use  | is_work: Bool {
+  class            | :teaching | true
+  cover            | :teaching | true
+  duty             | :duty     | true
+  lunch            | :lunch    | false
+  planning         | :free     | false
+}
+
+// A period moves with the bells, and a clock time doesn't.
+pub type Slot = period(Text) | clock(Span)
+
+pub data Task { building: Text, slot: Slot, activity: Activity, note: Text = "" }
+
+// A task that recurs. An empty list of weekdays (Monday is 1) or of rotations means all of them.
+pub data Assignment {
+  task: Task,
+  weekdays: List<Int> = [],
+  rotations: List<Text> = [],
+  first_day: Date? = none,
+  last_day: Date? = none,
+}
+
+// A task at the time when it really took place.
+pub data Commitment { task: Task, span: Span, is_extra: Bool }
+
+type Teacher { assignments: List<Assignment> = [], duties: Map<Date, List<Commitment>> = Map() }
+
+// A roster owns its district, so the bells can't change once tasks have been checked against them.
+pub type Roster { pub readonly district: District, teachers: Map<Text, Teacher> }
+
+pub fn Roster.new(take district: District) -> Roster { Roster { district, teachers: Map() } }
+
+// A teacher exists once they have an assignment.
+pub fn Roster.assign(edit self, teacher: Str, take assignment: Assignment) {
+  assignment.check(@district)
+  @teachers.get_or_insert(teacher, Teacher {}).assignments.push(assignment)
+}
+
+// Adds a one-time duty, on a day when the teacher already has an assignment.
+pub fn Roster.add_duty(edit self, teacher: Str, date: Date, take task: Task) {
+  task.check(@district)
+  if @district.school_day(task.building, date) is none { fail Problem.closed(task.building, date) }
+  if @workplace(teacher, date) is none { fail Problem.not_a_workday(teacher, date) }
+  span = task.span_on(date, @district) else fail Problem.period_not_held(task.building, date)
+
+  @teachers[teacher].duties.get_or_insert(date, []).push(Commitment { task, span, is_extra: true })
+}
+
+pub fn Roster.teacher_names(self) -> List<Text> { @teachers.keys().sorted() }
+
+// Returns a building where the teacher is due, or none if it isn't one of their workdays. A teacher
+// is still due on a day whose bell schedule drops all of their periods.
+pub fn Roster.workplace(self, teacher: Str, date: Date) -> Str? {
+  assignment = try @teacher(teacher).assignments
+    .first_where(assignment => assignment.applies_on(date, @district))
+  assignment.task.building
+}
+
+// Lists the day's assignments and duties, in the order in which they start.
+pub fn Roster.commitments(self, name: Str, date: Date) -> List<Commitment> {
+  teacher = @teacher(name)
+  var commitments = List<Commitment>()
+  for assignment in teacher.assignments {
+    if assignment.applies_on(date, @district)
+        and assignment.task.span_on(date, @district) is some(span) {
+      commitments.push(Commitment { task: assignment.task, span, is_extra: false })
+    }
+  }
+
+  if teacher.duties.get(date) is some(duties) { commitments.extend(duties) }
+  commitments.sort_by(commitment => (commitment.span.start, commitment.span.end))
+  commitments
+}
+
+fn Roster.teacher(self, name: Str) -> read Teacher {
+  @teachers.get(name) else fail Problem.unknown_teacher(name)
+}
+
+fn Assignment.is_in_term(self, date: Date) -> Bool {
+  (@first_day else date) <= date and date <= (@last_day else date)
+}
+
+fn Assignment.applies_on(self, date: Date, district: District) -> Bool {
+  day = district.school_day(@task.building, date) else return false
+  @is_in_term(date)
+    and (@weekdays.is_empty() or @weekdays.has(date.weekday()))
+    and (@rotations.is_empty() or (day.rotation is some(rotation) and @rotations.has(rotation)))
+}
+
+// Returns none if that day's bell schedule drops the task's period.
+fn Task.span_on(self, date: Date, district: District) -> Span? {
+  match @slot {
+    :period(name) =>
+      district.periods(@building, date).first_where(period => period.name == name)?.span
+    :clock(span) => span
+  }
+}
+
+// A misspelled name would otherwise drop the task from every day, and its time would look free.
+fn Task.check(self, district: District) {
+  building = district.buildings.get(@building) else fail Problem.unknown_building(@building)
+  match @slot {
+    :period(name) => {
+      is_known = building.schedules.any((_, periods) => periods.any(period => period.name == name))
+      if not is_known { fail Problem.unknown_period(@building, name) }
+    }
+    :clock(_) => if @activity is :planning { fail Problem.planning_by_clock }
+  }
+}
+
+fn Assignment.check(self, district: District) {
+  @task.check(district)
+  if @first_day is some(first) and not @is_in_term(first) { fail Problem.ends_before_start }
+  if @rotations.is_empty() { return }
+
+  days = district.buildings[@task.building].days
+  for rotation in @rotations {
+    if not days.any((_, day) => day.rotation == rotation) {
+      fail Problem.unknown_rotation(@task.building, rotation)
+    }
+  }
+
+  for date, day in days {
+    if day.rotation is none and @is_in_term(date) {
+      fail Problem.missing_rotation(@task.building, date)
+    }
+  }
+}
