@@ -18,6 +18,7 @@ pub type Problem =
   | closed(building: Text, date: Date)
   | period_not_held(building: Text, date: Date)
   | not_a_workday(teacher: Text, date: Date)
+  | no_route(from: Text, to: Text)
 
 pub Problem is Shown {
   fn text(self) -> Text {
@@ -37,6 +38,7 @@ pub Problem is Shown {
       :closed(building, date) => "{building} has no school on {date}"
       :period_not_held(building, date) => "{building} didn't hold that period on {date}"
       :not_a_workday(teacher, date) => "{date} isn't a workday for {teacher}"
+      :no_route(from, to) => "no travel time is given between {from} and {to}"
     }
   }
 }

@@ -1,0 +1,68 @@
+// Where a teacher is at each time of the day, and when they travel.
+import ./clock { Minutes, Span, minutes_per_day }
+import ./district { District }
+import ./problem { Problem }
+import ./roster { Commitment }
+
+pub data Stay { building: Text, span: Span }
+pub data Trip { from: Text, to: Text, span: Span }
+
+// The stays and the trips together cover each minute of the day once.
+pub data Itinerary { stays: List<Stay> = [], trips: List<Trip> = [] }
+
+// Follows a teacher through commitments that are in order of their starts. With none, the whole day
+// is spent at `workplace`.
+//
+// A teacher sets out as soon as they're done in a building. They cut lunch or planning short if
+// they'd otherwise be late, but never work, so a trip that doesn't fit runs into what comes next.
+pub fn Itinerary.new(commitments: [Commitment], workplace: Str, district: District) -> Itinerary {
+  var itinerary = Itinerary {}
+  first = commitments.first_where(commitment => not is_kept_from(commitment, commitments))
+  var building: Str = first?.task.building else workplace
+  var arrival: Minutes = 0, work_end: Minutes = 0, done: Minutes = 0
+
+  for next in commitments {
+    if is_kept_from(next, commitments) { continue }
+
+    destination = next.task.building
+    if destination != building {
+      length = district.travel_time(building, destination)
+        else fail Problem.no_route(building, destination)
+      in_time = if next.task.activity is :planning {
+        done
+      } else {
+        min(done, next.span.start - length)
+      }
+
+      departure: Minutes = max(in_time, max(arrival, work_end))
+      itinerary.add_stay(building, arrival, departure)
+
+      arrival = min(departure + length, minutes_per_day)  // The day ends at midnight.
+      if Span.between(departure, arrival) is some(span) {
+        itinerary.trips.push(Trip { from: building, to: destination, span })
+      }
+
+      building = destination
+      done = arrival
+    }
+
+    done = max(done, next.span.end)
+    if next.task.activity.is_work { work_end = max(work_end, next.span.end) }
+  }
+
+  itinerary.add_stay(building, arrival, minutes_per_day)
+  itinerary
+}
+
+fn Itinerary.add_stay(edit self, building: Str, start: Minutes, end: Minutes) {
+  if Span.between(start, end) is some(span) { @stays.push(Stay { building, span }) }
+}
+
+// Nobody travels to a lunch or a planning period that begins while they're working somewhere else.
+fn is_kept_from(commitment: Commitment, others: [Commitment]) -> Bool {
+  not commitment.task.activity.is_work and others.any(other => {
+    other.task.activity.is_work
+      and other.span.covers(commitment.span.start)
+      and other.task.building != commitment.task.building
+  })
+}

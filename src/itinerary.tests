@@ -1,0 +1,57 @@
+import ./roster { Activity, Task }
+import ./samples { add_bells, january, open_all, regular_bells, roster_of, sample_district }
+
+fn trips(tasks: Str) -> Text {
+  var district = sample_district()
+  add_bells(edit district, "West", "regular", regular_bells)
+  open_all(edit district, [4], "regular")
+  commitments = roster_of(district, tasks).commitments("Ann", january(4))
+  Itinerary(commitments, "North", district).trips.map(trip => "{trip.span} {trip.to}").join(", ")
+}
+
+test "a teacher sets out as soon as they're done in a building" {
+  expect trips("class North 1, class North 3") == ""
+  expect trips("class North 1, class South 3, class North 5")
+    == "08:50-09:05 South, 10:40-10:55 North"
+}
+
+test "lunch and planning are cut short to be on time" {
+  expect trips("class North 1, planning North 2, class South 3") == "09:35-09:50 South"
+  expect trips("lunch North L, class South 5") == "12:00-12:15 South"
+}
+
+test "lunch isn't cut short to be on time for planning" {
+  expect trips("lunch North L, planning South 5") == "12:10-12:25 South"
+}
+
+test "a trip that doesn't fit runs into what comes next" {
+  expect trips("class North 4, lunch South L") == "11:35-11:50 South"
+  expect trips("class North 1, class South 2") == "08:50-09:05 South"
+  expect trips("class North 1, duty South 8:50-8:55, class North 3")
+    == "08:50-09:05 South, 09:05-09:20 North"
+}
+
+test "nobody travels to a planning period that they spend covering somewhere else" {
+  expect trips("class South 1, planning North 2, cover South 2, class South 3") == ""
+  expect trips("planning North 1, cover South 1") == ""
+}
+
+test "a missing travel time isn't taken to be zero" {
+  expect trips("class North 1, class West 3") fails :no_route("North", "West")
+}
+
+type Site = north | south
+
+test "a teacher is in one place at a time" (tasks: List<(Site, Span, Activity)>) {
+  commitments = tasks.sorted_by(task => task.1.start).map(((site, span, activity)) => {
+    building = if site is :north { "North" } else { "South" }
+    Commitment { task: Task { building, slot: :clock(span), activity }, span, is_extra: false }
+  })
+
+  itinerary = Itinerary(commitments, "North", sample_district())
+  spans = itinerary.stays.map(stay => stay.span) + itinerary.trips.map(trip => trip.span)
+  for minute in 0..minutes_per_day { expect spans.count(span => span.covers(minute)) == 1 }
+  for trip in itinerary.trips {
+    expect trip.span.length() == 15 or trip.span.end == minutes_per_day
+  }
+}
