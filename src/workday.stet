@@ -1,0 +1,120 @@
+// Rebuilds one teacher's real day.
+import time { Date }
+import ./clock { Span, minutes_per_day }
+import ./district { Period }
+import ./itinerary { Itinerary, Stay, Trip }
+import ./roster { Commitment, Roster }
+import ./timeline { Timeline, Use }
+
+// A stay in one building, with the bells that the teacher follows there.
+pub data Visit { stay: Stay, schedule: Text, periods: List<Period> }
+
+pub type Workday {
+  pub readonly date: Date,
+  pub readonly visits: List<Visit>,
+  pub readonly trips: List<Trip>,
+  pub readonly commitments: List<Commitment>,
+  pub readonly timeline: Timeline,
+}
+  claim every minute in 0..minutes_per_day {
+    (@timeline.minutes[minute] == :free) == is_free(minute, @visits, @trips, @commitments)
+  }
+
+// A minute is free if it's within a bell period where the teacher is, and nothing takes it.
+pub spec fn is_free(
+  minute: Int,
+  visits: [Visit],
+  trips: [Trip],
+  commitments: [Commitment],
+) -> Bool {
+  is_in_period(minute, visits, is_all_staff: false)
+    and not is_in_period(minute, visits, is_all_staff: true)
+    and not trips.any(trip => trip.span.covers(minute))
+    and not commitments.any(held => held.span.covers(minute) and held.task.activity != :planning)
+}
+
+pub spec fn is_in_period(minute: Int, visits: [Visit], is_all_staff: Bool) -> Bool {
+  visits.any(visit => visit.has_period_at(minute, is_all_staff))
+}
+
+pub spec fn Visit.has_period_at(self, minute: Int, is_all_staff: Bool) -> Bool {
+  @stay.span.covers(minute)
+    and @periods.any(period => period.span.covers(minute) and period.is_all_staff == is_all_staff)
+}
+
+// Returns none if the date isn't one of the teacher's workdays.
+pub fn rebuild(roster: Roster, teacher: Str, date: Date) -> Workday? {
+  workplace = try roster.workplace(teacher, date)
+  commitments = roster.commitments(teacher, date)
+  Itinerary { stays, trips } = Itinerary(commitments, workplace, roster.district)
+  visits = stays.map(stay => {
+    day = roster.district.school_day(stay.building, date) else panic("tasks are in open buildings")
+    Visit { stay, schedule: day.schedule, periods: roster.district.periods(stay.building, date) }
+  })
+
+  timeline = lay_out(visits, trips, commitments)
+  Workday { date, visits, trips, commitments, timeline }
+}
+
+fn lay_out(visits: [Visit], trips: [Trip], commitments: [Commitment]) -> Timeline {
+  claim every minute in 0..minutes_per_day {
+    (result.minutes[minute] == :free) == is_free(minute, visits, trips, commitments)
+  }
+
+  var timeline = Timeline {}
+  for at, visit in visits {
+    invariant every minute in 0..minutes_per_day {
+      use = timeline.minutes[minute]
+      is_taken(use) == is_in_period(minute, visits[..at], is_all_staff: true)
+        and (use == :free)
+          == (is_in_period(minute, visits[..at], is_all_staff: false) and not is_taken(use))
+    }
+
+    visit.mark_bells(edit timeline)
+  }
+
+  for at, trip in trips {
+    invariant every minute in 0..minutes_per_day {
+      (timeline.minutes[minute] == :free) == is_free(minute, visits, trips[..at], [])
+    }
+
+    timeline.mark(trip.span, :travel)
+  }
+
+  for at, commitment in commitments {
+    invariant every minute in 0..minutes_per_day {
+      (timeline.minutes[minute] == :free) == is_free(minute, visits, trips, commitments[..at])
+    }
+
+    // Only the bells make a minute free, since the teacher may not be where planning was assigned.
+    if commitment.task.activity != :planning {
+      timeline.mark(commitment.span, commitment.task.activity.use)
+    }
+  }
+
+  timeline
+}
+
+spec fn is_taken(use: Use) -> Bool { use.rank > Use.free.rank }
+
+// Whatever lies between the first bell and the last, and isn't in a period, is passing time.
+fn Visit.mark_bells(self, edit timeline: Timeline) {
+  claim every minute in 0..minutes_per_day {
+    (before, after) = ((old timeline).minutes[minute], timeline.minutes[minute])
+    is_taken(after) == (is_taken(before) or @has_period_at(minute, is_all_staff: true))
+      and (after == :free)
+        == ((before == :free or @has_period_at(minute, is_all_staff: false))
+          and not is_taken(after))
+  }
+
+  first_bell = @periods.map(period => period.span.start).min() else return
+  last_bell = @periods.map(period => period.span.end).max() else return
+  if Span.between(max(first_bell, @stay.span.start), min(last_bell, @stay.span.end)) is some(span) {
+    timeline.mark(span, :passing)
+  }
+
+  for period in @periods {
+    span = period.span.shared_with(@stay.span) else continue
+    timeline.mark(span, if period.is_all_staff { :duty } else { :free })
+  }
+}
