@@ -75,9 +75,29 @@ pub fn Roster.commitments(self, name: Str, date: Date) -> List<Commitment> {
     }
   }
 
+  break_for_lunch(edit commitments)
   if teacher.duties.get(date) is some(duties) { commitments.extend(duties) }
   commitments.sort_by(commitment => (commitment.span.start, commitment.span.end))
   commitments
+}
+
+// A bell schedule often puts lunch inside one long period, whose class stops for it.
+fn break_for_lunch(edit commitments: List<Commitment>) {
+  for lunch in commitments.filter(commitment => commitment.task.activity is :lunch) {
+    while commitments.find_where(commitment => commitment.is_class_around(lunch)) is some(at) {
+      class = commitments.remove(at)
+      for (start, end) in [(class.span.start, lunch.span.start), (lunch.span.end, class.span.end)] {
+        if Span.between(start, end) is some(span) { commitments.push(Commitment { ..class, span }) }
+      }
+    }
+  }
+}
+
+fn Commitment.is_class_around(self, lunch: Commitment) -> Bool {
+  @task.activity is :class
+    and @task.building == lunch.task.building
+    and @span != lunch.span
+    and @span.shared_with(lunch.span) == lunch.span
 }
 
 fn Roster.teacher(self, name: Str) -> read Teacher {

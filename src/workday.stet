@@ -49,11 +49,36 @@ pub fn rebuild(roster: Roster, teacher: Str, date: Date) -> Workday? {
   Itinerary { stays, trips } = Itinerary(commitments, workplace, roster.district)
   visits = stays.map(stay => {
     day = roster.district.school_day(stay.building, date) else panic("tasks are in open buildings")
-    Visit { stay, schedule: day.schedule, periods: roster.district.periods(stay.building, date) }
+    periods = own_periods(roster.district.periods(stay.building, date), stay.building, commitments)
+    Visit { stay, schedule: day.schedule, periods }
   })
 
   timeline = lay_out(visits, trips, commitments)
   Workday { date, visits, trips, commitments, timeline }
+}
+
+// Leaves out the periods that clash with the teacher's own, as those of another lunch wave do,
+// since they would cover this teacher's passing time.
+fn own_periods(periods: [Period], building: Str, commitments: [Commitment]) -> List<Period> {
+  assigned = commitments.filter_map(commitment => {
+    task = commitment.task
+    sets_wave = not commitment.is_extra and task.activity != :duty and task.slot is :period(_)
+    if sets_wave and task.building == building { commitment.span } else { none }
+  })
+
+  periods.filter(period => {
+    if period.is_all_staff or not clashes(period.span, assigned) { return true }
+
+    // A long period that only surrounds one other, such as lunch, has no gap between them to cover.
+    alongside = periods
+      .map(other => other.span)
+      .filter(span => span.overlaps(period.span) and not clashes(span, assigned))
+    alongside is [inner] and period.span.shared_with(inner) == inner
+  })
+}
+
+fn clashes(period: Span, assigned: [Span]) -> Bool {
+  not assigned.has(period) and assigned.any(span => span.overlaps(period))
 }
 
 fn lay_out(visits: [Visit], trips: [Trip], commitments: [Commitment]) -> Timeline {
