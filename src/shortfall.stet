@@ -1,0 +1,92 @@
+// Measures rebuilt days against the contract.
+import time { Date }
+import ./clock { Minutes, Span }
+import ./contract { Contract, WeekMinutes }
+import ./timeline { Timeline }
+
+pub type Term = daily_planning | weekly_planning | lunch | teaching_run(Span)
+
+// `limit` is what the contract promises or allows, and `actual` is what happened. `payable` is the
+// gap between them, less what daily claims already pay for if this is a weekly one.
+pub data Shortfall {
+  term: Term,
+  date: Date,
+  limit: WeekMinutes,
+  actual: WeekMinutes,
+  payable: WeekMinutes,
+}
+
+pub data DayPlanning { date: Date, minutes: Minutes }
+
+// Takes one week's workdays in order. A weekly shortfall is dated on the last of them.
+pub fn in_planning(week: [DayPlanning], contract: Contract) -> List<Shortfall> {
+  require 1 <= week.size <= 7
+
+  spec lost_by_day = week.sum(day => max(contract.daily_planning - day.minutes, 0))
+  spec lost_by_week = contract.weekly_minimum(week.size) - week.sum(day => day.minutes)
+
+  // The two measures count the same lost minutes, so the week pays the larger and never their sum.
+  claim result.sum(shortfall => shortfall.payable) == max(lost_by_day, lost_by_week)
+  claim result.sum(shortfall => if shortfall.term is :daily_planning {
+    shortfall.payable
+  } else {
+    0
+  }) == lost_by_day
+
+  var shortfalls = List<Shortfall>()
+  for day in week {
+    payable = contract.daily_shortfall(day.minutes)
+    if payable == 0 { continue }
+    shortfalls.push(Shortfall {
+      term: :daily_planning,
+      date: day.date,
+      limit: contract.daily_planning,
+      actual: day.minutes,
+      payable,
+    })
+  }
+
+  planning = week.map(day => day.minutes)
+  limit = contract.weekly_minimum(week.size)
+  if planning.sum() < limit {
+    shortfalls.push(Shortfall {
+      term: :weekly_planning,
+      date: week[week.size - 1].date,
+      limit,
+      actual: planning.sum(),
+      payable: contract.weekly_payable(planning),
+    })
+  }
+
+  shortfalls
+}
+
+pub fn in_lunch(date: Date, timeline: Timeline, contract: Contract) -> Shortfall? {
+  spec is_due = timeline.minutes_at_work() >= contract.shortest_day_with_lunch
+
+  claim (result is not none) == (is_due and timeline.unbroken_lunch() < contract.lunch)
+  claim if result is some(shortfall) {
+    timeline.unbroken_lunch() + shortfall.payable == contract.lunch
+  }
+
+  if timeline.minutes_at_work() < contract.shortest_day_with_lunch { return none }
+  actual = timeline.unbroken_lunch()
+  if actual >= contract.lunch { return none }
+  Shortfall { term: :lunch, date, limit: contract.lunch, actual, payable: contract.lunch - actual }
+}
+
+pub fn in_teaching_runs(date: Date, timeline: Timeline, contract: Contract) -> List<Shortfall> {
+  claim result.sum(shortfall => shortfall.payable)
+    == timeline.teaching_runs(contract.shortest_break)
+      .sum(run => max(run.end - run.start - contract.longest_run, 0))
+
+  limit = contract.longest_run
+  overlong = timeline.teaching_runs(contract.shortest_break).filter(run => run.length() > limit)
+  overlong.map(run => Shortfall {
+    term: :teaching_run(run),
+    date,
+    limit,
+    actual: run.length(),
+    payable: run.length() - limit,
+  })
+}
