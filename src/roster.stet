@@ -19,6 +19,10 @@ pub type Slot = period(Text) | clock(Span)
 
 pub data Task { building: Text, slot: Slot, activity: Activity, note: Text = "" }
 
+pub fn Task.title(self) -> Text {
+  if @note.is_empty() { @activity.name } else { "{@activity.name} ({@note})" }
+}
+
 // A task that recurs. An empty list of weekdays (Monday is 1) or of rotations means all of them.
 pub data Assignment {
   task: Task,

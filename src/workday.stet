@@ -57,6 +57,18 @@ pub fn rebuild(roster: Roster, teacher: Str, date: Date) -> Workday? {
   Workday { date, visits, trips, commitments, timeline }
 }
 
+// Names the day's bell schedules, extra duties and trips.
+pub fn Workday.events(self) -> Text {
+  var events = List<Text>()
+  for visit in @visits { events.push_unique("{visit.schedule} bells") }
+  for commitment in @commitments {
+    if commitment.is_extra { events.push("{commitment.task.title()} {commitment.span}") }
+  }
+
+  for trip in @trips { events.push("travel {trip.span}") }
+  events.join("; ")
+}
+
 // Leaves out the periods that clash with the teacher's own, as those of another lunch wave do,
 // since they would cover this teacher's passing time.
 fn own_periods(periods: [Period], building: Str, commitments: [Commitment]) -> List<Period> {

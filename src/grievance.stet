@@ -1,0 +1,86 @@
+// The library's main call: everything that a teacher can grieve, with its pay and its deadline.
+import ./calendar { Deadline }
+import ./contract { Contract, HourlyRate, Money, PayTooLarge, pay_for }
+import ./roster { Roster }
+import ./shortfall { DayPlanning, Shortfall, Term, in_lunch, in_planning, in_teaching_runs }
+import ./workday { Workday, rebuild }
+
+pub data Grievance {
+  teacher: Text,
+  shortfall: Shortfall,
+  pay: Money,
+  deadline: Deadline,
+  circumstances: Text,  // What a representative would write on the form.
+}
+
+// Lists the teacher's grievances over the whole calendar, by date. A week runs from Monday to
+// Sunday.
+pub fn find(roster: Roster, teacher: Str, contract: Contract) -> List<Grievance> {
+  calendar = roster.district.calendar
+  var grievances = List<Grievance>()
+  for dates in calendar.days.chunks_by(date => date.monday()) {
+    week = dates.filter_map(date => rebuild(roster, teacher, date))
+    if week.is_empty() { continue }
+
+    for found in shortfalls_in(week, contract) {
+      grievances.push(Grievance {
+        teacher,
+        shortfall: found,
+        pay: pay_for(found.payable, rate_for(found.term, contract)),
+        deadline: calendar.deadline(found.date, contract.filing_window),
+        circumstances: circumstances(found, week),
+      })
+    }
+  }
+
+  grievances
+}
+
+pub fn total_pay(grievances: [Grievance]) -> Money {
+  var total: Money = 0
+  for grievance in grievances {
+    total = total.checked_add(grievance.pay) else fail PayTooLarge {}
+  }
+
+  total
+}
+
+fn shortfalls_in(week: [Workday], contract: Contract) -> List<Shortfall> {
+  planning = week.map(day => DayPlanning {
+    date: day.date,
+    minutes: day.timeline.planning(contract.shortest_planning).sum(span => span.length()),
+  })
+
+  var shortfalls = in_planning(planning, contract)
+  for day in week {
+    if in_lunch(day.date, day.timeline, contract) is some(lunch) { shortfalls.push(lunch) }
+    shortfalls.append(in_teaching_runs(day.date, day.timeline, contract))
+  }
+
+  shortfalls.sort_by(found => (found.date, found.term is :weekly_planning))
+  shortfalls
+}
+
+fn rate_for(term: Term, contract: Contract) -> HourlyRate {
+  match term {
+    :daily_planning | :weekly_planning => contract.hourly_rate
+    :lunch => contract.lunch_hourly_rate else contract.hourly_rate
+    :teaching_run(_) => contract.run_hourly_rate else contract.hourly_rate
+  }
+}
+
+fn circumstances(found: Shortfall, week: [Workday]) -> Text {
+  day = week.first_where(day => day.date == found.date) else panic("a shortfall is on a workday")
+  match found.term {
+    :daily_planning => day.events()
+    :weekly_planning => {
+      paid_daily = found.limit - found.actual - found.payable
+      "{week.size}-day week" + if paid_daily > 0 { "; {paid_daily} min paid daily" } else { "" }
+    }
+    :lunch => {
+      has_lunch = day.commitments.any(commitment => commitment.task.activity is :lunch)
+      if has_lunch { day.events() } else { "no lunch scheduled; {day.events()}" }
+    }
+    :teaching_run(run) => "{run}; {day.events()}"
+  }
+}
