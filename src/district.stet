@@ -44,13 +44,15 @@ pub fn District.open(edit self, building: Str, date: Date, take day: SchoolDay) 
 }
 
 pub fn District.add_route(edit self, from: Str, to: Str, minutes: Minutes) {
-  for building in [from, to] {
-    if not @buildings.has(building) { fail Problem.unknown_building(building) }
-  }
-
+  @check_building(from)
+  @check_building(to)
   if from == to { fail Problem.route_within_building(from) }
   if @routes.has((from, to)) { fail Problem.repeated_route(from, to) }
   @routes[(from, to)] = minutes
+}
+
+pub fn District.check_building(self, building: Str) {
+  if not @buildings.has(building) { fail Problem.unknown_building(building) }
 }
 
 // The way back takes as long as the way there, unless it has a time of its own.
