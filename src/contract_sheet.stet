@@ -3,7 +3,7 @@ import ./calendar { DayCount, FilingWindow }
 import ./contract { Contract, HourlyRate, Money, ShortWeeks, WeekMinutes, Workdays }
 import ./sheet { Row, SheetError }
 
-pub const file_name = "contract.csv"
+const file_name = "contract.csv"
 
 pub fn parse(text: Str) -> Contract {
   var terms = Map<Text, Row>()

@@ -1,0 +1,2 @@
+from,to,minutes
+High,Middle,15

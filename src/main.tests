@@ -1,0 +1,74 @@
+// These tests run the real main on a simulated machine, which has a copy of example/.
+import server/scenarios { CommandResult, read_file, run_command, write_file }
+
+const example = embed "../example/"
+
+fn with_example(scene: fn()) {
+  scenarios.run(main, autostart: false, () => {
+    for (name, contents) in example { write_file("example/{name}", contents) }
+    scene()
+  })
+}
+
+fn failure(message: Str) -> CommandResult {
+  CommandResult { exit_code: 1, stderr: "planning-time: {message}\n" }
+}
+
+test "the example's report" with scenarios {
+  expected = """
+    Okafor is owed $91.00
+    Date        Claim            Contract  Actual  Payable    Pay  File by     Circumstances
+    2027-01-12  daily planning         40      30       10   7.00  2027-01-20  late start bells
+    2027-01-14  daily planning         40       0       40  28.00  2027-01-22  regular bells; cover (for Chen) 09:50-10:40
+    2027-01-14  teaching run          170     215       45  31.50  2027-01-22  08:00-11:35; regular bells; cover (for Chen) 09:50-10:40
+    2027-01-15  weekly planning       250     180       20  14.00  2027-01-25  5-day week; 50 min paid daily
+    2027-01-22  daily planning         40      35        5   3.50  2027-01-29  assembly bells
+    2027-01-22  weekly planning       200     185       10   7.00  2027-01-29  4-day week; 5 min paid daily
+
+    Reyes is owed $52.50
+    Date        Claim            Contract  Actual  Payable    Pay  File by      Circumstances
+    2027-01-12  daily planning         40      30       10   7.00  2027-01-20   late start bells; travel 12:00-12:15
+    2027-01-12  lunch                  30      20       10  10.50  2027-01-20   late start bells; travel 12:00-12:15
+    2027-01-15  weekly planning       250     230       10   7.00  2027-01-25   5-day week; 10 min paid daily
+    2027-01-22  daily planning         40      35        5   3.50  2027-01-29   assembly bells; regular bells; travel 12:10-12:25
+    2027-01-22  weekly planning       200     185       10   7.00  2027-01-29   4-day week; 5 min paid daily
+    2027-01-26  daily planning         40      25       15  10.50  2027-01-29*  regular bells; duty (fire drill) 09:10-09:20; travel 12:10-12:25
+    2027-01-29  weekly planning       250     225       10   7.00  2027-01-29*  5-day week; 15 min paid daily
+
+    Total owed: $143.50
+    * The calendar ends on this day, so the real deadline may be later.
+
+    """
+
+  with_example(() => {
+    expect run_command("report example") == CommandResult { stdout: expected }
+  })
+}
+
+test "bad input gets a message, and no part of a report" with scenarios {
+  with_example(() => {
+    expect run_command("report").exit_code == 2
+    expect run_command("report nowhere")
+      == failure(`"nowhere/contract.csv": no such file or folder`)
+    write_file("example/travel.csv", "from,to,minutes\nHigh,Middle,soon")
+    expect run_command("report example")
+      == failure(`travel.csv, line 2: minutes must be 0 to 1440 minutes, and not "soon"`)
+    write_file("example/travel.csv", "")
+    expect run_command("report example")
+      == failure("no travel time is given between High and Middle")
+  })
+}
+
+test "a damaged sheet never crashes the command" (file: u8, position: u16, byte: u8?)
+    with scenarios {
+  (name, contents) = example[Int(file) % example.size]
+  var damaged = copy contents
+  at = Int(position) % damaged.size
+  if byte is some(replacement) { damaged[at] = replacement } else { damaged.truncate(at) }
+
+  with_example(() => {
+    write_file("example/{name}", damaged)
+    outcome = run_command("report example")
+    expect outcome.exit_code == if outcome.stdout.is_empty() { 1 } else { 0 }
+  })
+}

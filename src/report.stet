@@ -1,0 +1,52 @@
+// Writes grievances out for a representative.
+import unicode
+import ./grievance { Grievance, total_pay }
+import ./shortfall { Term }
+
+table term_name(term: Term) -> Str {
+  :daily_planning  => "daily planning"
+  :weekly_planning => "weekly planning"
+  :lunch           => "lunch"
+  :teaching_run(_) => "teaching run"
+}
+
+// Gives each teacher a table. A teacher's grievances have to be next to each other.
+pub fn as_tables(grievances: [Grievance]) -> Text {
+  if grievances.is_empty() { return "No shortfalls.\n" }
+
+  var text = ""
+  for own in grievances.chunks_by(found => found.teacher[..]) { text.add("{teacher_table(own)}\n") }
+  text.add("Total owed: ${total_pay(grievances).text().with_commas()}\n")
+  if grievances.any(found => found.deadline.outlasts_calendar) {
+    text.add("* The calendar ends on this day, so the real deadline may be later.\n")
+  }
+
+  text
+}
+
+const headings: List<Text> = [
+  "Date", "Claim", "Contract", "Actual", "Payable", "Pay", "File by", "Circumstances",
+]
+
+fn teacher_table(grievances: [Grievance]) -> Text {
+  title = "{grievances[0].teacher} is owed ${total_pay(grievances).text().with_commas()}"
+  var rows: List<List<Text>> = [headings]
+  for found in grievances { rows.push(cells(found)) }
+
+  // The title is a table too, so that control characters in a name can't reach the terminal.
+  unicode.format_table([[title]], [])
+    + unicode.format_table(rows, [:left, :left, :right, :right, :right, :right])
+}
+
+fn cells(found: Grievance) -> List<Text> {
+  [
+    "{found.shortfall.date}",
+    term_name(found.shortfall.term),
+    "{found.shortfall.limit}",
+    "{found.shortfall.actual}",
+    "{found.shortfall.payable}",
+    "{found.pay}",
+    "{found.deadline.date}" + if found.deadline.outlasts_calendar { "*" } else { "" },
+    found.circumstances,
+  ]
+}
