@@ -2,17 +2,31 @@
 import cli
 import io
 import system
+import time { Date }
 import ./contract_sheet
-import ./grievance
+import ./grievance { Grievance }
+import ./problem { Problem }
 import ./report
 import ./roster { Roster }
-import ./roster_sheets { Sheets }
+import ./roster_sheets { Sheets, name_key }
 
 // Finds the lost planning time, cut lunches and overlong teaching runs that a contract pays for.
 type Command =
-  | report(folder: cli.File)  // list shortfalls, the pay owed and the last days to file
+  | report(folder: cli.File, Report)  // list shortfalls, the pay owed and the last days to file
+
+data Report {
+  teacher: Text?,  // only this teacher
+  from: Date?,     // only grievances dated on or after this day
+  to: Date?,       // only those dated on or before this day
+  open_on: Date?,  // only those that can be filed on this day
+  csv: Bool,       // print CSV for a spreadsheet
+} where not (from is some(first) and to is some(last) and first > last), "--from is after --to"
 
 Command is cli.Cli
+
+Report is cli.Cli {
+  teacher as "--teacher NAME", from as "--from DATE", to as "--to DATE", open_on as "--open-on DATE"
+}
 
 fn read_roster(folder: Path) -> Roster {
   roster_sheets.parse(Sheets {
@@ -24,18 +38,41 @@ fn read_roster(folder: Path) -> Roster {
   })
 }
 
-fn run_report(folder: Path) -> Text {
+fn teacher_named(typed: Str, roster: Roster) -> Text {
+  names = roster.teacher_names()
+  names.first_where(name => name_key(name) == name_key(typed))
+    else fail Problem.unknown_teacher(typed)
+}
+
+// The dates only choose among finished grievances, so they can't make a week look short.
+fn Report.includes(self, found: Grievance) -> Bool {
+  date = found.shortfall.date
+  if @from is some(first) and date < first { return false }
+  if @to is some(last) and date > last { return false }
+  today = @open_on else return true
+  date <= today and not found.deadline.has_passed(today)
+}
+
+fn run_report(folder: Path, options: Report) -> Text {
   contract = contract_sheet.parse(io.read_text("{folder}/contract.csv"))
   roster = read_roster(folder)
-  report.as_tables(
-    roster.teacher_names().flat_map(teacher => grievance.find(roster, teacher, contract))
-  )
+  teachers: List<Text> = if options.teacher is some(typed) {
+    [teacher_named(typed, roster)]
+  } else {
+    roster.teacher_names()
+  }
+
+  grievances = teachers.flat_map(teacher => {
+    grievance.find(roster, teacher, contract).filter(found => options.includes(found))
+  })
+
+  if options.csv { report.as_csv(grievances) } else { report.as_tables(grievances) }
 }
 
 fn main() -> u8 {
   command = cli.read<Command>("planning-time") catch error { return cli.report(error) }
   io.write_stdout(match command {
-    :report(folder) => run_report(folder.path())
+    :report(folder, options) => run_report(folder.path(), options)
   }) catch error {
     return io.report(1, "planning-time: {system.unquoted_line("{error}")}")
   }

@@ -72,3 +72,41 @@ test "a damaged sheet never crashes the command" (file: u8, position: u16, byte:
     expect outcome.exit_code == if outcome.stdout.is_empty() { 1 } else { 0 }
   })
 }
+
+test "one teacher's grievances as CSV" with scenarios {
+  expected = """
+    \u{feff}Teacher,Date,Claim,Contract,Actual,Payable,Pay,File by,Circumstances,Deadline may be later
+    "Reyes","2027-01-22","daily planning","40","35","5","3.50","2027-01-29","assembly bells; regular bells; travel 12:10-12:25","no"
+    "Reyes","2027-01-22","weekly planning","200","185","10","7.00","2027-01-29","4-day week; 5 min paid daily","no"
+    "Reyes","2027-01-26","daily planning","40","25","15","10.50","2027-01-29","regular bells; duty (fire drill) 09:10-09:20; travel 12:10-12:25","yes"
+
+    """
+
+  with_example(() => {
+    expect run_command("report example --csv --teacher reyes --from 2027-01-22 --to 2027-01-26")
+      == CommandResult { stdout: expected }
+    expect run_command("report example --teacher Chen")
+      == failure("no assignment is for a teacher named Chen")
+  })
+}
+
+fn okafors_title(options: Str) -> Text {
+  run_command("report example --teacher Okafor {options}").stdout.lines()[0]
+}
+
+test "splitting a week between two reports doesn't change what's owed" with scenarios {
+  with_example(() => {
+    expect okafors_title("--to 2027-01-14") == "Okafor is owed $66.50"
+    expect okafors_title("--from 2027-01-15") == "Okafor is owed $24.50"
+    expect run_command("report example --from 2027-01-15 --to 2027-01-14").exit_code == 2
+  })
+}
+
+test "a grievance is open from its own day through its deadline" with scenarios {
+  with_example(() => {
+    expect okafors_title("--open-on 2027-01-11") == "No shortfalls to list."
+    expect okafors_title("--open-on 2027-01-12") == "Okafor is owed $7.00"
+    expect okafors_title("--open-on 2027-01-29") == "Okafor is owed $10.50"
+    expect okafors_title("--open-on 2027-01-30") == "No shortfalls to list."
+  })
+}

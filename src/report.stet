@@ -1,4 +1,5 @@
 // Writes grievances out for a representative.
+import csv
 import unicode
 import ./grievance { Grievance, total_pay }
 import ./shortfall { Term }
@@ -12,7 +13,7 @@ table term_name(term: Term) -> Str {
 
 // Gives each teacher a table. A teacher's grievances have to be next to each other.
 pub fn as_tables(grievances: [Grievance]) -> Text {
-  if grievances.is_empty() { return "No shortfalls.\n" }
+  if grievances.is_empty() { return "No shortfalls to list.\n" }
 
   var text = ""
   for own in grievances.chunks_by(found => found.teacher[..]) { text.add("{teacher_table(own)}\n") }
@@ -31,14 +32,28 @@ const headings: List<Text> = [
 fn teacher_table(grievances: [Grievance]) -> Text {
   title = "{grievances[0].teacher} is owed ${total_pay(grievances).text().with_commas()}"
   var rows: List<List<Text>> = [headings]
-  for found in grievances { rows.push(cells(found)) }
+  for found in grievances {
+    rows.push(cells(found, deadline_mark: if found.deadline.outlasts_calendar { "*" } else { "" }))
+  }
 
   // The title is a table too, so that control characters in a name can't reach the terminal.
   unicode.format_table([[title]], [])
     + unicode.format_table(rows, [:left, :left, :right, :right, :right, :right])
 }
 
-fn cells(found: Grievance) -> List<Text> {
+pub fn as_csv(grievances: [Grievance]) -> Text {
+  var writer = csv.Writer.for_people(',', line_ending: :lf)
+  writer.write_row(["Teacher"] + headings + ["Deadline may be later"])
+  for found in grievances {
+    may_be_later: Text = if found.deadline.outlasts_calendar { "yes" } else { "no" }
+    writer.write_row([found.teacher] + cells(found) + [may_be_later])
+  }
+
+  // Without a byte-order mark, Excel garbles names that have accents.
+  "\u{feff}{writer.take_text()}"
+}
+
+fn cells(found: Grievance, deadline_mark: Str = "") -> List<Text> {
   [
     "{found.shortfall.date}",
     term_name(found.shortfall.term),
@@ -46,7 +61,7 @@ fn cells(found: Grievance) -> List<Text> {
     "{found.shortfall.actual}",
     "{found.shortfall.payable}",
     "{found.pay}",
-    "{found.deadline.date}" + if found.deadline.outlasts_calendar { "*" } else { "" },
+    "{found.deadline.date}{deadline_mark}",
     found.circumstances,
   ]
 }
