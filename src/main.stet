@@ -3,16 +3,20 @@ import cli
 import io
 import system
 import time { Date }
+import ./contract { Contract }
 import ./contract_sheet
+import ./day_view
 import ./grievance { Grievance }
 import ./problem { Problem }
 import ./report
 import ./roster { Roster }
 import ./roster_sheets { Sheets, name_key }
+import ./workday
 
 // Finds the lost planning time, cut lunches and overlong teaching runs that a contract pays for.
 type Command =
-  | report(folder: cli.File, Report)  // list shortfalls, the pay owed and the last days to file
+  | report(folder: cli.File, Report)                  // list shortfalls, pay and deadlines
+  | day(folder: cli.File, teacher: Text, date: Date)  // show how one teacher's day went
 
 data Report {
   teacher: Text?,  // only this teacher
@@ -26,6 +30,10 @@ Command is cli.Cli
 
 Report is cli.Cli {
   teacher as "--teacher NAME", from as "--from DATE", to as "--to DATE", open_on as "--open-on DATE"
+}
+
+fn read_contract(folder: Path) -> Contract {
+  contract_sheet.parse(io.read_text("{folder}/contract.csv"))
 }
 
 fn read_roster(folder: Path) -> Roster {
@@ -54,7 +62,7 @@ fn Report.includes(self, found: Grievance) -> Bool {
 }
 
 fn run_report(folder: Path, options: Report) -> Text {
-  contract = contract_sheet.parse(io.read_text("{folder}/contract.csv"))
+  contract = read_contract(folder)
   roster = read_roster(folder)
   teachers: List<Text> = if options.teacher is some(typed) {
     [teacher_named(typed, roster)]
@@ -69,10 +77,19 @@ fn run_report(folder: Path, options: Report) -> Text {
   if options.csv { report.as_csv(grievances) } else { report.as_tables(grievances) }
 }
 
+fn run_day(folder: Path, typed_name: Str, date: Date) -> Text {
+  contract = read_contract(folder)
+  roster = read_roster(folder)
+  teacher = teacher_named(typed_name, roster)
+  day = workday.rebuild(roster, teacher, date) else fail Problem.not_a_workday(teacher, date)
+  day_view.describe(teacher, day, contract)
+}
+
 fn main() -> u8 {
   command = cli.read<Command>("planning-time") catch error { return cli.report(error) }
   io.write_stdout(match command {
     :report(folder, options) => run_report(folder.path(), options)
+    :day(folder, teacher, date) => run_day(folder.path(), teacher, date)
   }) catch error {
     return io.report(1, "planning-time: {system.unquoted_line("{error}")}")
   }

@@ -110,3 +110,31 @@ test "a grievance is open from its own day through its deadline" with scenarios 
     expect okafors_title("--open-on 2027-01-30") == "No shortfalls to list."
   })
 }
+
+test "a day shows where each minute went" with scenarios {
+  expected = """
+    Reyes, 2027-01-26: 25 min of planning, 30 min of unbroken lunch
+    08:00-08:50  50  class (Band)        High (regular)
+    08:50-08:55   5  passing             High (regular)
+    08:55-09:10  15  too short to count  High (regular)
+    09:10-09:20  10  duty (fire drill)   High (regular)
+    09:20-09:45  25  planning            High (regular)
+    09:45-09:50   5  passing             High (regular)
+    09:50-10:40  50  class (Choir)       High (regular)
+    10:40-10:45   5  passing             High (regular)
+    10:45-11:35  50  class (Theory)      High (regular)
+    11:35-11:40   5  passing             High (regular)
+    11:40-12:10  30  lunch               High (regular)
+    12:10-12:25  15  travel              High to Middle
+    12:25-13:15  50  class (Band)        Middle (regular)
+
+    """
+
+  with_example(() => {
+    expect run_command("day example Reyes 2027-01-26") == CommandResult { stdout: expected }
+    expect run_command("day example okafor 2027-01-22").stdout
+      .contains("10:40-11:35  55  Pep rally")
+    expect run_command("day example Reyes 2027-01-18")
+      == failure("2027-01-18 isn't a workday for Reyes")
+  })
+}
