@@ -7,6 +7,7 @@ SPEC.md is a brief, so these were decided without the owner. Each changes what i
 - Does a duty or a trip end a teaching run? Here any long enough gap in teaching does.
 - Can one cover be paid both as lost planning (or lunch) and as an overlong run? Here it can, since SPEC.md only rules out paying a daily and a weekly claim for the same minute.
 - Whose school days count toward a filing deadline? Here, any day on which some building is open, which gives the earlier date.
+- Do part-time teachers have their own minimums, and do absences matter? Here one contract covers everyone in a folder, every unassigned period of a workday is free, and nobody is absent.
 
 ## Rules that must always hold
 1. Passing time, travel, lunch and work never count as my planning time.
@@ -16,3 +17,20 @@ SPEC.md is a brief, so these were decided without the owner. Each changes what i
 5. A cut lunch or an overlong teaching run is always found.
 6. I am paid the contract's rate for each minute, to the nearest cent.
 7. The last day to file is a school day, and is never later than the contract allows.
+
+## Other rules
+- A workday is a day on which one of the teacher's assignments applies in an open building, even if that day's bells drop its period. An extra duty on any other day is refused.
+- Time before the first bell or after the last is never planning.
+- Where things overlap, teaching takes the minute first, then a duty or an assembly, then travel, then lunch. Free time is never turned into lunch.
+- A teacher travels as soon as they're done in a building. They leave lunch or assigned planning early if they'd otherwise be late for work or lunch, but never leave work early. Passing time serves as travel time.
+- Nobody travels to a lunch or a planning period that begins while they're working in another building. Getting to the day's first building isn't travel.
+- A period that overlaps a teacher's assigned class, cover, lunch or planning period belongs to another lunch wave, and isn't free, unless it only surrounds that one period.
+- A class stops for an assigned lunch that lies inside it.
+- Covering is teaching. Gaps that are too short to be a break count toward a run's length.
+- Whether lunch is due goes by the minutes from first bell to last, plus any duties and travel outside them.
+- A week runs from Monday to Sunday, and a half day is a whole workday. Extra planning on one day counts toward the week, but never makes up for another day.
+- A prorated minimum is rounded up to a minute. A length of week that the contract's list leaves out keeps the full minimum.
+- A weekly shortfall is dated on the teacher's last workday of that week, and is listed even if daily claims pay for all of it. A daily claim whose deadline was missed still isn't paid under the weekly one.
+- Each grievance is rounded by itself, and half a cent rounds up.
+- A filing window starts on the day after the grievance's date. If it outlasts the calendar, the calendar's last day is shown with a mark, and `--open-on` treats the grievance as still open.
+- Names in the files match whatever their case and spacing. An unknown name, column or term, or a missing travel time, stops the whole report.
