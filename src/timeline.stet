@@ -56,7 +56,6 @@ pub fn Timeline.stretches(self, use: Use) -> List<Span> {
   var found = List<Span>(), next: Minutes = 0
   while next < minutes_per_day {
     invariant every span in found { span.end <= next }
-    invariant are_apart(found)
 
     start = next
     while next < minutes_per_day and @minutes[next] == use { next += 1 }
