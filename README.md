@@ -94,7 +94,7 @@ fn main() {
 Proved, for every call that returns:
 - A minute is free exactly when it's in one of the teacher's bell periods, in the building where they are, and no trip, assembly, lunch or work takes it. Working out which assignments fall on a day, when the trips are, and which lunch wave is theirs is only tested.
 - Only free stretches of the minimum length count as planning, every such stretch does, and no minute counts twice.
-- A week's planning claims together pay for the larger of its daily shortfalls' total and its weekly shortfall, and never for both. Gathering days into weeks is only tested.
+- A week's planning claims together pay for the larger of its daily shortfalls' total and its weekly shortfall, and never for both. Adding up each day's stretches, and gathering days into weeks, are only tested.
 - The weekly minimum changes only in a short week, and only by the contract's rule. Counting the workdays is only tested.
 - When lunch is due, its claim is for exactly what the longest unbroken part lacks. Measuring whether the day is long enough for that is only tested.
 - All teaching is in a run, only a whole break ends one, and the claims are for exactly the minutes over the limit.
