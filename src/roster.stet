@@ -23,10 +23,13 @@ pub fn Task.title(self) -> Text {
   if @note.is_empty() { @activity.name } else { "{@activity.name} ({@note})" }
 }
 
-// A task that recurs. An empty list of weekdays (Monday is 1) or of rotations means all of them.
+// Monday is 1.
+pub type Weekday = Int where 1 <= it <= 7
+
+// A task that recurs. An empty list of weekdays or of rotations means all of them.
 pub data Assignment {
   task: Task,
-  weekdays: List<Int> = [],
+  weekdays: List<Weekday> = [],
   rotations: List<Text> = [],
   first_day: Date? = none,
   last_day: Date? = none,

@@ -2,7 +2,7 @@
 import time { Date }
 import unicode
 import ./district { District, Period, SchoolDay }
-import ./roster { Activity, Assignment, Roster, Slot, Task }
+import ./roster { Activity, Assignment, Roster, Slot, Task, Weekday }
 import ./sheet { Row, SheetError }
 
 // The text of each CSV file.
@@ -148,8 +148,8 @@ const weekday_names: [Str] = [
 ]
 
 // Any abbreviation will do that fits only one day.
-fn parse_weekdays(text: Str) -> List<Int>? {
-  var weekdays = List<Int>()
+fn parse_weekdays(text: Str) -> List<Weekday>? {
+  var weekdays = List<Weekday>()
   for word in list_items(text) {
     [name] = weekday_names.filter(name => name.starts_with(word)) else return none
     weekdays.push(1 + try weekday_names.find(name))
