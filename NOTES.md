@@ -22,7 +22,7 @@ SPEC.md is a brief, so these were decided without the owner. Each changes what i
 - A workday is a day on which one of the teacher's assignments applies in an open building, even if that day's bells drop its period. An extra duty on any other day is refused.
 - Time before the first bell or after the last is never planning.
 - Where things overlap, teaching takes the minute first, then a duty or an assembly, then travel, then lunch. Free time is never turned into lunch.
-- A teacher travels as soon as they're done in a building. They leave lunch or assigned planning early if they'd otherwise be late for work or lunch, but never leave work early. Passing time serves as travel time.
+- A teacher travels as soon as they're done in a building. They leave lunch or assigned planning early if they'd otherwise be late for work or lunch, but never leave work early, even if it began after they were due elsewhere. Passing time serves as travel time.
 - Nobody travels to a lunch or a planning period that begins while they're working in another building. Getting to the day's first building isn't travel.
 - A period that overlaps a teacher's assigned class, cover, lunch or planning period belongs to another lunch wave, and isn't free, unless it only surrounds that one period.
 - A class stops for an assigned lunch that lies inside it.

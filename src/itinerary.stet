@@ -16,13 +16,17 @@ pub data Itinerary { stays: List<Stay> = [], trips: List<Trip> = [] }
 // A teacher sets out as soon as they're done in a building. They cut lunch or planning short if
 // they'd otherwise be late, but never work, so a trip that doesn't fit runs into what comes next.
 pub fn Itinerary.new(commitments: [Commitment], workplace: Str, district: District) -> Itinerary {
+  claim if succeeds {
+    every stay in result.stays { not cuts_work_short(stay, commitments) }
+  }
+
   var itinerary = Itinerary {}
   first = commitments.first_where(commitment => not is_kept_from(commitment, commitments))
   var building: Str = first?.task.building else workplace
   var arrival: Minutes = 0, work_end: Minutes = 0, done: Minutes = 0
 
   for next in commitments {
-    if is_kept_from(next, commitments) { continue }
+    if is_kept_from(next, commitments) or itinerary.has_done(next) { continue }
 
     destination = next.task.building
     if destination != building {
@@ -34,7 +38,15 @@ pub fn Itinerary.new(commitments: [Commitment], workplace: Str, district: Distri
         min(done, next.span.start - length)
       }
 
-      departure: Minutes = max(in_time, max(arrival, work_end))
+      var departure: Minutes = max(in_time, max(arrival, work_end))
+
+      // Work that starts after `next` does may be under way by the time the teacher can leave.
+      while departure > arrival
+          and commitments.first_where(work => is_under_way(work, building, departure))
+            is some(work) {
+        departure = work.span.end
+      }
+
       itinerary.add_stay(building, arrival, departure)
 
       arrival = min(departure + length, minutes_per_day)  // The day ends at midnight.
@@ -56,6 +68,27 @@ pub fn Itinerary.new(commitments: [Commitment], workplace: Str, district: Distri
 
 fn Itinerary.add_stay(edit self, building: Str, start: Minutes, end: Minutes) {
   if Span.between(start, end) is some(span) { @stays.push(Stay { building, span }) }
+}
+
+// Whether the teacher is there for some work, and leaves before it ends.
+pub spec fn cuts_work_short(stay: Stay, commitments: [Commitment]) -> Bool {
+  any work in commitments {
+    work.task.activity is :class | :cover | :duty
+      and work.task.building == stay.building
+      and work.span.start < stay.span.end < work.span.end
+  }
+}
+
+fn is_under_way(work: Commitment, building: Str, time: Minutes) -> Bool {
+  work.task.activity.is_work
+    and work.task.building == building
+    and work.span.start < time < work.span.end
+}
+
+// Nobody travels back for work that they stayed to finish.
+fn Itinerary.has_done(self, work: Commitment) -> Bool {
+  work.task.activity.is_work
+    and @stays.any(stay => stay.building == work.task.building and stay.span.overlaps(work.span))
 }
 
 // Nobody travels to a lunch or a planning period that begins while they're working somewhere else.

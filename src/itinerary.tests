@@ -31,6 +31,22 @@ test "a trip that doesn't fit runs into what comes next" {
     == "08:50-09:05 South, 09:05-09:20 North"
 }
 
+test "a short duty inside a class doesn't let a teacher leave the class early" {
+  expect trips("class North 2, duty North 9:00-9:10, lunch South 9:50-10:20") == "09:45-10:00 South"
+}
+
+test "a teacher who arrives late for a class still stays to its end" {
+  expect trips("class North 1, class South 2, duty South 8:56-8:58, duty North 9:10-10:30")
+    == "08:50-09:05 South, 09:45-10:00 North"
+}
+
+test "a teacher finishes work that began after they were due elsewhere, and doesn't return for it" {
+  tasks = "lunch North 11:50-12:25, planning South 5"
+  expect trips("{tasks}, duty North 12:20-12:35") == "12:35-12:50 South"
+  expect trips("{tasks}, duty North 12:20-12:35, cover North 12:30-12:45") == "12:45-13:00 South"
+  expect trips("{tasks}, duty North 12:20-12:22") == "12:25-12:40 South"
+}
+
 test "nobody travels to a planning period that they spend covering somewhere else" {
   expect trips("class South 1, planning North 2, cover South 2, class South 3") == ""
   expect trips("planning North 1, cover South 1") == ""

@@ -144,11 +144,18 @@ fn World.site_at(self, minute: Int, items: [Item]) -> Site? {
       )
   })
 
-  var now = 0, first_here = 0
+  var now = 0, first_here = 0, worked = List<Item>()
   for at, next in stops {
-    if next.site == stops[first_here].site { continue }
+    here = stops[first_here].site
+    if next.site == here or worked.has(next) { continue }
     while stops[..at].any(stop => stop.plan != :lunch and now < stop.end)
-        or (stops[first_here..at].any(stop => now < stop.end) and now + @travel < next.start) {
+        or (stops[first_here..at].any(stop => now < stop.end) and now + @travel < next.start)
+        or worked.any(work => now < work.end) {
+      worked.append(
+        stops.filter(
+          stop => stop.plan != :lunch and stop.site == here and stop.start <= now < stop.end
+        )
+      )
       now += 1
     }
 
