@@ -20,12 +20,29 @@ pub fn Itinerary.new(commitments: [Commitment], workplace: Str, district: Distri
     every stay in result.stays { not cuts_work_short(stay, commitments) }
   }
 
+  // The teacher is in exactly one place at a time.
+  claim if succeeds {
+    every minute in 0..minutes_per_day { result.places_at(minute) == 1 }
+  }
+
+  // A trip takes its route's whole time, unless midnight cuts it off.
+  claim if succeeds {
+    every trip in result.trips {
+      district.travel_time(trip.from, trip.to) is some(length)
+        and trip.span.end == min(trip.span.start + length, minutes_per_day)
+    }
+  }
+
   var itinerary = Itinerary {}
   first = commitments.first_where(commitment => not is_kept_from(commitment, commitments))
   var building: Str = first?.task.building else workplace
   var arrival: Minutes = 0, work_end: Minutes = 0, done: Minutes = 0
 
   for next in commitments {
+    invariant every minute in 0..minutes_per_day {
+      itinerary.places_at(minute) == if minute < arrival { 1 } else { 0 }
+    }
+
     if is_kept_from(next, commitments) or itinerary.has_done(next) { continue }
 
     destination = next.task.building
@@ -68,6 +85,10 @@ pub fn Itinerary.new(commitments: [Commitment], workplace: Str, district: Distri
 
 fn Itinerary.add_stay(edit self, building: Str, start: Minutes, end: Minutes) {
   if Span.between(start, end) is some(span) { @stays.push(Stay { building, span }) }
+}
+
+pub spec fn Itinerary.places_at(self, minute: Int) -> Int {
+  @stays.count(stay => stay.span.covers(minute)) + @trips.count(trip => trip.span.covers(minute))
 }
 
 // Whether the teacher is there for some work, and leaves before it ends.
