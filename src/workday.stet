@@ -3,7 +3,7 @@ import time { Date }
 import ./clock { Span, minutes_per_day }
 import ./district { Period }
 import ./itinerary { Itinerary, Stay, Trip }
-import ./roster { Commitment, Roster }
+import ./roster { Activity, Commitment, Roster }
 import ./timeline { Timeline, Use }
 
 // A stay in one building, with the bells that the teacher follows there.
@@ -20,6 +20,10 @@ pub type Workday {
     (@timeline.minutes[minute] == :free) == is_free(minute, @visits, @trips, @commitments)
   }
 
+  claim every minute in 0..minutes_per_day {
+    @timeline.minutes[minute] == use_at(minute, @visits, @trips, @commitments)
+  }
+
 // A minute is free if it's within a bell period where the teacher is, and nothing takes it.
 pub spec fn is_free(
   minute: Int,
@@ -31,6 +35,30 @@ pub spec fn is_free(
     and not is_in_period(minute, visits, is_all_staff: true)
     and not trips.any(trip => trip.span.covers(minute))
     and not commitments.any(held => held.span.covers(minute) and held.task.activity != :planning)
+}
+
+// What a minute was spent on. It doesn't read the tables of ranks and activities, so that a slip in
+// either fails the proof.
+pub spec fn use_at(minute: Int, visits: [Visit], trips: [Trip], commitments: [Commitment]) -> Use {
+  if is_due(:class, minute, commitments) or is_due(:cover, minute, commitments) { return :teaching }
+  if is_due(:duty, minute, commitments) or is_in_period(minute, visits, is_all_staff: true) {
+    return :duty
+  }
+
+  if trips.any(trip => trip.span.covers(minute)) { return :travel }
+  if is_due(:lunch, minute, commitments) { return :lunch }
+  if is_in_period(minute, visits, is_all_staff: false) { return :free }
+  if visits.any(visit => visit.is_between_bells(minute)) { :passing } else { :off }
+}
+
+pub spec fn is_due(activity: Activity, minute: Int, commitments: [Commitment]) -> Bool {
+  commitments.any(held => held.span.covers(minute) and held.task.activity == activity)
+}
+
+pub spec fn Visit.is_between_bells(self, minute: Int) -> Bool {
+  @stay.span.covers(minute)
+    and @periods.any(period => period.span.start <= minute)
+    and @periods.any(period => minute < period.span.end)
 }
 
 pub spec fn is_in_period(minute: Int, visits: [Visit], is_all_staff: Bool) -> Bool {
@@ -95,16 +123,13 @@ fn clashes(period: Span, assigned: [Span]) -> Bool {
 
 fn lay_out(visits: [Visit], trips: [Trip], commitments: [Commitment]) -> Timeline {
   claim every minute in 0..minutes_per_day {
-    (result.minutes[minute] == :free) == is_free(minute, visits, trips, commitments)
+    result.minutes[minute] == use_at(minute, visits, trips, commitments)
   }
 
   var timeline = Timeline {}
   for at, visit in visits {
     invariant every minute in 0..minutes_per_day {
-      use = timeline.minutes[minute]
-      is_taken(use) == is_in_period(minute, visits[..at], is_all_staff: true)
-        and (use == :free)
-          == (is_in_period(minute, visits[..at], is_all_staff: false) and not is_taken(use))
+      timeline.minutes[minute] == use_at(minute, visits[..at], [], [])
     }
 
     visit.mark_bells(edit timeline)
@@ -112,7 +137,7 @@ fn lay_out(visits: [Visit], trips: [Trip], commitments: [Commitment]) -> Timelin
 
   for at, trip in trips {
     invariant every minute in 0..minutes_per_day {
-      (timeline.minutes[minute] == :free) == is_free(minute, visits, trips[..at], [])
+      timeline.minutes[minute] == use_at(minute, visits, trips[..at], [])
     }
 
     timeline.mark(trip.span, :travel)
@@ -120,7 +145,7 @@ fn lay_out(visits: [Visit], trips: [Trip], commitments: [Commitment]) -> Timelin
 
   for at, commitment in commitments {
     invariant every minute in 0..minutes_per_day {
-      (timeline.minutes[minute] == :free) == is_free(minute, visits, trips, commitments[..at])
+      timeline.minutes[minute] == use_at(minute, visits, trips, commitments[..at])
     }
 
     // Only the bells make a minute free, since the teacher may not be where planning was assigned.
@@ -132,16 +157,18 @@ fn lay_out(visits: [Visit], trips: [Trip], commitments: [Commitment]) -> Timelin
   timeline
 }
 
-spec fn is_taken(use: Use) -> Bool { use.rank > Use.free.rank }
+// What the bells alone make of a minute, once the periods in `marked` have been laid out.
+spec fn Visit.use_by_bells(self, minute: Int, marked: [Period]) -> Use {
+  if not @is_between_bells(minute) { return :off }
+  if marked.any(period => period.span.covers(minute) and period.is_all_staff) { return :duty }
+  if marked.any(period => period.span.covers(minute)) { :free } else { :passing }
+}
 
 // Whatever lies between the first bell and the last, and isn't in a period, is passing time.
 fn Visit.mark_bells(self, edit timeline: Timeline) {
   claim every minute in 0..minutes_per_day {
-    (before, after) = ((old timeline).minutes[minute], timeline.minutes[minute])
-    is_taken(after) == (is_taken(before) or @has_period_at(minute, is_all_staff: true))
-      and (after == :free)
-        == ((before == :free or @has_period_at(minute, is_all_staff: false))
-          and not is_taken(after))
+    timeline.minutes[minute].rank
+      == max((old timeline).minutes[minute].rank, @use_by_bells(minute, @periods).rank)
   }
 
   first_bell = @periods.map(period => period.span.start).min() else return
@@ -150,7 +177,12 @@ fn Visit.mark_bells(self, edit timeline: Timeline) {
     timeline.mark(span, :passing)
   }
 
-  for period in @periods {
+  for at, period in @periods {
+    invariant every minute in 0..minutes_per_day {
+      timeline.minutes[minute].rank
+        == max((old timeline).minutes[minute].rank, @use_by_bells(minute, @periods[..at]).rank)
+    }
+
     span = period.span.shared_with(@stay.span) else continue
     timeline.mark(span, if period.is_all_staff { :duty } else { :free })
   }

@@ -1,5 +1,7 @@
 import ./district { SchoolDay }
-import ./samples { add_bells, january, late_bells, regular_bells, roster_of, sample_district }
+import ./samples {
+  add_bells, january, late_bells, regular_bells, roster_of, sample_district, span_of,
+}
 
 // Rebuilds Ann's day with these bells at North, and regular ones at South.
 fn day_of(tasks: Str, bells: Str = regular_bells) -> Workday {
@@ -52,6 +54,20 @@ test "travel and duties cut lunch" {
   expect day_of(all_but_2).timeline.unbroken_lunch() == 30
   expect day_of("class North 4, lunch South L").timeline.unbroken_lunch() == 20
   expect day_of("lunch North L, duty North 11:45-11:48").timeline.unbroken_lunch() == 22
+}
+
+test "a cover is teaching, even during lunch, an assembly or a trip" {
+  runs = day_of("lunch North L, cover North 11:50-12:00").timeline.teaching_runs(10)
+  expect runs == [span_of("11:50-12:00")]
+  expect day_of("cover North Rally", "Rally=8:00-9:00").timeline.teaching_runs(10)
+    == [span_of("8:00-9:00")]
+  expect day_of("class North 1, cover South 2").timeline.teaching_runs(10) == [span_of("8:00-9:45")]
+}
+
+test "the day runs from first bell to last, plus the duties and travel outside them" {
+  expect day_of("class North 1").timeline.minutes_at_work() == 305
+  expect day_of("class North 1, duty North 7:30-7:45").timeline.minutes_at_work() == 320
+  expect day_of("class North 5, duty South 14:00-14:10").timeline.minutes_at_work() == 330
 }
 
 test "there's no day to rebuild when school is closed" {
