@@ -16,6 +16,30 @@ pub data Shortfall {
   payable: WeekMinutes,
 }
 
+pub spec fn Shortfall.is_for_day(self, date: Date, planning: Int, contract: Contract) -> Bool {
+  @term is :daily_planning
+    and @date == date
+    and @limit == contract.daily_planning
+    and @actual == planning
+    and 0 < @payable == @limit - @actual
+}
+
+pub spec fn Shortfall.is_for_lunch(self, date: Date, unbroken: Int, contract: Contract) -> Bool {
+  @term is :lunch
+    and @date == date
+    and @limit == contract.lunch
+    and @actual == unbroken
+    and 0 < @payable == @limit - @actual
+}
+
+pub spec fn Shortfall.is_for_run(self, date: Date, run: Span, contract: Contract) -> Bool {
+  @term == :teaching_run(run)
+    and @date == date
+    and @limit == contract.longest_run
+    and @actual == run.end - run.start
+    and 0 < @payable == @actual - @limit
+}
+
 pub data DayPlanning { date: Date, minutes: Minutes }
 
 // Takes one week's workdays in order. A weekly shortfall is dated on the last of them.
@@ -32,6 +56,27 @@ pub fn in_planning(week: [DayPlanning], contract: Contract) -> List<Shortfall> {
   } else {
     0
   }) == lost_by_day
+
+  // Each short day has a claim on its own date, for its own minutes.
+  claim every day in week {
+    if day.minutes < contract.daily_planning {
+      any found in result { found.is_for_day(day.date, day.minutes, contract) }
+    }
+  }
+
+  // A short week has one claim, on its last workday, and there are no others.
+  claim result.count(found => found.term is :weekly_planning)
+    == if lost_by_week > 0 { 1 } else { 0 }
+  claim every found in result {
+    if found.term is :weekly_planning {
+      found.date == week[week.size - 1].date
+        and found.limit == contract.weekly_minimum(week.size)
+        and found.limit - found.actual == lost_by_week
+        and found.payable == max(lost_by_week - lost_by_day, 0)
+    } else {
+      any day in week { found.is_for_day(day.date, day.minutes, contract) }
+    }
+  }
 
   var shortfalls = List<Shortfall>()
   for day in week {
@@ -62,11 +107,11 @@ pub fn in_planning(week: [DayPlanning], contract: Contract) -> List<Shortfall> {
 }
 
 pub fn in_lunch(date: Date, timeline: Timeline, contract: Contract) -> Shortfall? {
-  spec is_due = timeline.minutes_at_work() >= contract.shortest_day_with_lunch
+  spec is_due = timeline.minutes.count(use => use != :off) >= contract.shortest_day_with_lunch
 
   claim (result is not none) == (is_due and timeline.unbroken_lunch() < contract.lunch)
   claim if result is some(shortfall) {
-    timeline.unbroken_lunch() + shortfall.payable == contract.lunch
+    shortfall.is_for_lunch(date, timeline.unbroken_lunch(), contract)
   }
 
   if timeline.minutes_at_work() < contract.shortest_day_with_lunch { return none }
@@ -76,9 +121,21 @@ pub fn in_lunch(date: Date, timeline: Timeline, contract: Contract) -> Shortfall
 }
 
 pub fn in_teaching_runs(date: Date, timeline: Timeline, contract: Contract) -> List<Shortfall> {
+  spec runs = timeline.teaching_runs(contract.shortest_break)
+
   claim result.sum(shortfall => shortfall.payable)
-    == timeline.teaching_runs(contract.shortest_break)
-      .sum(run => max(run.end - run.start - contract.longest_run, 0))
+    == runs.sum(run => max(run.end - run.start - contract.longest_run, 0))
+
+  // Each overlong run has its own claim, on that date, and there are no others.
+  claim every run in runs {
+    if run.end - run.start > contract.longest_run {
+      any found in result { found.is_for_run(date, run, contract) }
+    }
+  }
+
+  claim every found in result {
+    any run in runs { found.is_for_run(date, run, contract) }
+  }
 
   limit = contract.longest_run
   overlong = timeline.teaching_runs(contract.shortest_break).filter(run => run.length() > limit)
