@@ -45,6 +45,11 @@ pub fn Calendar.deadline(self, event: Date, window: FilingWindow) -> Deadline {
     }
   }
 
+  // It's marked exactly when the window still has days to run after the calendar's last.
+  claim if window is :calendar_days(allowed) {
+    result.outlasts_calendar == (time.days_between(event, @days[@days.size - 1]) < allowed)
+  }
+
   from_event = @days[@days.partition_point(day => day < event)..]
   last = from_event[from_event.size - 1]
   match window {
@@ -64,3 +69,22 @@ pub fn Calendar.deadline(self, event: Date, window: FilingWindow) -> Deadline {
 
 // A deadline that the calendar can't place is never reported as missed.
 pub fn Deadline.has_passed(self, today: Date) -> Bool { not @outlasts_calendar and @date < today }
+
+// Nobody is told to give up on a grievance that they could still file, even if the school day
+// `today` has yet to be added to the end of the calendar.
+pub proof fn is_only_missed_after_its_window(
+  calendar: Calendar,
+  event: Date,
+  window: FilingWindow,
+  today: Date,
+) {
+  require calendar.days.has(event)
+  require calendar.days.has(today) or calendar.days.all(day => day < today)
+
+  claim if calendar.deadline(event, window).has_passed(today) {
+    match window {
+      :school_days(allowed) => calendar.days.count(day => event < day and day < today) >= allowed
+      :calendar_days(allowed) => time.days_between(event, today) > allowed
+    }
+  }
+}
