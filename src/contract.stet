@@ -13,6 +13,12 @@ pub type ShortWeeks =
   | prorated  // In proportion to the workdays, rounded up to a whole minute.
   | listed(Map<Workdays, WeekMinutes>)  // A length that isn't listed keeps the full minimum.
 
+// Whether each listed week is shorter than a full one, and promises no more minutes.
+pub fn ShortWeeks.fits(self, full_week: Workdays, weekly_planning: WeekMinutes) -> Bool {
+  :listed(minimums) = self else return true
+  minimums.all((days, minimum) => days < full_week and minimum <= weekly_planning)
+}
+
 pub data Contract {
   daily_planning: Minutes = 0,
   weekly_planning: WeekMinutes = 0,
@@ -27,9 +33,12 @@ pub data Contract {
   lunch_hourly_rate: HourlyRate? = none,
   run_hourly_rate: HourlyRate? = none,
   filing_window: FilingWindow,
-}
+} where short_weeks.fits(full_week, weekly_planning)
 
 pub fn Contract.weekly_minimum(self, workdays: Workdays) -> WeekMinutes {
+  // A short week never promises more than a full one.
+  claim result <= @weekly_planning
+
   claim if workdays >= @full_week or @short_weeks is :unreduced { result == @weekly_planning }
   claim if workdays < @full_week and @short_weeks is :prorated {
     (result - 1) * @full_week < @weekly_planning * workdays <= result * @full_week

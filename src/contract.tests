@@ -1,3 +1,5 @@
+import sim
+import tasks
 import ./samples { sample_contract }
 
 fn minimums(contract: Contract) -> List<Int> {
@@ -21,6 +23,25 @@ test "only the lengths of week that the contract lists are reduced" {
   }
 
   expect minimums(contract) == [250, 0, 250, 210, 250, 250]
+}
+
+// Building a contract that breaks one of its own rules panics.
+fn is_refused(build: fn() -> Contract) -> Bool {
+  _ = tasks.isolated(() => build()) catch tasks.StopReport(_) { return true }
+  false
+}
+
+fn listing(workdays: Workdays, minimum: WeekMinutes) -> Contract {
+  short_weeks: ShortWeeks = :listed(Map.of_pairs([(workdays, minimum)]))
+  Contract { ..sample_contract(), weekly_planning: 100, short_weeks }
+}
+
+test "no caller can list a short week that's a full one, or that raises the minimum" {
+  sim.allow_panics(3)
+  expect is_refused(() => listing(1, 400))
+  expect is_refused(() => listing(4, 101))
+  expect is_refused(() => listing(5, 100))
+  expect not is_refused(() => listing(4, 100))
 }
 
 test "a weekly claim pays only what the daily claims didn't" {

@@ -20,6 +20,8 @@ pub fn parse(text: Str) -> Contract {
       .parse("value", "like 10 school days or 30 calendar days", parse_window),
   }
 
+  // This is kept aside until the terms that it has to fit have been read.
+  var short_weeks: ShortWeeks = :unreduced
   for term, row in terms {
     match term {
       "shortest_planning" | "hourly_rate" | "filing_window" => {}
@@ -27,7 +29,7 @@ pub fn parse(text: Str) -> Contract {
       "weekly_planning" => contract.weekly_planning =
         row.parse("value", "a number of minutes that fits in a week", parse_week_minutes)
       "full_week" => contract.full_week = row.parse("value", "1 to 7 days", parse_workdays)
-      "short_weeks" => contract.short_weeks =
+      "short_weeks" => short_weeks =
         row.parse("value", "unreduced, prorated or a list like 4=200 3=150", parse_short_weeks)
       "lunch" => contract.lunch = row.minutes("value")
       "shortest_day_with_lunch" => contract.shortest_day_with_lunch = row.minutes("value")
@@ -42,16 +44,13 @@ pub fn parse(text: Str) -> Contract {
   // Otherwise passing time would end each run, and none would ever be found too long.
   if terms.has("longest_run") { _ = required(terms, "shortest_break") }
 
-  if contract.short_weeks is :listed(minimums)
-      and minimums.any(
-        (days, minimum) => days >= contract.full_week or minimum > contract.weekly_planning
-      ) {
+  if not short_weeks.fits(contract.full_week, contract.weekly_planning) {
     fail terms["short_weeks"].error(
       "a short week needs fewer days than a full one, and no more minutes"
     )
   }
 
-  contract
+  Contract { ..contract, short_weeks }
 }
 
 fn required(terms: Map<Text, Row>, term: Str) -> read Row {

@@ -70,6 +70,11 @@ test "a filing window has to say which days it counts" {
   expect error_in(text).starts_with("contract.csv, line 4: value must be")
 }
 
+test "short weeks may be listed before the terms that they have to fit" {
+  contract = parse(least + "short_weeks,5=200\nweekly_planning,200\nfull_week,6")
+  expect contract.weekly_minimum(5) == 200
+}
+
 test "a listed short week can't be a full one, or raise the minimum" {
   expect error_in(least + "weekly_planning,200\nshort_weeks," + each("5=100", "4=201"))
     == "contract.csv, line 6: a short week needs fewer days than a full one, and no more minutes"

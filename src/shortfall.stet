@@ -80,6 +80,9 @@ pub fn in_planning(week: [DayPlanning], contract: Contract) -> List<Shortfall> {
 
   var shortfalls = List<Shortfall>()
   for day in week {
+    // Without this, the proof that there's one weekly claim takes a long search.
+    invariant shortfalls.count(found => found.term is :weekly_planning) == 0
+
     payable = contract.daily_shortfall(day.minutes)
     if payable == 0 { continue }
     shortfalls.push(Shortfall {
