@@ -28,12 +28,14 @@ pub data Contract {
   lunch: Minutes = 0,
   shortest_day_with_lunch: Minutes = 0,
   longest_run: Minutes = minutes_per_day,
-  shortest_break: Minutes = 0,
+  shortest_break: Minutes? = none,  // Without it, passing time would end every run.
   hourly_rate: HourlyRate,
   lunch_hourly_rate: HourlyRate? = none,
   run_hourly_rate: HourlyRate? = none,
   filing_window: FilingWindow,
-} where short_weeks.fits(full_week, weekly_planning)
+}
+  where short_weeks.fits(full_week, weekly_planning)
+    and (longest_run == minutes_per_day or shortest_break is not none)
 
 pub fn Contract.weekly_minimum(self, workdays: Workdays) -> WeekMinutes {
   // A short week never promises more than a full one.

@@ -44,6 +44,12 @@ test "no caller can list a short week that's a full one, or that raises the mini
   expect not is_refused(() => listing(4, 100))
 }
 
+test "no caller can limit a run without saying what ends one" {
+  sim.allow_panics(1)
+  expect is_refused(() => Contract { ..sample_contract(), shortest_break: none })
+  expect not is_refused(() => Contract { ..sample_contract(), shortest_break: 0 })
+}
+
 test "a weekly claim pays only what the daily claims didn't" {
   expect sample_contract().weekly_payable([50, 50, 50, 50, 50]) == 0
   expect sample_contract().weekly_payable([40, 40, 40, 40, 40]) == 50

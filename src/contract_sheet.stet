@@ -20,8 +20,8 @@ pub fn parse(text: Str) -> Contract {
       .parse("value", "like 10 school days or 30 calendar days", parse_window),
   }
 
-  // This is kept aside until the terms that it has to fit have been read.
-  var short_weeks: ShortWeeks = :unreduced
+  // These are kept aside until the terms that they depend on have been read.
+  var short_weeks = contract.short_weeks, longest_run = contract.longest_run
   for term, row in terms {
     match term {
       "shortest_planning" | "hourly_rate" | "filing_window" => {}
@@ -33,7 +33,7 @@ pub fn parse(text: Str) -> Contract {
         row.parse("value", "unreduced, prorated or a list like 4=200 3=150", parse_short_weeks)
       "lunch" => contract.lunch = row.minutes("value")
       "shortest_day_with_lunch" => contract.shortest_day_with_lunch = row.minutes("value")
-      "longest_run" => contract.longest_run = row.minutes("value")
+      "longest_run" => longest_run = row.minutes("value")
       "shortest_break" => contract.shortest_break = row.minutes("value")
       "lunch_hourly_rate" => contract.lunch_hourly_rate = rate(row)
       "run_hourly_rate" => contract.run_hourly_rate = rate(row)
@@ -50,7 +50,7 @@ pub fn parse(text: Str) -> Contract {
     )
   }
 
-  Contract { ..contract, short_weeks }
+  Contract { ..contract, short_weeks, longest_run }
 }
 
 fn required(terms: Map<Text, Row>, term: Str) -> read Row {

@@ -124,7 +124,7 @@ pub fn in_lunch(date: Date, timeline: Timeline, contract: Contract) -> Shortfall
 }
 
 pub fn in_teaching_runs(date: Date, timeline: Timeline, contract: Contract) -> List<Shortfall> {
-  spec runs = timeline.teaching_runs(contract.shortest_break)
+  spec runs = timeline.teaching_runs(contract.shortest_break else 0)
 
   claim result.sum(shortfall => shortfall.payable)
     == runs.sum(run => max(run.end - run.start - contract.longest_run, 0))
@@ -141,7 +141,8 @@ pub fn in_teaching_runs(date: Date, timeline: Timeline, contract: Contract) -> L
   }
 
   limit = contract.longest_run
-  overlong = timeline.teaching_runs(contract.shortest_break).filter(run => run.length() > limit)
+  overlong =
+    timeline.teaching_runs(contract.shortest_break else 0).filter(run => run.length() > limit)
   overlong.map(run => Shortfall {
     term: :teaching_run(run),
     date,
