@@ -16,6 +16,19 @@ pub data Grievance {
 // Lists the teacher's grievances over the whole calendar, by date. A week runs from Monday to
 // Sunday.
 pub fn find(roster: Roster, teacher: Str, contract: Contract) -> List<Grievance> {
+  // Each grievance is paid at its own kind's rate, and its deadline is counted from its own date.
+  claim if succeeds {
+    every found in result { found.teacher == teacher and found.is_paid_in_full(contract) }
+  }
+
+  claim if succeeds {
+    every found in result {
+      roster.district.calendar.days.has(found.shortfall.date)
+        and found.deadline
+          == roster.district.calendar.deadline(found.shortfall.date, contract.filing_window)
+    }
+  }
+
   calendar = roster.district.calendar
   var grievances = List<Grievance>()
   for dates in calendar.days.chunks_by(date => date.monday()) {
@@ -36,7 +49,17 @@ pub fn find(roster: Roster, teacher: Str, contract: Contract) -> List<Grievance>
   grievances
 }
 
+// Whether the pay is the contract's rate for the payable minutes, to the nearest cent.
+pub spec fn Grievance.is_paid_in_full(self, contract: Contract) -> Bool {
+  var rate = contract.hourly_rate
+  if @shortfall.term is :lunch and contract.lunch_hourly_rate is some(own) { rate = own }
+  if @shortfall.term is :teaching_run(_) and contract.run_hourly_rate is some(own) { rate = own }
+  -30 < @pay.units * 60 - rate.units * @shortfall.payable <= 30
+}
+
 pub fn total_pay(grievances: [Grievance]) -> Money {
+  claim if succeeds { result.units == grievances.sum(found => found.pay.units) }
+
   var total: Money = 0
   for grievance in grievances {
     total = total.checked_add(grievance.pay) else fail PayTooLarge {}
