@@ -2,8 +2,9 @@
 import ./calendar { Deadline }
 import ./contract { Contract, HourlyRate, Money, PayTooLarge, pay_for }
 import ./roster { Roster }
-import ./shortfall { DayPlanning, Shortfall, Term, in_lunch, in_planning, in_teaching_runs }
+import ./shortfall { Shortfall, Term }
 import ./workday { Workday, rebuild }
+import ./workweek { shortfalls_in }
 
 pub data Grievance {
   teacher: Text,
@@ -66,22 +67,6 @@ pub fn total_pay(grievances: [Grievance]) -> Money {
   }
 
   total
-}
-
-fn shortfalls_in(week: [Workday], contract: Contract) -> List<Shortfall> {
-  planning = week.map(day => DayPlanning {
-    date: day.date,
-    minutes: day.timeline.planning(contract.shortest_planning).sum(span => span.length()),
-  })
-
-  var shortfalls = in_planning(planning, contract)
-  for day in week {
-    if in_lunch(day.date, day.timeline, contract) is some(lunch) { shortfalls.push(lunch) }
-    shortfalls.append(in_teaching_runs(day.date, day.timeline, contract))
-  }
-
-  shortfalls.sort_by(found => (found.date, found.term is :weekly_planning))
-  shortfalls
 }
 
 fn rate_for(term: Term, contract: Contract) -> HourlyRate {

@@ -67,6 +67,7 @@ pub fn in_planning(week: [DayPlanning], contract: Contract) -> List<Shortfall> {
   // A short week has one claim, on its last workday, and there are no others.
   claim result.count(found => found.term is :weekly_planning)
     == if lost_by_week > 0 { 1 } else { 0 }
+  claim if lost_by_week > 0 { result.any(found => found.term is :weekly_planning) }
   claim every found in result {
     if found.term is :weekly_planning {
       found.date == week[week.size - 1].date

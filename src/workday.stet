@@ -72,6 +72,8 @@ pub spec fn Visit.has_period_at(self, minute: Int, is_all_staff: Bool) -> Bool {
 
 // Returns none if the date isn't one of the teacher's workdays.
 pub fn rebuild(roster: Roster, teacher: Str, date: Date) -> Workday? {
+  claim if succeeds and result is some(day) { day.date == date }
+
   workplace = try roster.workplace(teacher, date)
   commitments = roster.commitments(teacher, date)
   Itinerary { stays, trips } = Itinerary(commitments, workplace, roster.district)

@@ -1,0 +1,148 @@
+// Everything that falls short of the contract in one of a teacher's weeks.
+import ./clock { Minutes }
+import ./contract { Contract }
+import ./shortfall { DayPlanning, Shortfall, in_lunch, in_planning, in_teaching_runs }
+import ./workday { Workday }
+
+// Takes one week's workdays in order, and lists their shortfalls by date.
+pub fn shortfalls_in(week: [Workday], contract: Contract) -> List<Shortfall> {
+  require 1 <= week.size <= 7
+
+  claim settles(result, week, contract)
+
+  var shortfalls = planning_shortfalls(week, contract)
+  for at, day in week {
+    invariant every found in shortfalls { is_owed(found, week, contract) }
+    invariant every owed: Shortfall {
+      if is_planning(owed) and is_owed(owed, week, contract) { shortfalls.has(owed) }
+    }
+
+    invariant every done in week[..at] {
+      every owed: Shortfall {
+        if is_owed_for_day(owed, done, contract) { shortfalls.has(owed) }
+      }
+    }
+
+    invariant shortfalls.sum(found => found.payable)
+      == lost_planning(week, contract) + week[..at].sum(done => lost_lunch_and_runs(done, contract))
+
+    shortfalls.append(lunch_and_run_shortfalls(day, contract))
+  }
+
+  shortfalls.sort_by(found => (found.date, found.term is :weekly_planning))
+  shortfalls
+}
+
+// Whether the shortfalls are exactly those that are owed for a week, with no minute paid twice.
+pub spec fn settles(shortfalls: [Shortfall], week: [Workday], contract: Contract) -> Bool {
+  (every found in shortfalls { is_owed(found, week, contract) })
+    and (every owed: Shortfall {
+      if is_owed(owed, week, contract) { shortfalls.has(owed) }
+    })
+    and shortfalls.sum(found => found.payable)
+      == lost_planning(week, contract) + week.sum(day => lost_lunch_and_runs(day, contract))
+}
+
+pub spec fn is_owed(owed: Shortfall, week: [Workday], contract: Contract) -> Bool {
+  if owed.term != :weekly_planning { return week.any(day => is_owed_for_day(owed, day, contract)) }
+
+  1 <= week.size <= 7
+    and owed.date == week[week.size - 1].date
+    and owed.limit == contract.weekly_minimum(week.size)
+    and owed.actual == week.sum(day => planning_in(day, contract))
+    and owed.actual < owed.limit
+    and owed.payable == max(owed.limit - owed.actual - lost_by_day(week, contract), 0)
+}
+
+pub spec fn is_owed_for_day(owed: Shortfall, day: Workday, contract: Contract) -> Bool {
+  match owed.term {
+    :daily_planning => owed.is_for_day(day.date, planning_in(day, contract), contract)
+    :weekly_planning => false
+    :lunch => is_lunch_due(day, contract)
+      and owed.is_for_lunch(day.date, day.timeline.unbroken_lunch(), contract)
+    :teaching_run(run) => day.timeline.teaching_runs(contract.shortest_break else 0).has(run)
+      and owed.is_for_run(day.date, run, contract)
+  }
+}
+
+// The daily and the weekly minimum measure the same lost minutes, so this is the larger loss.
+pub spec fn lost_planning(week: [Workday], contract: Contract) -> Int {
+  if not 1 <= week.size <= 7 { return 0 }
+  lost_by_week = contract.weekly_minimum(week.size) - week.sum(day => planning_in(day, contract))
+  max(lost_by_day(week, contract), lost_by_week)
+}
+
+pub spec fn lost_by_day(week: [Workday], contract: Contract) -> Int {
+  week.sum(day => max(contract.daily_planning - planning_in(day, contract), 0))
+}
+
+pub spec fn planning_in(day: Workday, contract: Contract) -> Int {
+  day.timeline.planning(contract.shortest_planning).sum(span => span.end - span.start)
+}
+
+pub spec fn is_lunch_due(day: Workday, contract: Contract) -> Bool {
+  day.timeline.minutes.count(use => use != :off) >= contract.shortest_day_with_lunch
+}
+
+pub spec fn lost_lunch_and_runs(day: Workday, contract: Contract) -> Int {
+  lunch = if is_lunch_due(day, contract) {
+    contract.lunch - day.timeline.unbroken_lunch()
+  } else {
+    0
+  }
+
+  runs = day.timeline.teaching_runs(contract.shortest_break else 0)
+  max(lunch, 0) + runs.sum(run => max(run.end - run.start - contract.longest_run, 0))
+}
+
+spec fn is_planning(shortfall: Shortfall) -> Bool {
+  shortfall.term is :daily_planning | :weekly_planning
+}
+
+fn planning_shortfalls(week: [Workday], contract: Contract) -> List<Shortfall> {
+  require 1 <= week.size <= 7
+
+  claim every found in result { is_owed(found, week, contract) }
+  claim every owed: Shortfall {
+    if is_planning(owed) and is_owed(owed, week, contract) { result.has(owed) }
+  }
+
+  claim result.sum(found => found.payable) == lost_planning(week, contract)
+
+  planning =
+    week.map(day => DayPlanning { date: day.date, minutes: planning_minutes(day, contract) })
+  prove planning.sum(day => day.minutes) == week.sum(day => planning_in(day, contract))
+  prove planning.sum(day => max(contract.daily_planning - day.minutes, 0))
+    == lost_by_day(week, contract)
+
+  shortfalls = in_planning(planning, contract)
+  prove every at in 0..week.size {
+    every owed: Shortfall {
+      if owed.is_for_day(planning[at].date, planning[at].minutes, contract) { shortfalls.has(owed) }
+    }
+  }
+
+  prove every owed: Shortfall {
+    if owed.term is :weekly_planning and is_owed(owed, week, contract) { shortfalls.has(owed) }
+  }
+
+  shortfalls
+}
+
+fn planning_minutes(day: Workday, contract: Contract) -> Minutes {
+  claim result == planning_in(day, contract)
+
+  day.timeline.planning(contract.shortest_planning).sum(span => span.length())
+}
+
+fn lunch_and_run_shortfalls(day: Workday, contract: Contract) -> List<Shortfall> {
+  claim every found in result { is_owed_for_day(found, day, contract) }
+  claim every owed: Shortfall {
+    if not is_planning(owed) and is_owed_for_day(owed, day, contract) { result.has(owed) }
+  }
+
+  claim result.sum(found => found.payable) == lost_lunch_and_runs(day, contract)
+
+  runs = in_teaching_runs(day.date, day.timeline, contract)
+  if in_lunch(day.date, day.timeline, contract) is some(lunch) { [lunch] + runs } else { runs }
+}
