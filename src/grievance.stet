@@ -1,10 +1,11 @@
 // The library's main call: everything that a teacher can grieve, with its pay and its deadline.
-import ./calendar { Deadline }
+import time { Date }
+import ./calendar { Calendar, Deadline }
 import ./contract { Contract, HourlyRate, Money, PayTooLarge, pay_for }
 import ./roster { Roster }
 import ./shortfall { Shortfall, Term }
-import ./workday { Workday, rebuild }
-import ./workweek { shortfalls_in }
+import ./workday { Workday, workdays_among }
+import ./workweek { settles, shortfalls_in }
 
 pub data Grievance {
   teacher: Text,
@@ -19,35 +20,97 @@ pub data Grievance {
 pub fn find(roster: Roster, teacher: Str, contract: Contract) -> List<Grievance> {
   // Each grievance is paid at its own kind's rate, and its deadline is counted from its own date.
   claim if succeeds {
-    every found in result { found.teacher == teacher and found.is_paid_in_full(contract) }
+    every found in result {
+      found.teacher == teacher
+        and found.is_paid_in_full(contract)
+        and found.has_own_deadline(roster.district.calendar, contract)
+    }
   }
 
+  // The grievances dated in each week are exactly those that its workdays earn.
   claim if succeeds {
-    every found in result {
-      roster.district.calendar.days.has(found.shortfall.date)
-        and found.deadline
-          == roster.district.calendar.deadline(found.shortfall.date, contract.filing_window)
+    every monday: Date {
+      if workdays_among(dates_in_week(roster, monday), roster, teacher) returns week {
+        settles(shortfalls_of_week(result, monday), week, contract)
+      }
     }
   }
 
   calendar = roster.district.calendar
   var grievances = List<Grievance>()
-  for dates in calendar.days.chunks_by(date => date.monday()) {
-    week = dates.filter_map(date => rebuild(roster, teacher, date))
+  weeks = calendar.days.group_by(date => date.monday())
+  for monday, dates in weeks {
+    invariant every other: Date {
+      if _rest.has(other) {
+        shortfalls_of_week(grievances, other).is_empty()
+      } else {
+        if workdays_among(dates_in_week(roster, other), roster, teacher) returns week {
+          settles(shortfalls_of_week(grievances, other), week, contract)
+        }
+      }
+    }
+
+    week = workdays_among(dates, roster, teacher)
     if week.is_empty() { continue }
 
-    for found in shortfalls_in(week, contract) {
-      grievances.push(Grievance {
-        teacher,
-        shortfall: found,
-        pay: pay_for(found.payable, rate_for(found.term, contract)),
-        deadline: calendar.deadline(found.date, contract.filing_window),
-        circumstances: circumstances(found, week),
-      })
-    }
+    added = grievances_in(week, teacher, calendar, contract)
+    proof adds_to_one_week(grievances, added, monday)
+    grievances.append(added)
   }
 
   grievances
+}
+
+fn grievances_in(
+  week: [Workday],
+  teacher: Str,
+  calendar: Calendar,
+  contract: Contract,
+) -> List<Grievance> {
+  require 1 <= week.size <= 7
+
+  claim if succeeds {
+    settles(result.map(found => found.shortfall), week, contract)
+  }
+
+  claim if succeeds {
+    every found in result {
+      found.teacher == teacher
+        and found.is_paid_in_full(contract)
+        and found.has_own_deadline(calendar, contract)
+        and week.any(day => day.date == found.shortfall.date)
+    }
+  }
+
+  shortfalls_in(week, contract).map(found => Grievance {
+    teacher,
+    shortfall: found,
+    pay: pay_for(found.payable, rate_for(found.term, contract)),
+    deadline: calendar.deadline(found.date, contract.filing_window),
+    circumstances: circumstances(found, week),
+  })
+}
+
+proof fn adds_to_one_week(earlier: [Grievance], added: [Grievance], monday: Date) {
+  require every found in added { found.shortfall.date.monday() == monday }
+
+  claim identical(
+    shortfalls_of_week(earlier + added, monday),
+    shortfalls_of_week(earlier, monday) + added.map(found => found.shortfall),
+  )
+
+  claim every other: Date {
+    other == monday
+      or identical(shortfalls_of_week(earlier + added, other), shortfalls_of_week(earlier, other))
+  }
+}
+
+pub spec fn dates_in_week(roster: Roster, monday: Date) -> [Date] {
+  roster.district.calendar.days.filter(date => date.monday() == monday)
+}
+
+pub spec fn shortfalls_of_week(grievances: [Grievance], monday: Date) -> [Shortfall] {
+  grievances.map(found => found.shortfall).filter(found => found.date.monday() == monday)
 }
 
 // Whether the pay is the contract's rate for the payable minutes, to the nearest cent.
@@ -56,6 +119,11 @@ pub spec fn Grievance.is_paid_in_full(self, contract: Contract) -> Bool {
   if @shortfall.term is :lunch and contract.lunch_hourly_rate is some(own) { rate = own }
   if @shortfall.term is :teaching_run(_) and contract.run_hourly_rate is some(own) { rate = own }
   -30 < @pay.units * 60 - rate.units * @shortfall.payable <= 30
+}
+
+pub spec fn Grievance.has_own_deadline(self, calendar: Calendar, contract: Contract) -> Bool {
+  calendar.days.has(@shortfall.date)
+    and @deadline == calendar.deadline(@shortfall.date, contract.filing_window)
 }
 
 pub fn total_pay(grievances: [Grievance]) -> Money {

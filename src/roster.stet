@@ -66,9 +66,16 @@ pub fn Roster.teacher_names(self) -> List<Text> { @teachers.keys().sorted() }
 // Returns a building where the teacher is due, or none if it isn't one of their workdays. A teacher
 // is still due on a day whose bell schedule drops all of their periods.
 pub fn Roster.workplace(self, teacher: Str, date: Date) -> Str? {
+  claim if succeeds { (result is not none) == @is_workday(teacher, date) }
+
   assignment = try @teacher(teacher).assignments
     .first_where(assignment => assignment.applies_on(date, @district))
   assignment.task.building
+}
+
+pub spec fn Roster.is_workday(self, name: Str, date: Date) -> Bool {
+  @teachers.get(name) is some(teacher)
+    and teacher.assignments.any(assignment => assignment.applies_on(date, @district))
 }
 
 // Lists the day's assignments and duties, in the order in which they start.

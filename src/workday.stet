@@ -72,6 +72,7 @@ pub spec fn Visit.has_period_at(self, minute: Int, is_all_staff: Bool) -> Bool {
 
 // Returns none if the date isn't one of the teacher's workdays.
 pub fn rebuild(roster: Roster, teacher: Str, date: Date) -> Workday? {
+  claim if succeeds { (result is not none) == roster.is_workday(teacher, date) }
   claim if succeeds and result is some(day) { day.date == date }
 
   workplace = try roster.workplace(teacher, date)
@@ -85,6 +86,35 @@ pub fn rebuild(roster: Roster, teacher: Str, date: Date) -> Workday? {
 
   timeline = lay_out(visits, trips, commitments)
   Workday { date, visits, trips, commitments, timeline }
+}
+
+// Rebuilds those of the dates that are the teacher's workdays.
+pub fn workdays_among(dates: [Date], roster: Roster, teacher: Str) -> List<Workday> {
+  claim if succeeds {
+    every day in result {
+      dates.has(day.date)
+        and if rebuild(roster, teacher, day.date) returns rebuilt { identical(rebuilt, some(day)) }
+    }
+  }
+
+  // Each workday is there once, in its place.
+  claim if succeeds {
+    result.map(day => day.date) == dates.filter(date => roster.is_workday(teacher, date))
+  }
+
+  var workdays = List<Workday>()
+  for at, date in dates {
+    invariant workdays.map(day => day.date)
+      == dates[..at].filter(done => roster.is_workday(teacher, done))
+    invariant every day in workdays {
+      dates.has(day.date)
+        and if rebuild(roster, teacher, day.date) returns rebuilt { identical(rebuilt, some(day)) }
+    }
+
+    if rebuild(roster, teacher, date) is some(day) { workdays.push(day) }
+  }
+
+  workdays
 }
 
 // Names the day's bell schedules, extra duties and trips.
