@@ -53,6 +53,10 @@ pub fn find(roster: Roster, teacher: Str, contract: Contract) -> List<Grievance>
     week = workdays_among(dates, roster, teacher)
     if week.is_empty() { continue }
 
+    // Without these steps, the proof takes a long search.
+    prove every date in dates { date.monday() == monday }
+    prove every day in week { day.date.monday() == monday }
+
     added = grievances_in(week, teacher, calendar, contract)
     proof adds_to_one_week(grievances, added, monday)
     grievances.append(added)

@@ -80,9 +80,29 @@ pub spec fn Roster.is_workday(self, name: Str, date: Date) -> Bool {
 
 // Lists the day's assignments and duties, in the order in which they start.
 pub fn Roster.commitments(self, name: Str, date: Date) -> List<Commitment> {
+  // Nothing is dropped or made up, and a class only gives way to lunch.
+  claim if succeeds {
+    every activity: Activity {
+      every minute: Int {
+        accounts_for(result, activity, minute, @is_assigned(name, date, activity, minute))
+      }
+    }
+  }
+
+  claim if succeeds {
+    every later in 1..result.size { result[later - 1].span.start <= result[later].span.start }
+  }
+
   teacher = @teacher(name)
   var commitments = List<Commitment>()
-  for assignment in teacher.assignments {
+  for at, assignment in teacher.assignments {
+    invariant every activity: Activity {
+      every minute: Int {
+        is_due(activity, minute, commitments)
+          == assigns(teacher.assignments[..at], date, @district, activity, minute)
+      }
+    }
+
     if assignment.applies_on(date, @district)
         and assignment.task.span_on(date, @district) is some(span) {
       commitments.push(Commitment { task: assignment.task, span, is_extra: false })
@@ -95,10 +115,70 @@ pub fn Roster.commitments(self, name: Str, date: Date) -> List<Commitment> {
   commitments
 }
 
+// Whether an assignment or a one-time duty gives the teacher this activity at that minute.
+pub spec fn Roster.is_assigned(
+  self,
+  name: Str,
+  date: Date,
+  activity: Activity,
+  minute: Int,
+) -> Bool {
+  teacher = @teachers.get(name) else return false
+  assigns(teacher.assignments, date, @district, activity, minute)
+    or (teacher.duties.get(date) is some(duties) and is_due(activity, minute, duties))
+}
+
+spec fn assigns(
+  assignments: [Assignment],
+  date: Date,
+  district: District,
+  activity: Activity,
+  minute: Int,
+) -> Bool {
+  assignments.any(assignment => {
+    assignment.task.activity == activity
+      and assignment.applies_on(date, district)
+      and assignment.task.span_on(date, district) is some(span)
+      and span.covers(minute)
+  })
+}
+
+pub spec fn is_due(activity: Activity, minute: Int, commitments: [Commitment]) -> Bool {
+  commitments.any(held => held.span.covers(minute) and held.task.activity == activity)
+}
+
+pub spec fn accounts_for(
+  commitments: [Commitment],
+  activity: Activity,
+  minute: Int,
+  is_assigned: Bool,
+) -> Bool {
+  is_due(activity, minute, commitments) == is_assigned
+    or (is_assigned and activity is :class and is_due(:lunch, minute, commitments))
+}
+
 // A bell schedule often puts lunch inside one long period, whose class stops for it.
 fn break_for_lunch(edit commitments: List<Commitment>) {
+  claim every activity: Activity {
+    every minute: Int {
+      accounts_for(commitments, activity, minute, is_due(activity, minute, old commitments))
+    }
+  }
+
   for lunch in commitments.filter(commitment => commitment.task.activity is :lunch) {
+    invariant every activity: Activity {
+      every minute: Int {
+        accounts_for(commitments, activity, minute, is_due(activity, minute, old commitments))
+      }
+    }
+
     while commitments.find_where(commitment => commitment.is_class_around(lunch)) is some(at) {
+      invariant every activity: Activity {
+        every minute: Int {
+          accounts_for(commitments, activity, minute, is_due(activity, minute, old commitments))
+        }
+      }
+
       class = commitments.remove(at)
       for (start, end) in [(class.span.start, lunch.span.start), (lunch.span.end, class.span.end)] {
         if Span.between(start, end) is some(span) { commitments.push(Commitment { ..class, span }) }

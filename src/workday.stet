@@ -3,7 +3,7 @@ import time { Date }
 import ./clock { Span, minutes_per_day }
 import ./district { Period }
 import ./itinerary { Itinerary, Stay, Trip }
-import ./roster { Activity, Commitment, Roster }
+import ./roster { Activity, Commitment, Roster, is_due }
 import ./timeline { Timeline, Use }
 
 // A stay in one building, with the bells that the teacher follows there.
@@ -51,10 +51,6 @@ pub spec fn use_at(minute: Int, visits: [Visit], trips: [Trip], commitments: [Co
   if visits.any(visit => visit.is_between_bells(minute)) { :passing } else { :off }
 }
 
-pub spec fn is_due(activity: Activity, minute: Int, commitments: [Commitment]) -> Bool {
-  commitments.any(held => held.span.covers(minute) and held.task.activity == activity)
-}
-
 pub spec fn Visit.is_between_bells(self, minute: Int) -> Bool {
   @stay.span.covers(minute)
     and @periods.any(period => period.span.start <= minute)
@@ -74,6 +70,25 @@ pub spec fn Visit.has_period_at(self, minute: Int, is_all_staff: Bool) -> Bool {
 pub fn rebuild(roster: Roster, teacher: Str, date: Date) -> Workday? {
   claim if succeeds { (result is not none) == roster.is_workday(teacher, date) }
   claim if succeeds and result is some(day) { day.date == date }
+
+  // Nothing that the roster gives the teacher to do can end up as free time.
+  claim if succeeds and result is some(day) {
+    every minute in 0..minutes_per_day {
+      every activity: Activity {
+        if activity != :planning and roster.is_assigned(teacher, date, activity, minute) {
+          day.timeline.minutes[minute] != :free
+        }
+      }
+    }
+  }
+
+  // The day is laid out from the roster's commitments, and the itinerary that they give.
+  claim if succeeds and result is some(day) {
+    identical(day.commitments, roster.commitments(teacher, date))
+      and roster.workplace(teacher, date) is some(workplace)
+      and Itinerary(day.commitments, workplace, roster.district)
+        == Itinerary { stays: day.visits.map(visit => visit.stay), trips: day.trips }
+  }
 
   workplace = try roster.workplace(teacher, date)
   commitments = roster.commitments(teacher, date)
