@@ -1,7 +1,7 @@
 // Compares the library with a slow reading of the rules, on generated weeks. The model asks about
 // each minute in turn, and calls nothing of the library's.
 import ./clock { Span }
-import ./contract { Contract }
+import ./contract { Contract, Money, WeekMinutes, Workdays }
 import ./district { District, Period, SchoolDay }
 import ./grievance
 import ./roster { Activity, Assignment, Roster, Task }
@@ -11,6 +11,7 @@ import ./samples { january }
 type Length = Int where 1 <= it <= 8
 type Gap = Int where 0 <= it <= 3
 type Time = Int where 0 <= it <= 50
+type DaysToFile = Int where 0 <= it <= 9
 const day_length = 80
 
 type Site = north | south
@@ -20,14 +21,35 @@ data Bell { gap_before: Gap, length: Length }
 data Extra { site: Site, start: Time, length: Length, is_cover: Bool }
 data Day { bells: [Bell; 5], south_delay: Gap, has_assembly: Bool, extra: Extra? }
 
+type Reduction = unreduced | prorated | listed([u8?; 6])  // The cut for a week of 1 to 6 days.
+type CentsPerHour = u16
+
 data Terms {
   daily: Time,
   weekly: u8,
   shortest: Length,
-  is_prorated: Bool,
+  full_week: Workdays,
+  reduction: Reduction,
   lunch: Length,
   run: Length,
   rest: Gap,
+  rate: CentsPerHour,
+  lunch_rate: CentsPerHour?,
+  run_rate: CentsPerHour?,
+  days_to_file: DaysToFile,
+  counts_days_off: Bool,
+}
+
+// A grievance. Its dates are days of January.
+data Owed {
+  date: Int,
+  kind: Text,
+  limit: Int,
+  actual: Int,
+  payable: Int,
+  cents: Int,
+  file_by: Int,
+  may_be_later: Bool,
 }
 
 // The teacher's first period is a class at North. `plans` has the next four.
@@ -45,8 +67,42 @@ fn World.plan(self, at: Int) -> (Plan, Site) {
   if at == 0 { (:class, :north) } else { @plans[at - 1] }
 }
 
-// What the library finds, as the day of the month, the kind and the minutes paid.
-fn World.found(self) -> List<(Int, Text, Int)> {
+fn Terms.listed_minimum(self, workdays: Int) -> Int? {
+  :listed(cuts) = @reduction else return none
+  if workdays >= @full_week { return none }
+  max(Int(@weekly) - Int(try cuts[workdays - 1]), 0)
+}
+
+fn Terms.contract(self) -> Contract {
+  var minimums = Map<Workdays, WeekMinutes>()
+  for workdays in 1..=7 { minimums[workdays] = @listed_minimum(workdays) else continue }
+
+  Contract {
+    daily_planning: @daily,
+    weekly_planning: @weekly,
+    shortest_planning: @shortest,
+    full_week: @full_week,
+    short_weeks: match @reduction {
+      :unreduced => :unreduced
+      :prorated => :prorated
+      :listed(_) => :listed(minimums)
+    },
+    lunch: @lunch,
+    longest_run: @run,
+    shortest_break: @rest,
+    hourly_rate: Money.units(@rate),
+    lunch_hourly_rate: if @lunch_rate is some(cents) { Money.units(cents) } else { none },
+    run_hourly_rate: if @run_rate is some(cents) { Money.units(cents) } else { none },
+    filing_window: if @counts_days_off {
+      :calendar_days(@days_to_file)
+    } else {
+      :school_days(@days_to_file)
+    },
+  }
+}
+
+// What the library finds.
+fn World.found(self) -> List<Owed> {
   var district = District()
   for index, school_day in @days {
     day = school_day else continue
@@ -87,19 +143,7 @@ fn World.found(self) -> List<(Int, Text, Int)> {
     })
   }
 
-  contract = Contract {
-    daily_planning: @terms.daily,
-    weekly_planning: @terms.weekly,
-    shortest_planning: @terms.shortest,
-    short_weeks: if @terms.is_prorated { :prorated } else { :unreduced },
-    lunch: @terms.lunch,
-    longest_run: @terms.run,
-    shortest_break: @terms.rest,
-    hourly_rate: 0.60,  // A cent a minute.
-    filing_window: :school_days(1),
-  }
-
-  grievance.find(roster, "Ann", contract).map(found => {
+  grievance.find(roster, "Ann", @terms.contract()).map(found => {
     kind: Text = match found.shortfall.term {
       :daily_planning => "daily"
       :weekly_planning => "weekly"
@@ -107,7 +151,16 @@ fn World.found(self) -> List<(Int, Text, Int)> {
       :teaching_run(_) => "run"
     }
 
-    (Int(found.shortfall.date.day), kind, found.pay.units)
+    Owed {
+      date: found.shortfall.date.day,
+      kind,
+      limit: found.shortfall.limit,
+      actual: found.shortfall.actual,
+      payable: found.shortfall.payable,
+      cents: found.pay.units,
+      file_by: found.deadline.date.day,
+      may_be_later: found.deadline.outlasts_calendar,
+    }
   })
 }
 
@@ -208,8 +261,41 @@ fn teaching_runs(drawing: Str, rest: Int) -> List<Int> {
   stretches_of(joined, 'T')
 }
 
-fn World.expected(self) -> List<(Int, Text, Int)> {
-  var owed = List<(Int, Text, Int)>()
+fn Terms.promised(self, workdays: Int) -> Int {
+  if @reduction is not :prorated { return @listed_minimum(workdays) else @weekly }
+  var promised = Int(@weekly)
+  while (promised - 1) * @full_week >= Int(@weekly) * workdays { promised -= 1 }
+  promised
+}
+
+// Counts the window off a day at a time.
+fn World.deadline(self, date: Int) -> (Int, Bool) {
+  var today = date, file_by = date, left = Int(@terms.days_to_file)
+  while left > 0 and @days[today - 3..].any(day => day is not none) {
+    today += 1
+    is_school_day = @days[today - 4] is not none
+    if is_school_day { file_by = today }
+    if is_school_day or @terms.counts_days_off { left -= 1 }
+  }
+
+  (file_by, left > 0)
+}
+
+fn World.owed(self, date: Int, kind: Str, limit: Int, actual: Int, paid_daily: Int = 0) -> Owed {
+  own_rate = match kind {
+    "lunch" => @terms.lunch_rate
+    "run" => @terms.run_rate
+    else => none
+  }
+
+  payable = max((limit - actual).abs() - paid_daily, 0)
+  cents = (Int(own_rate else @terms.rate) * payable + 30) / 60
+  (file_by, may_be_later) = @deadline(date)
+  Owed { date, kind, limit, actual, payable, cents, file_by, may_be_later }
+}
+
+fn World.expected(self) -> List<Owed> {
+  var owed = List<Owed>()
   for (monday, days) in [(4, @days[..7]), (11, @days[7..])] {
     var workdays = List<Int>(), had = 0, had_or_paid = 0
     for index, school_day in days {
@@ -217,10 +303,10 @@ fn World.expected(self) -> List<(Int, Text, Int)> {
       date = monday + index
       planning = stretches_of(drawing, 'F').filter(length => length >= @terms.shortest).sum()
       lunch = stretches_of(drawing, 'L').max() else 0
-      if planning < @terms.daily { owed.push((date, "daily", @terms.daily - planning)) }
-      if lunch < @terms.lunch { owed.push((date, "lunch", @terms.lunch - lunch)) }
+      if planning < @terms.daily { owed.push(@owed(date, "daily", @terms.daily, planning)) }
+      if lunch < @terms.lunch { owed.push(@owed(date, "lunch", @terms.lunch, lunch)) }
       for run in teaching_runs(drawing, @terms.rest) {
-        if run > @terms.run { owed.push((date, "run", run - @terms.run)) }
+        if run > @terms.run { owed.push(@owed(date, "run", @terms.run, run)) }
       }
 
       workdays.push(date)
@@ -229,10 +315,9 @@ fn World.expected(self) -> List<(Int, Text, Int)> {
     }
 
     last_day = workdays.last() else continue
-    fifths = if @terms.is_prorated { min(workdays.size, 5) } else { 5 }
-    promised = (Int(@terms.weekly) * fifths + 4) / 5
+    promised = @terms.promised(workdays.size)
     if had < promised {
-      owed.push((last_day, "weekly", max(promised - had_or_paid, 0)))
+      owed.push(@owed(last_day, "weekly", promised, had, had_or_paid - had))
     }
   }
 
