@@ -4,7 +4,7 @@ import ./clock { Span }
 import ./contract { Contract, Money, WeekMinutes, Workdays }
 import ./district { District, Period, SchoolDay }
 import ./grievance
-import ./roster { Activity, Assignment, Roster, Task }
+import ./roster { Activity, Assignment, Roster, Task, Weekday }
 import ./samples { january }
 
 // The lengths are tiny, so that they often tie with the contract's limits.
@@ -12,14 +12,29 @@ type Length = Int where 1 <= it <= 8
 type Gap = Int where 0 <= it <= 3
 type Time = Int where 0 <= it <= 50
 type DaysToFile = Int where 0 <= it <= 9
-const day_length = 80
+const day_length = 110  // Room for the bells, and for a trip after each commitment.
 
 type Site = north | south
-type Plan = free | class | duty | lunch
+type Plan = class | duty | lunch
+type Rotation = a | b
+type DayIndex = Int where 0 <= it <= 8  // Day 0 is Monday, January 4.
+
+// The days on which a lesson is held.
+type When = daily | on(Rotation) | except_on(Weekday) | from(DayIndex) | until(DayIndex)
 
 data Bell { gap_before: Gap, length: Length }
+data Lesson { plan: Plan, site: Site, when: When }
 data Extra { site: Site, start: Time, length: Length, is_cover: Bool }
-data Day { bells: [Bell; 5], south_delay: Gap, has_assembly: Bool, extra: Extra? }
+
+data Day {
+  bells: [Bell; 5],
+  south_delay: Gap,
+  has_assembly: Bool,
+  is_half: Bool,  // A half day drops its last two periods.
+  closed: Site?,
+  rotation: Rotation,
+  extra: Extra?,
+}
 
 type Reduction = unreduced | prorated | listed([u8?; 6])  // The cut for a week of 1 to 6 days.
 type CentsPerHour = u16
@@ -31,6 +46,7 @@ data Terms {
   full_week: Workdays,
   reduction: Reduction,
   lunch: Length,
+  day_with_lunch: Time,
   run: Length,
   rest: Gap,
   rate: CentsPerHour,
@@ -52,10 +68,12 @@ data Owed {
   may_be_later: Bool,
 }
 
-// The teacher's first period is a class at North. `plans` has the next four.
-data World { days: [Day?; 9], plans: [(Plan, Site); 4], travel: Length, terms: Terms }
+// `lessons` has what the teacher is assigned in each period.
+data World { days: [Day?; 9], lessons: [Lesson?; 5], travel: Length, terms: Terms }
 
-fn Day.period(self, at: Int, site: Site) -> (Int, Int) {
+// Returns none if the day doesn't hold that period.
+fn Day.period(self, at: Int, site: Site) -> (Int, Int)? {
+  if @is_half and at >= 3 { return none }
   delay = if site is :south { @south_delay } else { 0 }
   end = delay + @bells[..at + 1].sum(bell => bell.gap_before + bell.length)
   (end - @bells[at].length, end)
@@ -63,8 +81,27 @@ fn Day.period(self, at: Int, site: Site) -> (Int, Int) {
 
 fn Day.is_assembly(self, at: Int) -> Bool { @has_assembly and at == 2 }
 
-fn World.plan(self, at: Int) -> (Plan, Site) {
-  if at == 0 { (:class, :north) } else { @plans[at - 1] }
+fn Lesson.is_held(self, index: Int, day: Day) -> Bool {
+  day.closed != @site and match @when {
+    :daily => true
+    :on(rotation) => day.rotation == rotation
+    :except_on(weekday) => index % 7 + 1 != weekday
+    :from(first) => index >= first
+    :until(last) => index <= last
+  }
+}
+
+// Returns none if it isn't a workday.
+fn World.workplace(self, index: Int) -> Site? {
+  day = try @days[index]
+  @lessons.filter_map(lesson => lesson).first_where(lesson => lesson.is_held(index, day))?.site
+}
+
+// The library refuses a duty in a closed building, or on a day off.
+fn World.extra(self, index: Int) -> Extra? {
+  day = try @days[index]
+  extra = try day.extra
+  if day.closed == extra.site or @workplace(index) is none { none } else { extra }
 }
 
 fn Terms.listed_minimum(self, workdays: Int) -> Int? {
@@ -88,6 +125,7 @@ fn Terms.contract(self) -> Contract {
       :listed(_) => :listed(minimums)
     },
     lunch: @lunch,
+    shortest_day_with_lunch: @day_with_lunch,
     longest_run: @run,
     shortest_break: @rest,
     hourly_rate: Money.units(@rate),
@@ -101,14 +139,22 @@ fn Terms.contract(self) -> Contract {
   }
 }
 
-// What the library finds.
-fn World.found(self) -> List<Owed> {
+fn World.district(self) -> District {
   var district = District()
-  for index, school_day in @days {
-    day = school_day else continue
-    for site in Site.all {
-      for at in 0..5 {
-        (start, end) = day.period(at, site)
+  for site in Site.all {
+    // No day rings these bells. They make each name known, even if every day is a half day.
+    for at in 0..@lessons.size {
+      district.add_period(site.name, "unused", Period {
+        name: "{at}",
+        span: Span { start: 0, end: 1 },
+      })
+    }
+
+    for index, school_day in @days {
+      day = school_day else continue
+      if day.closed == site { continue }
+      for at in 0..@lessons.size {
+        (start, end) = day.period(at, site) else continue
         district.add_period(site.name, "{index}", Period {
           name: "{at}",
           span: Span { start, end },
@@ -116,24 +162,49 @@ fn World.found(self) -> List<Owed> {
         })
       }
 
-      district.open(site.name, january(4 + index), SchoolDay { schedule: "{index}" })
+      district.open(site.name, january(4 + index), SchoolDay {
+        schedule: "{index}",
+        rotation: day.rotation.name,
+      })
     }
   }
 
-  if district.buildings.is_empty() { return [] }
   district.add_route("north", "south", @travel)
+  district
+}
 
-  var roster = Roster(district)
-  for at in 0..5 {
-    (plan, site) = @plan(at)
-    activity = Activity.from_name(plan.name) else continue
-    roster.assign("Ann", Assignment {
-      task: Task { building: site.name, slot: :period("{at}"), activity },
-    })
+fn Lesson.assignment(self, at: Int) -> Assignment {
+  activity = Activity.from_name(@plan.name) else panic("each plan is an activity")
+  task = Task { building: @site.name, slot: :period("{at}"), activity }
+  weekdays: List<Weekday> = [1, 2, 3, 4, 5, 6, 7]
+  match @when {
+    :daily => Assignment { task }
+    :on(rotation) => Assignment { task, rotations: [rotation.name] }
+    :except_on(skipped) => Assignment {
+      task,
+      weekdays: weekdays.filter(weekday => weekday != skipped),
+    }
+    :from(first) => Assignment { task, first_day: january(4 + first) }
+    :until(last) => Assignment { task, last_day: january(4 + last) }
+  }
+}
+
+fn World.roster(self) -> Roster {
+  var roster = Roster(@district())
+
+  // This ended before the first day. It puts the teacher on the roster, even with no lessons.
+  last_term = Task { building: "north", slot: :period("0"), activity: :class }
+  roster.assign("Ann", Assignment { task: last_term, last_day: january(3) })
+
+  for at, assigned in @lessons {
+    lesson = assigned else continue
+
+    // The library refuses a rotation that no day has, and the model never holds such a lesson.
+    roster.assign("Ann", lesson.assignment(at)) catch :unknown_rotation(_, _) {}
   }
 
-  for index, day in @days {
-    extra = day?.extra else continue
+  for index in 0..@days.size {
+    extra = @extra(index) else continue
     span = Span { start: extra.start, end: extra.start + extra.length }
     activity: Activity = if extra.is_cover { :cover } else { :duty }
     roster.add_duty("Ann", january(4 + index), Task {
@@ -143,7 +214,12 @@ fn World.found(self) -> List<Owed> {
     })
   }
 
-  grievance.find(roster, "Ann", @terms.contract()).map(found => {
+  roster
+}
+
+// What the library finds.
+fn World.found(self) -> List<Owed> {
+  grievance.find(@roster(), "Ann", @terms.contract()).map(found => {
     kind: Text = match found.shortfall.term {
       :daily_planning => "daily"
       :weekly_planning => "weekly"
@@ -166,15 +242,17 @@ fn World.found(self) -> List<Owed> {
 
 data Item { start: Int, end: Int, plan: Plan, site: Site }
 
-fn World.items(self, day: Day) -> List<Item> {
+fn World.items(self, index: Int, day: Day) -> List<Item> {
   var items = List<Item>()
-  for at in 0..5 {
-    (plan, site) = @plan(at)
-    (start, end) = day.period(at, site)
-    if plan != :free { items.push(Item { start, end, plan, site }) }
+  for at, assigned in @lessons {
+    lesson = assigned else continue
+    (start, end) = day.period(at, lesson.site) else continue
+    if lesson.is_held(index, day) {
+      items.push(Item { start, end, plan: lesson.plan, site: lesson.site })
+    }
   }
 
-  if day.extra is some(Extra { site, start, length, is_cover }) {
+  if @extra(index) is some(Extra { site, start, length, is_cover }) {
     items.push(Item {
       start,
       end: start + length,
@@ -221,30 +299,51 @@ fn World.site_at(self, minute: Int, items: [Item]) -> Site? {
   stops[first_here].site
 }
 
-// Draws a day with a letter for each minute: T for teaching, L for lunch, F for free and -
-// otherwise.
-fn World.drawing(self, day: Day) -> Text {
-  items = @items(day)
+// Draws a workday with a letter for each minute: T for teaching, L for lunch, F for free, - for
+// any other time at work, and a space for time off.
+fn World.drawing(self, index: Int) -> Text? {
+  workplace = try @workplace(index)
+  day = try @days[index]
+  items = @items(index, day)
   var drawing = ""
   for minute in 0..day_length {
     doing = items.filter(item => item.start <= minute < item.end).map(item => item.plan)
-    site = @site_at(minute, items)
-    period = [0, 1, 2, 3, 4].find_where(at => {
-      site is some(here) and day.period(at, here).0 <= minute < day.period(at, here).1
-    })
-
-    is_busy = doing.has(:duty) or site is none or (period is some(at) and day.is_assembly(at))
-    drawing.add(letter(doing.has(:class), is_busy, doing.has(:lunch), period is not none))
+    site = if items.is_empty() { some(workplace) } else { @site_at(minute, items) }
+    bell: Bells = if site is some(here) { day.bells_at(minute, here) } else { :outside }
+    is_busy = doing.has(:duty) or site is none or bell is :assembly
+    drawing.add(letter(doing.has(:class), is_busy, doing.has(:lunch), bell))
   }
 
   drawing
 }
 
-table letter(is_teaching: Bool, is_busy: Bool, is_lunch: Bool, is_in_period: Bool) -> Str {
-  true | _     | _    | _    => "T"
-  _    | false | true | _    => "L"
-  _    | false | _    | true => "F"
-  _    | _     | _    | _    => "-"
+type Bells = assembly | period | passing | outside
+
+fn Day.bells_at(self, minute: Int, site: Site) -> Bells {
+  var has_begun = false
+  for at in 0..5 {
+    (start, end) = @period(at, site) else continue
+    if minute < start {
+      return if has_begun { :passing } else { :outside }
+    }
+
+    if minute < end {
+      return if @is_assembly(at) { :assembly } else { :period }
+    }
+
+    has_begun = true
+  }
+
+  :outside
+}
+
+table letter(is_teaching: Bool, is_busy: Bool, is_lunch: Bool, bells: Bells) -> Str {
+  true | _    | _    | _        => "T"
+  _    | true | _    | _        => "-"
+  _    | _    | true | _        => "L"
+  _    | _    | _    | :period  => "F"
+  _    | _    | _    | :outside => " "
+  _    | _    | _    | _        => "-"
 }
 
 fn stretches_of(drawing: Str, wanted: u8) -> List<Int> {
@@ -252,7 +351,7 @@ fn stretches_of(drawing: Str, wanted: u8) -> List<Int> {
 }
 
 fn teaching_runs(drawing: Str, rest: Int) -> List<Int> {
-  var joined = drawing.replace("L", "-").replace("F", "-")
+  var joined = drawing.replace("L", "-").replace("F", "-").replace(" ", "-")
   for gap in 1..rest {
     too_short = "T" + "-".repeat(gap) + "T"
     while joined.contains(too_short) { joined = joined.replace(too_short, "T".repeat(gap + 2)) }
@@ -296,15 +395,19 @@ fn World.owed(self, date: Int, kind: Str, limit: Int, actual: Int, paid_daily: I
 
 fn World.expected(self) -> List<Owed> {
   var owed = List<Owed>()
-  for (monday, days) in [(4, @days[..7]), (11, @days[7..])] {
+  for (monday, week_end) in [(0, 7), (7, 9)] {
     var workdays = List<Int>(), had = 0, had_or_paid = 0
-    for index, school_day in days {
-      drawing = @drawing(school_day else continue)
-      date = monday + index
+    for index in monday..week_end {
+      drawing = @drawing(index) else continue
+      date = 4 + index
+      is_lunch_due = drawing.size - drawing.count(" ") >= @terms.day_with_lunch
       planning = stretches_of(drawing, 'F').filter(length => length >= @terms.shortest).sum()
       lunch = stretches_of(drawing, 'L').max() else 0
       if planning < @terms.daily { owed.push(@owed(date, "daily", @terms.daily, planning)) }
-      if lunch < @terms.lunch { owed.push(@owed(date, "lunch", @terms.lunch, lunch)) }
+      if is_lunch_due and lunch < @terms.lunch {
+        owed.push(@owed(date, "lunch", @terms.lunch, lunch))
+      }
+
       for run in teaching_runs(drawing, @terms.rest) {
         if run > @terms.run { owed.push(@owed(date, "run", @terms.run, run)) }
       }
