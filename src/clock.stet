@@ -23,6 +23,18 @@ pub fn Span.shared_with(self, other: Span) -> Span? {
   Span.between(max(@start, other.start), min(@end, other.end))
 }
 
+// Returns the parts of this span that are before and after the other.
+pub fn Span.without(self, other: Span) -> List<Span> {
+  claim every minute: Int {
+    result.any(part => part.covers(minute)) == (@covers(minute) and not other.covers(minute))
+  }
+
+  var parts = List<Span>()
+  if Span.between(@start, min(@end, other.start)) is some(before) { parts.push(before) }
+  if Span.between(max(@start, other.end), @end) is some(after) { parts.push(after) }
+  parts
+}
+
 pub Span is Shown {
   fn text(self) -> Text { "{time_text(@start)}-{time_text(@end)}" }
 }

@@ -165,30 +165,37 @@ fn break_for_lunch(edit commitments: List<Commitment>) {
     }
   }
 
-  for lunch in commitments.filter(commitment => commitment.task.activity is :lunch) {
-    invariant every activity: Activity {
-      every minute: Int {
-        accounts_for(commitments, activity, minute, is_due(activity, minute, old commitments))
-      }
-    }
-
-    while commitments.find_where(commitment => commitment.is_class_around(lunch)) is some(at) {
-      invariant every activity: Activity {
-        every minute: Int {
-          accounts_for(commitments, activity, minute, is_due(activity, minute, old commitments))
-        }
-      }
-
-      class = commitments.remove(at)
-      for (start, end) in [(class.span.start, lunch.span.start), (lunch.span.end, class.span.end)] {
-        if Span.between(start, end) is some(span) { commitments.push(Commitment { ..class, span }) }
-      }
-    }
+  if commitments.any(class => commitments.any(lunch => class.is_class_around(lunch))) {
+    commitments = commitments.flat_map(commitment => commitment.parts_among(commitments))
   }
+}
+
+// Returns what's left of a commitment once it has stopped for any lunches.
+fn Commitment.parts_among(self, others: [Commitment]) -> List<Commitment> {
+  claim every part in result { part.task.activity == @task.activity }
+  claim every minute: Int {
+    result.any(part => part.span.covers(minute))
+      == (@span.covers(minute)
+        and not others.any(lunch => @is_class_around(lunch) and lunch.span.covers(minute)))
+  }
+
+  var parts: List<Span> = [@span]
+  for at, lunch in others {
+    invariant every minute: Int {
+      parts.any(part => part.covers(minute))
+        == (@span.covers(minute)
+          and not others[..at].any(done => @is_class_around(done) and done.span.covers(minute)))
+    }
+
+    if @is_class_around(lunch) { parts = parts.flat_map(part => part.without(lunch.span)) }
+  }
+
+  parts.map(span => Commitment { ..self, span })
 }
 
 fn Commitment.is_class_around(self, lunch: Commitment) -> Bool {
   @task.activity is :class
+    and lunch.task.activity is :lunch
     and @task.building == lunch.task.building
     and @span != lunch.span
     and @span.shared_with(lunch.span) == lunch.span

@@ -93,6 +93,15 @@ test "a class stops for a lunch that's inside its period" {
   expect planning("lunch North L", "4=11:00-12:30 L=11:00-11:30") == "11:30-12:30"
 }
 
+test "a class stops for each of the lunches inside it" {
+  bells = "4=11:00-12:00 L1=11:30-11:45 L2=11:45-12:00"
+  expect day_of("class North 4, lunch North L1, lunch North L2", bells).timeline.unbroken_lunch()
+    == 30
+  expect day_of("class North 4, lunch North 11:10-11:30, lunch North 11:20-11:40", bells).timeline
+      .unbroken_lunch()
+    == 30
+}
+
 test "a class in place of lunch, or in another building, doesn't stop for it" {
   expect day_of("class North L, lunch North L").timeline.unbroken_lunch() == 0
   expect day_of("class North 4, lunch South L", "4=11:00-12:30").timeline.unbroken_lunch() == 0
