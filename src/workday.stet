@@ -147,10 +147,12 @@ pub fn Workday.events(self) -> Text {
 // Leaves out the periods that clash with the teacher's own, as those of another lunch wave do,
 // since they would cover this teacher's passing time.
 fn own_periods(periods: [Period], building: Str, commitments: [Commitment]) -> List<Period> {
+  // A commitment's own span won't do here, since a class may have been split around lunch.
   assigned = commitments.filter_map(commitment => {
     task = commitment.task
-    sets_wave = not commitment.is_extra and task.activity != :duty and task.slot is :period(_)
-    if sets_wave and task.building == building { commitment.span } else { none }
+    if commitment.is_extra or task.activity is :duty or task.building != building { return none }
+    :period(name) = task.slot else return none
+    periods.first_where(period => period.name == name)?.span
   })
 
   periods.filter(period => {

@@ -102,6 +102,11 @@ test "a class stops for each of the lunches inside it" {
     == 30
 }
 
+test "a class that stops for lunch is still within the day's bells" {
+  day = day_of("class North 2, lunch North 9:30-10:00", "1=8:00-8:50 2=8:55-10:25")
+  expect day.timeline.minutes_at_work() == 145
+}
+
 test "a class in place of lunch, or in another building, doesn't stop for it" {
   expect day_of("class North L, lunch North L").timeline.unbroken_lunch() == 0
   expect day_of("class North 4, lunch South L", "4=11:00-12:30").timeline.unbroken_lunch() == 0
