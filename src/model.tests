@@ -6,31 +6,42 @@ import ./district { District, Period, SchoolDay }
 import ./grievance
 import ./roster { Activity, Assignment, Roster, Task, Weekday }
 import ./samples { january }
+import ./workday
 
 // The lengths are tiny, so that they often tie with the contract's limits.
 type Length = Int where 1 <= it <= 8
 type Gap = Int where 0 <= it <= 3
 type Time = Int where 0 <= it <= 50
 type DaysToFile = Int where 0 <= it <= 9
-const day_length = 110  // Room for the bells, and for a trip after each commitment.
+type TravelTime = Int where 0 <= it <= 8
+const day_length = 180  // Room for the bells, and for a trip after each commitment.
 
 type Site = north | south
-type Plan = class | duty | lunch
+type Plan = class | cover | duty | lunch | planning
 type Rotation = a | b
 type DayIndex = Int where 0 <= it <= 8  // Day 0 is Monday, January 4.
 
 // The days on which a lesson is held.
 type When = daily | on(Rotation) | except_on(Weekday) | from(DayIndex) | until(DayIndex)
 
+// Periods 0 to 4 follow each other. On some days, 5 and 6 are a second wave that has the lengths of
+// 3 and 4 in the other order, and 7 is a block that surrounds 3 and 4, or just 3 on a half day.
+const period_count = 8
+type PeriodIndex = Int where 0 <= it < period_count
+type Slot = period(PeriodIndex) | clock(Time, Length)
+
 data Bell { gap_before: Gap, length: Length }
-data Lesson { plan: Plan, site: Site, when: When }
-data Extra { site: Site, start: Time, length: Length, is_cover: Bool }
+data Lesson { plan: Plan, site: Site, slot: Slot, when: When }
+type Lessons = List<Lesson> where it.size <= 7
+data Extra { site: Site, slot: Slot, is_cover: Bool }
 
 data Day {
   bells: [Bell; 5],
   south_delay: Gap,
   has_assembly: Bool,
-  is_half: Bool,  // A half day drops its last two periods.
+  has_second_wave: Bool,
+  has_block: Bool,
+  is_half: Bool,  // A half day drops period 4, and the second wave.
   closed: Site?,
   rotation: Rotation,
   extra: Extra?,
@@ -68,21 +79,47 @@ data Owed {
   may_be_later: Bool,
 }
 
-// `lessons` has what the teacher is assigned in each period.
-data World { days: [Day?; 9], lessons: [Lesson?; 5], travel: Length, terms: Terms }
+// `travel` has the time from each site to the other.
+data World { days: [Day?; 9], lessons: Lessons, travel: [TravelTime; 2], terms: Terms }
+
+data Times { start: Int, end: Int }
+
+fn Times.has(self, minute: Int) -> Bool { @start <= minute < @end }
+
+fn Times.meets(self, other: Times) -> Bool { max(@start, other.start) < min(@end, other.end) }
+
+fn Times.surrounds(self, other: Times) -> Bool { @start <= other.start and other.end <= @end }
 
 // Returns none if the day doesn't hold that period.
-fn Day.period(self, at: Int, site: Site) -> (Int, Int)? {
-  if @is_half and at >= 3 { return none }
+fn Day.period(self, at: Int, site: Site) -> Times? {
   delay = if site is :south { @south_delay } else { 0 }
-  end = delay + @bells[..at + 1].sum(bell => bell.gap_before + bell.length)
-  (end - @bells[at].length, end)
+  ends =
+    List.filled_by(5, last => delay + @bells[..last + 1].sum(bell => bell.gap_before + bell.length))
+  block = Times { start: ends[3] - @bells[3].length, end: ends[4] }
+  match at {
+    4..=6 if @is_half => none
+    0..=4 => Times { start: ends[at] - @bells[at].length, end: ends[at] }
+    5 if @has_second_wave => Times { ..block, end: block.start + @bells[4].length }
+    6 if @has_second_wave => Times { ..block, start: block.end - @bells[3].length }
+    7 if @has_block => block
+    else => none
+  }
+}
+
+fn Day.times(self, slot: Slot, site: Site) -> Times? {
+  match slot {
+    :period(at) => @period(at, site)
+    :clock(start, length) => Times { start, end: start + length }
+  }
 }
 
 fn Day.is_assembly(self, at: Int) -> Bool { @has_assembly and at == 2 }
 
+// Planning has to name a period.
+fn Lesson.is_refused(self) -> Bool { @plan is :planning and @slot is :clock(_, _) }
+
 fn Lesson.is_held(self, index: Int, day: Day) -> Bool {
-  day.closed != @site and match @when {
+  day.closed != @site and not @is_refused() and match @when {
     :daily => true
     :on(rotation) => day.rotation == rotation
     :except_on(weekday) => index % 7 + 1 != weekday
@@ -94,13 +131,14 @@ fn Lesson.is_held(self, index: Int, day: Day) -> Bool {
 // Returns none if it isn't a workday.
 fn World.workplace(self, index: Int) -> Site? {
   day = try @days[index]
-  @lessons.filter_map(lesson => lesson).first_where(lesson => lesson.is_held(index, day))?.site
+  @lessons.first_where(lesson => lesson.is_held(index, day))?.site
 }
 
-// The library refuses a duty in a closed building, or on a day off.
+// The library refuses a duty in a closed building, on a day off, or in a period that isn't held.
 fn World.extra(self, index: Int) -> Extra? {
   day = try @days[index]
   extra = try day.extra
+  if day.times(extra.slot, extra.site) is none { return none }
   if day.closed == extra.site or @workplace(index) is none { none } else { extra }
 }
 
@@ -143,7 +181,7 @@ fn World.district(self) -> District {
   var district = District()
   for site in Site.all {
     // No day rings these bells. They make each name known, even if every day is a half day.
-    for at in 0..@lessons.size {
+    for at in 0..period_count {
       district.add_period(site.name, "unused", Period {
         name: "{at}",
         span: Span { start: 0, end: 1 },
@@ -153,8 +191,8 @@ fn World.district(self) -> District {
     for index, school_day in @days {
       day = school_day else continue
       if day.closed == site { continue }
-      for at in 0..@lessons.size {
-        (start, end) = day.period(at, site) else continue
+      for at in 0..period_count {
+        Times { start, end } = day.period(at, site) else continue
         district.add_period(site.name, "{index}", Period {
           name: "{at}",
           span: Span { start, end },
@@ -169,13 +207,24 @@ fn World.district(self) -> District {
     }
   }
 
-  district.add_route("north", "south", @travel)
+  district.add_route("north", "south", @travel[0])
+  if @travel[1] != @travel[0] { district.add_route("south", "north", @travel[1]) }
   district
 }
 
-fn Lesson.assignment(self, at: Int) -> Assignment {
-  activity = Activity.from_name(@plan.name) else panic("each plan is an activity")
-  task = Task { building: @site.name, slot: :period("{at}"), activity }
+fn task_at(site: Site, slot: Slot, activity: Activity) -> Task {
+  Task {
+    building: site.name,
+    slot: match slot {
+      :period(at) => :period("{at}")
+      :clock(start, length) => :clock(Span { start, end: start + length })
+    },
+    activity,
+  }
+}
+
+fn Lesson.assignment(self) -> Assignment {
+  task = task_at(@site, @slot, Activity.from_name(@plan.name) else panic("a plan is an activity"))
   weekdays: List<Weekday> = [1, 2, 3, 4, 5, 6, 7]
   match @when {
     :daily => Assignment { task }
@@ -193,25 +242,18 @@ fn World.roster(self) -> Roster {
   var roster = Roster(@district())
 
   // This ended before the first day. It puts the teacher on the roster, even with no lessons.
-  last_term = Task { building: "north", slot: :period("0"), activity: :class }
+  last_term = task_at(:north, :period(0), :class)
   roster.assign("Ann", Assignment { task: last_term, last_day: january(3) })
 
-  for at, assigned in @lessons {
-    lesson = assigned else continue
-
+  for lesson in @lessons.filter(lesson => not lesson.is_refused()) {
     // The library refuses a rotation that no day has, and the model never holds such a lesson.
-    roster.assign("Ann", lesson.assignment(at)) catch :unknown_rotation(_, _) {}
+    roster.assign("Ann", lesson.assignment()) catch :unknown_rotation(_, _) {}
   }
 
   for index in 0..@days.size {
-    extra = @extra(index) else continue
-    span = Span { start: extra.start, end: extra.start + extra.length }
-    activity: Activity = if extra.is_cover { :cover } else { :duty }
-    roster.add_duty("Ann", january(4 + index), Task {
-      building: extra.site.name,
-      slot: :clock(span),
-      activity,
-    })
+    Extra { site, slot, is_cover } = @extra(index) else continue
+    task = task_at(site, slot, if is_cover { :cover } else { :duty })
+    roster.add_duty("Ann", january(4 + index), task)
   }
 
   roster
@@ -240,63 +282,101 @@ fn World.found(self) -> List<Owed> {
   })
 }
 
-data Item { start: Int, end: Int, plan: Plan, site: Site }
+data Item { times: Times, plan: Plan, site: Site }
 
+fn Item.is_work(self) -> Bool { @plan is :class | :cover | :duty }
+
+// Lists what the teacher has to do on a day, in order.
 fn World.items(self, index: Int, day: Day) -> List<Item> {
+  assigned = @lessons.filter(lesson => lesson.is_held(index, day)).filter_map(lesson => {
+    Item { times: try day.times(lesson.slot, lesson.site), plan: lesson.plan, site: lesson.site }
+  })
+
   var items = List<Item>()
-  for at, assigned in @lessons {
-    lesson = assigned else continue
-    (start, end) = day.period(at, lesson.site) else continue
-    if lesson.is_held(index, day) {
-      items.push(Item { start, end, plan: lesson.plan, site: lesson.site })
+  for item in assigned {
+    breaks = assigned.filter(lunch => {
+      item.plan is :class
+        and lunch.plan is :lunch
+        and lunch.site == item.site
+        and item.times.surrounds(lunch.times)
+        and item.times != lunch.times
+    })
+
+    var start = item.times.start
+    for end in item.times.start..=item.times.end {
+      if end < item.times.end and not breaks.any(lunch => lunch.times.has(end)) { continue }
+      if start < end { items.push(Item { ..item, times: Times { start, end } }) }
+      start = end + 1
     }
   }
 
-  if @extra(index) is some(Extra { site, start, length, is_cover }) {
-    items.push(Item {
-      start,
-      end: start + length,
-      plan: if is_cover { :class } else { :duty },
-      site,
-    })
+  if @extra(index) is some(Extra { site, slot, is_cover })
+      and day.times(slot, site) is some(times) {
+    items.push(Item { times, plan: if is_cover { :cover } else { :duty }, site })
   }
 
-  items.sorted_by(item => (item.start, item.end))
+  items.sorted_by(item => (item.times.start, item.times.end))
 }
 
-// Returns none while the teacher is on the road.
-fn World.site_at(self, minute: Int, items: [Item]) -> Site? {
+// Says where the teacher is at each minute, with none for the road.
+fn World.places(self, items: [Item], workplace: Site) -> List<Site?> {
   stops = items.filter(item => {
-    item.plan != :lunch
+    item.is_work()
       or not items.any(
-        work => work.plan != :lunch
-          and work.site != item.site
-          and work.start <= item.start < work.end
+        work => work.is_work() and work.site != item.site and work.times.has(item.times.start)
       )
   })
 
-  var now = 0, first_here = 0, worked = List<Item>()
+  var places = List<Site?>(), here = stops.first()?.site else workplace, worked = List<Item>()
+  var arrived = 0  // The stop that the teacher last traveled to.
   for at, next in stops {
-    here = stops[first_here].site
     if next.site == here or worked.has(next) { continue }
-    while stops[..at].any(stop => stop.plan != :lunch and now < stop.end)
-        or (stops[first_here..at].any(stop => now < stop.end) and now + @travel < next.start)
-        or worked.any(work => now < work.end) {
+    travel = @travel[Int(here)]
+    loop {
+      now = places.size
+      unfinished = stops[..at].filter(stop => now < stop.times.end)
+      is_hurried = next.plan != :planning and now + travel >= next.times.start
+      must_stay = unfinished.any(stop => stop.is_work()) or worked.any(work => now < work.times.end)
+      may_stay = not is_hurried and stops[arrived..at].any(stop => now < stop.times.end)
+      if not (must_stay or may_stay) { break }
+
       worked.append(
-        stops.filter(
-          stop => stop.plan != :lunch and stop.site == here and stop.start <= now < stop.end
-        )
+        stops.filter(stop => stop.is_work() and stop.site == here and stop.times.has(now))
       )
-      now += 1
+      places.push(here)
     }
 
-    if minute < now { break }
-    now += @travel
-    if minute < now { return none }
-    first_here = at
+    places.grow_by(travel, none)
+    here = next.site
+    arrived = at
   }
 
-  stops[first_here].site
+  places.grow_to(day_length, here)
+  places
+}
+
+data Bells { times: Times, is_assembly: Bool }
+
+// Lists the periods at a site that don't belong to another lunch wave.
+fn World.own_bells(self, index: Int, day: Day, site: Site) -> List<Bells> {
+  own = @lessons.filter_map(lesson => {
+    sets_wave = lesson.plan != :duty and lesson.slot is :period(_) and lesson.site == site
+    if sets_wave and lesson.is_held(index, day) { day.times(lesson.slot, site) } else { none }
+  })
+
+  var fitting = List<Times>(), all = List<Bells>()
+  for at in 0..period_count {
+    times = day.period(at, site) else continue
+    all.push(Bells { times, is_assembly: day.is_assembly(at) })
+    if own.has(times) or not own.any(mine => mine.meets(times)) { fitting.push(times) }
+  }
+
+  all.filter(bells => {
+    met = fitting.filter(times => times.meets(bells.times))
+    bells.is_assembly
+      or fitting.has(bells.times)
+      or (met.size == 1 and bells.times.surrounds(met[0]))
+  })
 }
 
 // Draws a workday with a letter for each minute: T for teaching, L for lunch, F for free, - for
@@ -305,45 +385,41 @@ fn World.drawing(self, index: Int) -> Text? {
   workplace = try @workplace(index)
   day = try @days[index]
   items = @items(index, day)
+  bells_by_site = Site.all.map(site => @own_bells(index, day, site))
   var drawing = ""
-  for minute in 0..day_length {
-    doing = items.filter(item => item.start <= minute < item.end).map(item => item.plan)
-    site = if items.is_empty() { some(workplace) } else { @site_at(minute, items) }
-    bell: Bells = if site is some(here) { day.bells_at(minute, here) } else { :outside }
-    is_busy = doing.has(:duty) or site is none or bell is :assembly
-    drawing.add(letter(doing.has(:class), is_busy, doing.has(:lunch), bell))
+  for minute, place in @places(items, workplace) {
+    doing = items.filter(item => item.times.has(minute)).map(item => item.plan)
+    bells: [Bells] = if place is some(site) { bells_by_site[Int(site)] } else { [] }
+    drawing.add(
+      letter(
+        is_teaching: doing.has(:class) or doing.has(:cover),
+        is_busy: doing.has(:duty)
+          or place is none
+          or bells.any(bell => bell.is_assembly and bell.times.has(minute)),
+        is_lunch: doing.has(:lunch),
+        is_in_period: bells.any(bell => bell.times.has(minute)),
+        is_in_day: bells.any(bell => bell.times.start <= minute)
+          and bells.any(bell => minute < bell.times.end),
+      )
+    )
   }
 
   drawing
 }
 
-type Bells = assembly | period | passing | outside
-
-fn Day.bells_at(self, minute: Int, site: Site) -> Bells {
-  var has_begun = false
-  for at in 0..5 {
-    (start, end) = @period(at, site) else continue
-    if minute < start {
-      return if has_begun { :passing } else { :outside }
-    }
-
-    if minute < end {
-      return if @is_assembly(at) { :assembly } else { :period }
-    }
-
-    has_begun = true
-  }
-
-  :outside
-}
-
-table letter(is_teaching: Bool, is_busy: Bool, is_lunch: Bool, bells: Bells) -> Str {
-  true | _    | _    | _        => "T"
-  _    | true | _    | _        => "-"
-  _    | _    | true | _        => "L"
-  _    | _    | _    | :period  => "F"
-  _    | _    | _    | :outside => " "
-  _    | _    | _    | _        => "-"
+table letter(
+  is_teaching: Bool,
+  is_busy: Bool,
+  is_lunch: Bool,
+  is_in_period: Bool,
+  is_in_day: Bool,
+) -> Str {
+  true | _    | _    | _    | _    => "T"
+  _    | true | _    | _    | _    => "-"
+  _    | _    | true | _    | _    => "L"
+  _    | _    | _    | true | _    => "F"
+  _    | _    | _    | _    | true => "-"
+  _    | _    | _    | _    | _    => " "
 }
 
 fn stretches_of(drawing: Str, wanted: u8) -> List<Int> {
@@ -429,4 +505,26 @@ fn World.expected(self) -> List<Owed> {
 
 test "the library finds what the model does" (world: World) {
   expect world.found() == world.expected()
+}
+
+// A wrong minute only changes a grievance when it's near one of the contract's limits.
+test "the library rebuilds each day as the model draws it" (world: World) {
+  roster = world.roster()
+  for index in 0..world.days.size {
+    drawn = workday.rebuild(roster, "Ann", january(4 + index)).map(day => {
+      day.timeline.minutes[..day_length]
+        .map(
+          use => letter(
+            is_teaching: use is :teaching,
+            is_busy: use is :duty | :travel,
+            is_lunch: use is :lunch,
+            is_in_period: use is :free,
+            is_in_day: use is :passing,
+          )
+        )
+        .join("")
+    })
+
+    expect drawn == world.drawing(index)
+  }
 }
