@@ -47,6 +47,10 @@ test "a teacher finishes work that began after they were due elsewhere, and does
   expect trips("{tasks}, duty North 12:20-12:22") == "12:25-12:40 South"
 }
 
+test "a teacher who is booked in two buildings at once doesn't walk out of a class" {
+  expect trips("duty North 8:30-9:00, class South 8:50-8:55, class North 2") == "09:45-10:00 South"
+}
+
 test "nobody travels to a planning period that they spend covering somewhere else" {
   expect trips("class South 1, planning North 2, cover South 2, class South 3") == ""
   expect trips("planning North 1, cover South 1") == ""

@@ -37,6 +37,10 @@ test "an assembly isn't planning, though nobody is assigned to it" {
   expect planning("class North 1", "1=8:00-8:50 Rally=8:55-9:45 2=9:30-10:15") == "09:45-10:15"
 }
 
+test "an assembly that overlaps a teacher's class isn't taken for another lunch wave" {
+  expect planning("class North 1", "1=8:00-8:50 Rally=8:30-9:15 2=8:55-9:45") == "09:15-09:45"
+}
+
 test "travel isn't planning, and afterward the other building's bells count" {
   tasks = "class North 1, class South 4, lunch South L, class South 5"
   expect planning(tasks) == "09:05-09:45 09:50-10:40"
