@@ -90,6 +90,12 @@ pub fn rebuild(roster: Roster, teacher: Str, date: Date) -> Workday? {
         == Itinerary { stays: day.visits.map(visit => visit.stay), trips: day.trips }
   }
 
+  claim if succeeds and result is some(day) {
+    every visit in day.visits {
+      follows(visit.periods, roster.district.periods(visit.stay.building, date))
+    }
+  }
+
   workplace = try roster.workplace(teacher, date)
   commitments = roster.commitments(teacher, date)
   Itinerary { stays, trips } = Itinerary(commitments, workplace, roster.district)
@@ -101,6 +107,11 @@ pub fn rebuild(roster: Roster, teacher: Str, date: Date) -> Workday? {
 
   timeline = lay_out(visits, trips, commitments)
   Workday { date, visits, trips, commitments, timeline }
+}
+
+// Whether a teacher's periods are all among the day's bells, and leave out no assembly.
+pub spec fn follows(own: [Period], bells: [Period]) -> Bool {
+  own.all(period => bells.has(period)) and bells.all(bell => own.has(bell) or not bell.is_all_staff)
 }
 
 // Rebuilds those of the dates that are the teacher's workdays.
@@ -147,6 +158,8 @@ pub fn Workday.events(self) -> Text {
 // Leaves out the periods that clash with the teacher's own, as those of another lunch wave do,
 // since they would cover this teacher's passing time.
 fn own_periods(periods: [Period], building: Str, commitments: [Commitment]) -> List<Period> {
+  claim follows(result, periods)
+
   // A commitment's own span won't do here, since a class may have been split around lunch.
   assigned = commitments.filter_map(commitment => {
     task = commitment.task
