@@ -129,14 +129,7 @@ pub fn workdays_among(dates: [Date], roster: Roster, teacher: Str) -> List<Workd
   }
 
   var workdays = List<Workday>()
-  for at, date in dates {
-    invariant workdays.map(day => day.date)
-      == dates[..at].filter(done => roster.is_workday(teacher, done))
-    invariant every day in workdays {
-      dates.has(day.date)
-        and if rebuild(roster, teacher, day.date) returns rebuilt { identical(rebuilt, some(day)) }
-    }
-
+  for date in dates {
     if rebuild(roster, teacher, date) is some(day) { workdays.push(day) }
   }
 

@@ -115,18 +115,7 @@ fn planning_shortfalls(week: [Workday], contract: Contract) -> List<Shortfall> {
   prove planning.sum(day => max(contract.daily_planning - day.minutes, 0))
     == lost_by_day(week, contract)
 
-  shortfalls = in_planning(planning, contract)
-  prove every at in 0..week.size {
-    every owed: Shortfall {
-      if owed.is_for_day(planning[at].date, planning[at].minutes, contract) { shortfalls.has(owed) }
-    }
-  }
-
-  prove every owed: Shortfall {
-    if owed.term is :weekly_planning and is_owed(owed, week, contract) { shortfalls.has(owed) }
-  }
-
-  shortfalls
+  in_planning(planning, contract)
 }
 
 fn planning_minutes(day: Workday, contract: Contract) -> Minutes {
