@@ -5,6 +5,7 @@ SPEC.md is a brief, so these were decided without the owner. Each changes what i
 - Does passing time split two free periods in a row? Here it does, so each has to reach the minimum length by itself.
 - Is an interrupted lunch paid in full? Here only the minutes by which its longest unbroken part falls short are paid.
 - Does a duty or a trip end a teaching run? Here any long enough gap in teaching does.
+- Should a teacher who is booked in two buildings at once be refused? Here they finish the work that they're at and then travel, even to something that's over by the time they arrive, so the trip can cost planning or lunch.
 - Can one cover be paid both as lost planning (or lunch) and as an overlong run? Here it can, since SPEC.md only rules out paying a daily and a weekly claim for the same minute.
 - Whose school days count toward a filing deadline? Here, any day on which some building is open, which gives the earlier date.
 - Do part-time teachers have their own minimums, and do absences matter? Here one contract covers everyone in a folder, every unassigned period of a workday is free, and nobody is absent.
@@ -13,7 +14,7 @@ SPEC.md is a brief, so these were decided without the owner. Each changes what i
 1. Passing time, travel, lunch and work never count as my planning time.
 2. A scrap below the minimum length never counts as planning, and every free stretch that is long enough does.
 3. The same lost minute is never paid under both a daily and a weekly claim, and no lost minute goes unpaid.
-4. A short week reduces my weekly minimum only as the contract says.
+4. A short week reduces my weekly minimum only as the contract says, and never raises it.
 5. A cut lunch or an overlong teaching run is always found.
 6. I am paid the contract's rate for each minute, to the nearest cent.
 7. The last day to file is a school day, and is never later than the contract allows.
@@ -23,7 +24,7 @@ SPEC.md is a brief, so these were decided without the owner. Each changes what i
 - Time before the first bell or after the last is never planning.
 - Where things overlap, teaching takes the minute first, then a duty or an assembly, then travel, then lunch. Free time is never turned into lunch.
 - A teacher travels as soon as they're done in a building. They leave lunch or assigned planning early if they'd otherwise be late for work or lunch, but never leave work early, even if it began after they were due elsewhere. Passing time serves as travel time.
-- Nobody travels to a lunch or a planning period that begins while they're working in another building. Getting to the day's first building isn't travel.
+- Nobody travels to a lunch or a planning period that begins while they're working in another building. Nobody travels back for work that they stayed to finish. Getting to the day's first building isn't travel.
 - A period that overlaps a teacher's assigned class, cover, lunch or planning period belongs to another lunch wave, and isn't free, unless it only surrounds that one period.
 - A class stops for each assigned lunch that lies inside it, in the same building, unless that lunch is the whole class.
 - Covering is teaching. Gaps that are too short to be a break count toward a run's length.

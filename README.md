@@ -45,7 +45,7 @@ A folder of six CSV files, each with its column names in the first row. duties.c
 | hourly_rate | Pay for lost time | Required |
 | filing_window | Such as `10 school days` or `30 calendar days` | Required |
 | daily_planning, weekly_planning, lunch | Minutes promised | None are promised |
-| short_weeks | `unreduced`, `prorated`, or the minimum for each number of workdays, as in `4=200 3=150` | unreduced |
+| short_weeks | `unreduced`, `prorated`, or the minimum for each number of workdays, as in `4=200 3=150`, none above weekly_planning | unreduced |
 | full_week | Workdays in a full week | 5 |
 | shortest_day_with_lunch | Minutes at work from which lunch is due | It's always due |
 | longest_run | Most minutes of teaching in a row | No limit |
@@ -90,15 +90,25 @@ fn main() {
 }
 ```
 
-## What's proved, and what isn't
-Proved, for every call that returns:
-- A minute is free exactly when it's in one of the teacher's bell periods, in the building where they are, and no trip, assembly, lunch or work takes it. Working out which assignments fall on a day, when the trips are, and which lunch wave is theirs is only tested.
-- Only free stretches of the minimum length count as planning, every such stretch does, and no minute counts twice.
-- A week's planning claims together pay for the larger of its daily shortfalls' total and its weekly shortfall, and never for both. Adding up each day's stretches, and gathering days into weeks, are only tested.
-- The weekly minimum changes only in a short week, and only by the contract's rule. Counting the workdays is only tested.
-- When lunch is due, its claim is for exactly what the longest unbroken part lacks. Measuring whether the day is long enough for that is only tested.
-- All teaching is in a run, only a whole break ends one, and the claims are for exactly the minutes over the limit.
-- Pay is the rate times the minutes, to the nearest cent. Choosing each claim's rate, and the totals, are only tested.
-- A deadline is the last day in the calendar that's within the filing window. Choosing the day that it's counted from is only tested.
+A `Contract` can't list a short week that has a full week's days or more than its minutes, or set `longest_run` without `shortest_break`. Building one that does panics, so check a list from outside with `ShortWeeks.fits` first.
 
-Reading the files, filtering and printing are only tested. Tests also compare the library's grievances with a separate minute-by-minute model on generated weeks, and run the built command on a year for 1,000 teachers, which takes a few seconds. Ranges, names and overflow are checked at run time.
+## What's proved, and what isn't
+The proofs cover every call that returns an answer. That good input gets an answer is only tested.
+
+| Proved | Where the proof stops, and there are only tests |
+|-|-|
+| Each assignment that applies on a day, and each extra duty, is in the rebuilt day and is never counted as free, unless it's planning. A class gives way only to lunch. | Which days an assignment applies on, looking up its period's times, and which lunches a class stops for. |
+| A teacher is in one place at a time. Each trip takes its route's time, unless midnight cuts it off. A teacher who has spent a minute at a class, cover or duty stays until it ends. | Whether and when they travel otherwise, including that they join work that they arrive late for, and looking up the route. |
+| Each minute is teaching if a class or a cover takes it, or else a duty if a duty or an assembly does, or else travel, or else lunch. What's left is free exactly when it's in one of the teacher's periods in the building where they are. Those periods are among that day's bells, and include every assembly. | Looking up the day's bells, and which lunch wave's periods are the teacher's. |
+| Only free stretches of the minimum length count as planning, every such stretch does, and no minute counts twice. | |
+| Every workday with too little planning has a claim on its own date, for what it lacks. So does every lunch that's due and whose longest unbroken part is too short, and every run over the limit. All teaching is in a run, and only a whole break ends one. | |
+| Every Monday-to-Sunday week with too little planning has a claim on its last workday. With the daily claims, it pays for the larger of the two shortfalls and never for both. Nothing else is listed, and nothing is paid twice under one kind of claim. | The order of the list, and the circumstances that are written beside each claim. |
+| The weekly minimum changes only in a short week, only by the contract's rule, and never goes up. | |
+| Pay is the minutes times the rate for that kind of claim, to the nearest cent, and a total is the sum of its pay. | Which grievances the command adds up. |
+| A deadline is the last day in the calendar that's within the filing window, counted from the grievance's own date. It's marked exactly when the window outlasts the calendar, and is never called missed on a school day that's within the window. | That the calendar has just the days on which some building is open, and that a deadline which has gone by is called missed. |
+
+Reading the files, filtering and printing are only tested.
+
+Tests also compare every rebuilt minute and every grievance, with its pay and its deadline, against a separate model. Its generated weeks have two buildings, lunch waves, rotations, half days, closures, assigned planning, each rule for short weeks and both kinds of filing window. A script runs the built command on a year for 1,000 teachers, which takes a few seconds.
+
+Ranges, names, overflow and a `Contract`'s own rules are checked at run time.
