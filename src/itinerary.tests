@@ -56,6 +56,25 @@ test "nobody travels to a planning period that they spend covering somewhere els
   expect trips("planning North 1, cover South 1") == ""
 }
 
+test "nobody travels to lunch or planning that they'd have to leave before it began" {
+  expect trips("class South 1, planning North 3, cover South 10:00-10:50") == ""
+  expect trips("class South 1, lunch North L, duty South 11:55-12:10") == ""
+  expect trips("class South 1, planning North L, lunch South 11:50-12:20") == ""
+  expect trips("planning North 1, cover South 8:10-9:00") == ""
+  expect trips("class South 1, planning North 3, cover South 10:06-10:50")
+    == "08:50-09:05 North, 09:51-10:06 South"
+}
+
+test "nobody misses work to travel to lunch or planning" {
+  expect trips("class North 1, planning South 2, duty North 9:00-9:05, class South 3")
+    == "09:05-09:20 South"
+}
+
+test "nobody travels to a lunch that would be over when they arrived" {
+  expect trips("class North 4, lunch South 11:35-11:50") == ""
+  expect trips("class North 4, lunch South 11:35-11:51") == "11:35-11:50 South"
+}
+
 test "a missing travel time isn't taken to be zero" {
   expect trips("class North 1, class West 3") fails :no_route("North", "West")
 }
