@@ -81,16 +81,69 @@ test "a missing travel time isn't taken to be zero" {
 
 type Site = north | south
 
+fn commitment_at(site: Site, span: Span, activity: Activity) -> Commitment {
+  building = if site is :north { "North" } else { "South" }
+  Commitment { task: Task { building, slot: :clock(span), activity }, span, is_extra: false }
+}
+
 test "a teacher is in one place at a time" (tasks: List<(Site, Span, Activity)>) {
-  commitments = tasks.sorted_by(task => task.1.start).map(((site, span, activity)) => {
-    building = if site is :north { "North" } else { "South" }
-    Commitment { task: Task { building, slot: :clock(span), activity }, span, is_extra: false }
-  })
+  commitments = tasks
+    .sorted_by(task => task.1.start)
+    .map(((site, span, activity)) => commitment_at(site, span, activity))
 
   itinerary = Itinerary(commitments, "North", sample_district())
   spans = itinerary.stays.map(stay => stay.span) + itinerary.trips.map(trip => trip.span)
   for minute in 0..minutes_per_day { expect spans.count(span => span.covers(minute)) == 1 }
   for trip in itinerary.trips {
     expect trip.span.length() == 15 or trip.span.end == minutes_per_day
+  }
+}
+
+// Times come in steps of five minutes, so that they often tie with the 15 that a trip takes.
+type Steps = Int where 0 <= it <= 8
+type StartStep = Int where 0 <= it <= 24
+data Job { site: Site, wait: Steps, length: Steps }
+data Rest { site: Site, start: StartStep, length: Steps, is_lunch: Bool }
+type Jobs = List<Job> where it.size <= 4
+
+// The jobs leave time to travel between them. Lunch and planning fall anywhere.
+fn workable_day(jobs: [Job], rests: [Rest]) -> List<Commitment> {
+  var day = List<Commitment>(), time = 480
+  for at, job in jobs {
+    start = time + 5 * job.wait + if at > 0 and jobs[at - 1].site != job.site { 15 } else { 0 }
+    time = start + 5 + 5 * job.length
+    day.push(commitment_at(job.site, Span { start, end: time }, :duty))
+  }
+
+  for rest in rests {
+    start = 480 + 5 * rest.start
+    span = Span { start, end: start + 5 + 5 * rest.length }
+    day.push(commitment_at(rest.site, span, if rest.is_lunch { :lunch } else { :planning }))
+  }
+
+  day.sorted_by(held => (held.span.start, held.span.end))
+}
+
+test "a teacher who can reach all of their work is there for all of it" (
+  jobs: Jobs,
+  rests: List<Rest>,
+) {
+  day = workable_day(jobs, rests)
+  stays = Itinerary(day, "North", sample_district()).stays
+  for work in day.filter(held => held.task.activity is :duty) {
+    expect stays.any(stay => {
+      stay.building == work.task.building and stay.span.shared_with(work.span) == work.span
+    })
+  }
+}
+
+test "every trip takes a teacher to something that they attend" (jobs: Jobs, rests: List<Rest>) {
+  day = workable_day(jobs, rests)
+  Itinerary { stays, trips } = Itinerary(day, "North", sample_district())
+  for trip in trips {
+    expect stays.any(stay => {
+      stay.span.start == trip.span.end
+        and day.any(held => held.task.building == trip.to and held.span.overlaps(stay.span))
+    })
   }
 }
