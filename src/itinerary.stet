@@ -34,11 +34,10 @@ pub fn Itinerary.new(commitments: [Commitment], workplace: Str, district: Distri
   }
 
   var itinerary = Itinerary {}
-  first = commitments.first_where(commitment => not is_kept_from(commitment, commitments))
-  var building: Str = first?.task.building else workplace
+  var building: Str = first_building(commitments, district) else workplace
   var arrival: Minutes = 0, work_end: Minutes = 0, done: Minutes = 0
 
-  for next in commitments {
+  for at, next in commitments {
     invariant every minute in 0..minutes_per_day {
       itinerary.places_at(minute) == if minute < arrival { 1 } else { 0 }
     }
@@ -49,11 +48,15 @@ pub fn Itinerary.new(commitments: [Commitment], workplace: Str, district: Distri
     if destination != building {
       length = district.travel_time(building, destination)
         else fail Problem.no_route(building, destination)
-      in_time = if next.task.activity is :planning {
-        done
-      } else {
-        min(done, next.span.start - length)
-      }
+
+      // Nobody hurries for planning, but work or lunch may begin there soon after it does.
+      due = commitments[at..].first_where(held => {
+        held.task.building == destination
+          and held.task.activity != :planning
+          and held.span.end > arrival
+      })
+
+      in_time = if due is some(held) { min(done, held.span.start - length) } else { done }
 
       var departure: Minutes = max(in_time, max(arrival, work_end))
 
@@ -64,6 +67,7 @@ pub fn Itinerary.new(commitments: [Commitment], workplace: Str, district: Distri
         departure = work.span.end
       }
 
+      if is_wasted(departure, length, next, commitments[at + 1..], district) { continue }
       itinerary.add_stay(building, arrival, departure)
 
       arrival = min(departure + length, minutes_per_day)  // The day ends at midnight.
@@ -81,6 +85,16 @@ pub fn Itinerary.new(commitments: [Commitment], workplace: Str, district: Distri
 
   itinerary.add_stay(building, arrival, minutes_per_day)
   itinerary
+}
+
+// Getting to the day's first building takes none of the day.
+fn first_building(commitments: [Commitment], district: District) -> Str? {
+  for at, first in commitments {
+    if is_kept_from(first, commitments) { continue }
+    if not is_wasted(0, 0, first, commitments[at + 1..], district) { return first.task.building }
+  }
+
+  none
 }
 
 fn Itinerary.add_stay(edit self, building: Str, start: Minutes, end: Minutes) {
@@ -118,5 +132,25 @@ fn is_kept_from(commitment: Commitment, others: [Commitment]) -> Bool {
     other.task.activity.is_work
       and other.span.covers(commitment.span.start)
       and other.task.building != commitment.task.building
+  })
+}
+
+// Whether a trip to lunch or planning would get the teacher none of it, because it would be over or
+// because they'd have to turn round at once for work or lunch somewhere else.
+fn is_wasted(
+  departure: Minutes,
+  length: Minutes,
+  goal: Commitment,
+  later: [Commitment],
+  district: District,
+) -> Bool {
+  if goal.task.activity.is_work { return false }
+
+  first_minute = max(departure + length, goal.span.start)
+  first_minute >= goal.span.end or later.any(due => {
+    due.task.activity != :planning
+      and due.span.end > departure
+      and district.travel_time(goal.task.building, due.task.building) is some(onward)
+      and first_minute + onward >= due.span.start
   })
 }

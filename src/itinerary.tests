@@ -1,5 +1,7 @@
 import ./roster { Activity, Task }
-import ./samples { add_bells, january, open_all, regular_bells, roster_of, sample_district }
+import ./samples {
+  add_bells, january, open_all, regular_bells, roster_of, sample_district, span_of,
+}
 
 fn trips(tasks: Str) -> Text {
   var district = sample_district()
@@ -68,6 +70,7 @@ test "nobody travels to lunch or planning that they'd have to leave before it be
 test "nobody misses work to travel to lunch or planning" {
   expect trips("class North 1, planning South 2, duty North 9:00-9:05, class South 3")
     == "09:05-09:20 South"
+  expect trips("lunch North L, planning South 5, duty South 12:20-12:30") == "12:05-12:20 South"
 }
 
 test "nobody travels to a lunch that would be over when they arrived" {
@@ -135,6 +138,18 @@ test "a teacher who can reach all of their work is there for all of it" (
       stay.building == work.task.building and stay.span.shared_with(work.span) == work.span
     })
   }
+}
+
+test "nobody hurries back for work that they've already done" {
+  day = [
+    commitment_at(:south, span_of("8:05-8:20"), :planning),
+    commitment_at(:north, span_of("8:05-8:40"), :planning),
+    commitment_at(:south, span_of("8:10-9:00"), :planning),
+    commitment_at(:south, span_of("8:15-8:20"), :duty),
+  ]
+
+  expect Itinerary(day, "North", sample_district()).trips.map(trip => "{trip.span}")
+    == ["08:20-08:35", "08:40-08:55"]
 }
 
 test "every trip takes a teacher to something that they attend" (jobs: Jobs, rests: List<Rest>) {

@@ -318,37 +318,65 @@ fn World.items(self, index: Int, day: Day) -> List<Item> {
   items.sorted_by(item => (item.times.start, item.times.end))
 }
 
+// Whether the first of the items is work, or has a minute that the teacher could spend there and
+// still be on time at the other site.
+fn World.is_worth_going(self, items: [Item], leaving: Int, arriving: Int) -> Bool {
+  goal = items[0]
+  due_back = items[1..].filter(
+    item => item.site != goal.site and item.plan != :planning and leaving < item.times.end
+  )
+  goal.is_work() or List.filled_by(day_length, minute => minute).any(minute => {
+    minute >= arriving
+      and goal.times.has(minute)
+      and due_back.all(item => minute + 1 + @travel[Int(goal.site)] <= item.times.start)
+  })
+}
+
 // Says where the teacher is at each minute, with none for the road.
 fn World.places(self, items: [Item], workplace: Site) -> List<Site?> {
-  stops = items.filter(item => {
-    item.is_work()
-      or not items.any(
-        work => work.is_work() and work.site != item.site and work.times.has(item.times.start)
-      )
+  stops = List.filled_by(items.size, at => at).filter(at => {
+    items[at].is_work() or not items.any(work => {
+      work.is_work() and work.site != items[at].site and work.times.has(items[at].times.start)
+    })
   })
 
-  var places = List<Site?>(), here = stops.first()?.site else workplace, worked = List<Item>()
-  var arrived = 0  // The stop that the teacher last traveled to.
-  for at, next in stops {
-    if next.site == here or worked.has(next) { continue }
-    travel = @travel[Int(here)]
-    loop {
-      now = places.size
-      unfinished = stops[..at].filter(stop => now < stop.times.end)
-      is_hurried = next.plan != :planning and now + travel >= next.times.start
-      must_stay = unfinished.any(stop => stop.is_work()) or worked.any(work => now < work.times.end)
-      may_stay = not is_hurried and stops[arrived..at].any(stop => now < stop.times.end)
-      if not (must_stay or may_stay) { break }
-
-      worked.append(
-        stops.filter(stop => stop.is_work() and stop.site == here and stop.times.has(now))
-      )
-      places.push(here)
+  first = stops.first_where(at => @is_worth_going(items[at..], leaving: 0, arriving: 0))
+  var places = List<Site?>(), here = first.map(at => items[at].site) else workplace
+  var worked = List<Item>(), on_site = List<Item>()  // What's begun, and what's planned here.
+  for at in stops {
+    next = items[at]
+    if worked.has(next) { continue }
+    if next.site == here {
+      on_site.push(next)
+      continue
     }
 
+    travel = @travel[Int(here)]
+    var now = places.size, begun = copy worked
+    loop {
+      is_hurried = items[at..].any(item => {
+        item.site == next.site
+          and item.plan != :planning
+          and places.size < item.times.end
+          and now + travel >= item.times.start
+      })
+
+      must_stay = (on_site + begun).any(item => item.is_work() and now < item.times.end)
+      may_stay = not is_hurried and on_site.any(item => now < item.times.end)
+      if not (must_stay or may_stay) { break }
+
+      begun.append(
+        items.filter(item => item.is_work() and item.site == here and item.times.has(now))
+      )
+      now += 1
+    }
+
+    if not @is_worth_going(items[at..], leaving: now, arriving: now + travel) { continue }
+    places.grow_to(now, here)
     places.grow_by(travel, none)
     here = next.site
-    arrived = at
+    worked = begun
+    on_site = [next]
   }
 
   places.grow_to(day_length, here)
