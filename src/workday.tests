@@ -78,16 +78,16 @@ test "there's no day to rebuild when school is closed" {
   expect rebuild(roster_of(sample_district(), all_but_2), "Ann", january(4)) is none
 }
 
-const waves = "LA=11:00-11:30 4A=11:35-12:25 4B=11:00-11:50 LB=11:55-12:25"
+const two_waves = "LA=11:00-11:30 4A=11:35-12:25 4B=11:00-11:50 LB=11:55-12:25"
 
 test "another lunch wave's period doesn't hide passing time" {
-  expect planning("lunch North LA", waves) == "11:35-12:25"
-  expect planning("lunch North LB", waves) == "11:00-11:50"
+  expect planning("lunch North LA", two_waves) == "11:35-12:25"
+  expect planning("lunch North LB", two_waves) == "11:00-11:50"
   expect planning("class North 4A", "4A=11:35-12:25 LB=12:00-12:30 5=12:30-13:20") == "12:30-13:20"
 }
 
 test "a duty in another wave leaves the rest of a free period" {
-  expect planning("lunch North LA, duty North LB", waves) == "11:35-11:55"
+  expect planning("lunch North LA, duty North LB", two_waves) == "11:35-11:55"
 }
 
 test "a class stops for a lunch that's inside its period" {
