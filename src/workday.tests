@@ -97,6 +97,23 @@ test "a class stops for a lunch that's inside its period" {
   expect planning("lunch North L", "4=11:00-12:30 L=11:00-11:30") == "11:30-12:30"
 }
 
+test "a free period that holds several lunch waves isn't passing time" {
+  bells = "4=11:00-12:30 LA=11:00-11:30 LB=12:00-12:30"
+  expect planning("lunch North LA", bells) == "11:30-12:30"
+  expect planning("lunch North LB", bells) == "11:00-12:00"
+}
+
+test "a second name for the same times changes nothing" {
+  expect planning("lunch North L", "4=11:00-12:30 L=11:00-11:30 Recess=11:00-11:30")
+    == "11:30-12:30"
+  expect planning("class North Home", "1=8:00-9:00 Home=8:00-8:10 Advisory=8:00-8:10")
+    == "08:10-09:00"
+}
+
+test "a double period doesn't hide the passing time after lunch" {
+  expect planning("lunch North 4", "4=11:00-11:45 5=11:50-12:35 Lab=11:00-12:35") == "11:50-12:35"
+}
+
 test "a class stops for each of the lunches inside it" {
   bells = "4=11:00-12:00 L1=11:30-11:45 L2=11:45-12:00"
   expect day_of("class North 4, lunch North L1, lunch North L2", bells).timeline.unbroken_lunch()
