@@ -19,6 +19,13 @@ pub fn Span.covers(self, minute: Int) -> Bool { @start <= minute < @end }
 
 pub fn Span.overlaps(self, other: Span) -> Bool { @start < other.end and other.start < @end }
 
+pub fn Span.surrounds(self, other: Span) -> Bool { @start <= other.start and other.end <= @end }
+
+// Whether the spans overlap, and neither lies inside the other.
+pub fn Span.crosses(self, other: Span) -> Bool {
+  @overlaps(other) and not @surrounds(other) and not other.surrounds(self)
+}
+
 pub fn Span.shared_with(self, other: Span) -> Span? {
   Span.between(max(@start, other.start), min(@end, other.end))
 }

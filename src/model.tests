@@ -389,21 +389,44 @@ data Bells { times: Times, is_assembly: Bool }
 fn World.own_bells(self, index: Int, day: Day, site: Site) -> List<Bells> {
   own = @lessons.filter_map(lesson => {
     sets_wave = lesson.plan != :duty and lesson.slot is :period(_) and lesson.site == site
-    if sets_wave and lesson.is_held(index, day) { day.times(lesson.slot, site) } else { none }
+    if not (sets_wave and lesson.is_held(index, day)) { return none }
+    Item { times: try day.times(lesson.slot, site), plan: lesson.plan, site }
   })
 
   var fitting = List<Times>(), all = List<Bells>()
   for at in 0..period_count {
     times = day.period(at, site) else continue
     all.push(Bells { times, is_assembly: day.is_assembly(at) })
-    if own.has(times) or not own.any(mine => mine.meets(times)) { fitting.push(times) }
+    if own.any(mine => mine.times == times) or not own.any(mine => mine.times.meets(times)) {
+      fitting.push(times)
+    }
   }
 
   all.filter(bells => {
-    met = fitting.filter(times => times.meets(bells.times))
-    bells.is_assembly
-      or fitting.has(bells.times)
-      or (met.size == 1 and bells.times.surrounds(met[0]))
+    long = bells.times
+    if bells.is_assembly or fitting.has(long) { return true }
+
+    met = fitting.filter(times => times.meets(long))
+    spare = List.filled_by(
+      day_length,
+      minute => long.has(minute) and not met.any(times => times.has(minute)),
+    )
+    longest_gap =
+      spare.chunks_by(is_spare => is_spare).filter(run => run[0]).map(run => run.size).max() else 0
+    is_crossed = all.any(other => {
+      other.times.meets(long)
+        and not other.times.surrounds(long)
+        and not long.surrounds(other.times)
+    })
+
+    holds_lunches = not is_crossed and own.all(mine => {
+      not mine.times.meets(long)
+        or (mine.plan is :lunch
+          and long.surrounds(mine.times)
+          and 2 * longest_gap > mine.times.end - mine.times.start)
+    })
+
+    holds_lunches or met.all(times => times == met[0] and long.surrounds(times))
   })
 }
 

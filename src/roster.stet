@@ -198,7 +198,7 @@ fn Commitment.is_class_around(self, lunch: Commitment) -> Bool {
     and lunch.task.activity is :lunch
     and @task.building == lunch.task.building
     and @span != lunch.span
-    and @span.shared_with(lunch.span) == lunch.span
+    and @span.surrounds(lunch.span)
 }
 
 fn Roster.teacher(self, name: Str) -> read Teacher {
