@@ -86,6 +86,21 @@ test "another lunch wave's period doesn't hide passing time" {
   expect planning("class North 4A", "4A=11:35-12:25 LB=12:00-12:30 5=12:30-13:20") == "12:30-13:20"
 }
 
+test "a lunch that's given by the clock doesn't hide passing time" {
+  expect planning("lunch North 11:00-11:30", two_waves) == "11:35-12:25"
+  expect planning("lunch North 11:00-11:25", two_waves) == "11:35-12:25"
+  expect planning("lunch North 11:55-12:25", two_waves) == "11:00-11:50"
+  expect planning("class North 8:00-8:50", "1=8:00-8:50 2=8:55-9:45 Lab=8:00-9:45") == "08:55-09:45"
+}
+
+test "a teacher who is in no lunch wave still has the passing time of one" {
+  expect planning("duty North 7:00-7:30", two_waves) == "11:00-11:50 11:55-12:25"
+}
+
+test "a free period isn't lost because its neighbors run into it" {
+  expect planning("duty North 7:00-7:30", "1=8:00-8:56 2=8:55-9:45 3=9:44-10:40") == "08:00-10:40"
+}
+
 test "a duty in another wave leaves the rest of a free period" {
   expect planning("lunch North LA, duty North LB", two_waves) == "11:35-11:55"
 }
