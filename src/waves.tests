@@ -1,4 +1,5 @@
 // Builds lunchtimes whose free time is known, in the ways that schools write them.
+import random
 import ./district { District, SchoolDay }
 import ./roster { Assignment, Roster, Slot, Task }
 import ./samples { january }
@@ -44,5 +45,49 @@ test "all of a long period is free, apart from the teacher's lunch" (
   own = lunches[Int(wave) % lunches.size]
   var bells = [long] + lunches
   if has_recess { bells.push(Period { ..own, name: "Recess" }) }
-  expect free_time(bells, :period(own.name)) == long.span.without(own.span)
+  lunch = each(Slot.period(own.name), Slot.clock(own.span))
+  expect free_time(bells, lunch) == long.span.without(own.span)
+}
+
+type Passing = Int where 1 <= it <= 10
+type WaveCount = Int where 2 <= it <= 4
+
+// Each wave has its lunch first, and then the parts of its class on either side.
+fn split_waves(count: WaveCount, length: LunchLength, passing: Passing) -> List<List<Period>> {
+  end = 660 + count * (length + passing) - passing
+  List.filled_by(count, at => {
+    start = 660 + at * (length + passing)
+    var wave: List<Period> = [period("L{at}", start, start + length)]
+    if at > 0 { wave.push(period("before {at}", 660, start - passing)) }
+    if at < count - 1 {
+      wave.push(period("after {at}", start + length + passing, end))
+    }
+
+    wave
+  })
+}
+
+test "a teacher's free time is their own wave's, without its passing time" (
+  count: WaveCount,
+  length: LunchLength,
+  passing: Passing,
+  wave: u8,
+) {
+  waves = split_waves(count, length, passing)
+  own = waves[Int(wave) % count]
+  lunch = each(Slot.period(own[0].name), Slot.clock(own[0].span))
+  expect free_time(waves.flat_map(periods => periods), lunch) == own[1..].map(part => part.span)
+}
+
+test "a teacher who eats at another time has the free time of one wave" (
+  count: WaveCount,
+  length: LunchLength,
+  passing: Passing,
+  shuffle: u64,
+) {
+  waves = split_waves(count, length, passing)
+  var bells = waves.flat_map(periods => periods), rng = random.new(shuffle)
+  rng.shuffle(edit bells)
+  free = free_time(bells, :clock(Span { start: 1200, end: 1230 }))
+  expect waves.any(wave => free == wave.map(part => part.span).sorted_by(span => span.start))
 }
