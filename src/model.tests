@@ -388,9 +388,14 @@ data Bells { times: Times, is_assembly: Bool }
 // Lists the periods at a site that don't belong to another lunch wave.
 fn World.own_bells(self, index: Int, day: Day, site: Site) -> List<Bells> {
   own = @lessons.filter_map(lesson => {
-    sets_wave = lesson.plan != :duty and lesson.slot is :period(_) and lesson.site == site
-    if not (sets_wave and lesson.is_held(index, day)) { return none }
-    Item { times: try day.times(lesson.slot, site), plan: lesson.plan, site }
+    times = try day.times(lesson.slot, site)
+    is_a_period = List.filled_by(period_count, at => day.period(at, site)).has(times)
+    sets_wave = lesson.plan != :duty and is_a_period and lesson.site == site
+    if sets_wave and lesson.is_held(index, day) {
+      Item { times, plan: lesson.plan, site }
+    } else {
+      none
+    }
   })
 
   var fitting = List<Times>(), all = List<Bells>()
@@ -402,7 +407,7 @@ fn World.own_bells(self, index: Int, day: Day, site: Site) -> List<Bells> {
     }
   }
 
-  all.filter(bells => {
+  var kept = all.filter(bells => {
     long = bells.times
     if bells.is_assembly or fitting.has(long) { return true }
 
@@ -428,6 +433,29 @@ fn World.own_bells(self, index: Int, day: Day, site: Site) -> List<Bells> {
 
     holds_lunches or met.all(times => times == met[0] and long.surrounds(times))
   })
+
+  // While both waves are left, the period that has the most in its way goes, or else the latest.
+  busy = @items(index, day).filter(item => item.plan != :duty)
+  loop {
+    rivals = kept.filter(bells => {
+      not own.any(mine => mine.times == bells.times) and runs_over_passing(bells.times, kept)
+    })
+
+    worst = rivals.max_by(bells => {
+      (busy.count(item => item.times.meets(bells.times)), bells.times.start, bells.times.end)
+    }) else return kept
+
+    kept.retain(bells => bells.times != worst.times)
+  }
+}
+
+fn runs_over_passing(times: Times, bells: [Bells]) -> Bool {
+  met = bells.map(bell => bell.times).filter(other => other.meets(times))
+  met.any(earlier => met.any(later => {
+    shorter = min(earlier.end - earlier.start, later.end - later.start)
+    0 < 2 * (later.start - earlier.end) <= shorter
+      and not times.surrounds(Times { start: earlier.start, end: later.end })
+  }))
 }
 
 // Draws a workday with a letter for each minute: T for teaching, L for lunch, F for free, - for

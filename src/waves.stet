@@ -14,11 +14,25 @@ pub fn own_periods(periods: [Period], building: Str, commitments: [Commitment]) 
   claim follows(result, periods)
 
   assigned = commitments.filter_map(commitment => assigned_period(commitment, building, periods))
-  periods.filter(period => {
+  var own = periods.filter(period => {
     period.is_all_staff
       or not clashes(period.span, assigned)
       or is_long_period(period.span, periods, assigned)
   })
+
+  // If several waves are left, the one that best fits the teacher's day stays, or else the
+  // earliest.
+  rivals = own
+    .map(period => period.span)
+    .filter(span => straddles_passing(span, own) and not assigned.any(held => held.span == span))
+    .sorted_by(span => (tasks_during(span, commitments), span.start, span.end))
+  for _, span in reverse rivals {
+    if straddles_passing(span, own) {
+      own.retain(period => period.is_all_staff or period.span != span)
+    }
+  }
+
+  own
 }
 
 data Assigned { span: Span, is_lunch: Bool }
@@ -27,8 +41,11 @@ data Assigned { span: Span, is_lunch: Bool }
 fn assigned_period(commitment: Commitment, building: Str, periods: [Period]) -> Assigned? {
   task = commitment.task
   if commitment.is_extra or task.activity is :duty or task.building != building { return none }
-  :period(name) = task.slot else return none
-  period = try periods.first_where(period => period.name == name)
+  period = try periods.first_where(period => match task.slot {
+    :period(name) => period.name == name
+    :clock(span) => period.span == span
+  })
+
   Assigned { span: period.span, is_lunch: task.activity is :lunch }
 }
 
@@ -54,6 +71,25 @@ fn is_long_period(long: Span, periods: [Period], assigned: [Assigned]) -> Bool {
         and long.surrounds(own.span)
         and left_over.any(gap => not could_be_passing(gap, beside: own.span))
     })
+}
+
+// Whether a period runs into or out of another, across the passing time beside it.
+fn straddles_passing(span: Span, periods: [Period]) -> Bool {
+  periods.any(first => {
+    first.span.overlaps(span) and periods.any(second => {
+      Span.between(first.span.end, second.span.start) is some(gap)
+        and second.span.overlaps(span)
+        and (span.crosses(first.span) or span.crosses(second.span))
+        and [first, second].all(
+          period => not period.is_all_staff and could_be_passing(gap, beside: period.span)
+        )
+    })
+  })
+}
+
+// Duties don't count, since one may well be in another wave.
+fn tasks_during(span: Span, commitments: [Commitment]) -> Int {
+  commitments.count(held => held.task.activity != :duty and held.span.overlaps(span))
 }
 
 // The bells don't say which gaps are passing time, but it's short next to any period, even lunch.
