@@ -3,9 +3,17 @@ import ./clock { Span }
 import ./district { Period }
 import ./roster { Commitment }
 
-// Whether a teacher's periods are all among the day's bells, and leave out no assembly.
+// Whether a teacher's periods are all among the day's bells. Only one that overlaps another may be
+// left out, and never an assembly.
 pub spec fn follows(own: [Period], bells: [Period]) -> Bool {
-  own.all(period => bells.has(period)) and bells.all(bell => own.has(bell) or not bell.is_all_staff)
+  own.all(period => bells.has(period))
+    and bells.all(
+      bell => own.has(bell) or (not bell.is_all_staff and is_overlapped(bell.span, bells))
+    )
+}
+
+pub spec fn is_overlapped(span: Span, bells: [Period]) -> Bool {
+  bells.any(other => other.span != span and other.span.overlaps(span))
 }
 
 // Leaves out the periods that clash with the teacher's own, as those of another lunch wave do,
