@@ -111,6 +111,17 @@ test "a grievance is open from its own day through its deadline" with scenarios 
   })
 }
 
+test "a window of calendar days runs out, even after the calendar has ended" with scenarios {
+  with_example(() => {
+    write_file(
+      "example/contract.csv",
+      "term,value\ndaily_planning,40\nshortest_planning,20\nhourly_rate,42\nfiling_window,30 calendar days",
+    )
+    expect okafors_title("--open-on 2027-02-21") == "Okafor is owed $3.50"
+    expect okafors_title("--open-on 2027-02-22") == "No shortfalls to list."
+  })
+}
+
 test "a day shows where each minute went" with scenarios {
   expected = """
     Reyes, 2027-01-26: 25 min of planning, 30 min of unbroken lunch
