@@ -88,3 +88,19 @@ pub proof fn is_only_missed_after_its_window(
     }
   }
 }
+
+// Nobody is told that they can still file once the window is over.
+pub proof fn is_missed_after_its_window(
+  calendar: Calendar,
+  event: Date,
+  window: FilingWindow,
+  today: Date,
+) {
+  require calendar.days.has(event) and event < today
+  require match window {
+    :school_days(allowed) => calendar.days.count(day => event < day and day < today) >= allowed
+    :calendar_days(allowed) => time.days_between(event, today) > allowed
+  }
+
+  claim calendar.deadline(event, window).has_passed(today)
+}
