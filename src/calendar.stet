@@ -23,7 +23,11 @@ pub type FilingWindow = school_days(DayCount) | calendar_days(DayCount)
 
 // If the window outlasts the calendar, `date` is the calendar's last day. Filing by then is safe,
 // but the real deadline may be later.
-pub data Deadline { date: Date, outlasts_calendar: Bool = false }
+pub data Deadline {
+  date: Date,
+  outlasts_calendar: Bool = false,
+  days_beyond: DayCount? = none,  // How far a window of calendar days runs past the calendar.
+}
 
 // Returns the last school day for filing a grievance about the school day `event`.
 pub fn Calendar.deadline(self, event: Date, window: FilingWindow) -> Deadline {
@@ -58,17 +62,22 @@ pub fn Calendar.deadline(self, event: Date, window: FilingWindow) -> Deadline {
       Deadline { date }
     }
     :calendar_days(allowed) => {
-      in_time = from_event.partition_point(day => time.days_between(event, day) <= allowed)
-      Deadline {
-        date: from_event[in_time - 1],
-        outlasts_calendar: time.days_between(event, last) < allowed,
+      days_beyond = allowed - time.days_between(event, last)
+      if days_beyond > 0 {
+        return Deadline { date: last, outlasts_calendar: true, days_beyond }
       }
+
+      in_time = from_event.partition_point(day => time.days_between(event, day) <= allowed)
+      Deadline { date: from_event[in_time - 1] }
     }
   }
 }
 
-// A deadline that the calendar can't place is never reported as missed.
-pub fn Deadline.has_passed(self, today: Date) -> Bool { not @outlasts_calendar and @date < today }
+// School days can't be counted past the calendar, so such a deadline is never reported as missed.
+pub fn Deadline.has_passed(self, today: Date) -> Bool {
+  if not @outlasts_calendar { return @date < today }
+  @days_beyond is some(days) and time.days_between(@date, today) > days
+}
 
 // Nobody is told to give up on a grievance that they could still file, even if the school day
 // `today` has yet to be added to the end of the calendar.

@@ -25,14 +25,17 @@ test "a window that ends on a day off closes on the school day before it" {
 }
 
 test "a deadline beyond the calendar isn't guessed" {
-  window = each(
-    FilingWindow.school_days(4),
-    FilingWindow.calendar_days(7),
-    FilingWindow.school_days(Int.max_value()),
-  )
-  deadline = sample().deadline(january(14), window)
+  deadline = sample().deadline(january(14), :school_days(each(4, Int.max_value())))
   expect deadline == Deadline { date: january(20), outlasts_calendar: true }
   expect not deadline.has_passed(january(31))
+}
+
+test "a window of calendar days stays open beyond the calendar, until its last day" {
+  deadline = sample().deadline(january(14), :calendar_days(7))
+  expect deadline == Deadline { date: january(20), outlasts_calendar: true, days_beyond: 1 }
+  expect not deadline.has_passed(january(21))
+  expect deadline.has_passed(january(each(22, 31)))
+  expect not sample().deadline(january(14), :calendar_days(Int.max_value())).has_passed(january(31))
 }
 
 test "a grievance can still be filed on its last day" {
