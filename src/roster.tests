@@ -54,6 +54,16 @@ test "a duty falls on its own day only" {
   expect roster.times("Ann", 5) == "09:20-09:50 09:55-10:25"
 }
 
+test "a one-time class or lunch stops for lunch, or stops a class, as a regular one does" {
+  var roster = sample_roster()
+  roster.add_duty("Ann", january(4), task_of("lunch North 8:10-8:40"))
+  expect roster.times("Ann", 4) == "08:00-08:10 08:10-08:40 08:40-08:50"
+
+  roster.assign("Ann", Assignment { task: task_of("lunch North 9:00-9:30") })
+  roster.add_duty("Ann", january(6), task_of("class North 2"))
+  expect roster.times("Ann", 6) == "08:00-09:00 09:00-09:30 09:30-10:00"
+}
+
 test "an assignment that would silently never take place is refused" {
   task = task_of("class North 1")
   expect days_worked(Assignment { task: task_of("class West 1") }) fails :unknown_building("West")
