@@ -96,3 +96,22 @@ test "a duty that can't have happened is refused" {
   expect roster.add_duty("Ann", january(6), task_of("cover North 3")) fails :period_not_held(_, _)
   expect roster.add_duty("Ann", january(7), task_of("cover South 2")) fails :not_a_workday(_, _)
 }
+
+data Entry { span: Span, activity: Activity, is_one_time: Bool }
+
+test "a day is the same whether its tasks are regular or one-time" (entries: List<Entry>) {
+  var mixed = sample_roster(), regular = sample_roster()
+  for Entry { span, activity, is_one_time } in entries.filter(
+    entry => entry.activity != :planning
+  ) {
+    task = Task { building: "North", slot: :clock(span), activity }
+    regular.assign("Ann", Assignment { task })
+    if is_one_time {
+      mixed.add_duty("Ann", january(4), task)
+    } else {
+      mixed.assign("Ann", Assignment { task })
+    }
+  }
+
+  expect mixed.times("Ann", 4) == regular.times("Ann", 4)
+}
