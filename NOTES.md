@@ -27,7 +27,7 @@ SPEC.md is a brief, so these were decided without the owner. Each changes what i
 - Nobody travels to a lunch or a planning period that begins while they're working in another building, or that they couldn't spend a minute of and still be on time for work or lunch elsewhere. They have that lunch wherever they are. Nobody travels back for work that they stayed to finish. Getting to the day's first building isn't travel.
 - A period that overlaps a teacher's assigned class, cover, lunch or planning period belongs to another lunch wave, and isn't free, unless it only surrounds that one period. A long period that holds the teacher's lunch and other lunches is theirs too, if those leave a gap in it of more than half a lunch.
 - An assignment whose start and end are a period's is the same as one that names it. A teacher whose assignments don't pick a lunch wave follows the one that has the least of their day in its way, or else the one that starts first.
-- A class stops for each assigned lunch that lies inside it, in the same building, unless that lunch is the whole class.
+- A class stops for each of the teacher's lunches that lies inside it, in the same building, unless that lunch is the whole class. Either may be a one-time one.
 - Covering is teaching. Gaps that are too short to be a break count toward a run's length.
 - Whether lunch is due goes by the minutes from first bell to last, plus any duties and travel outside them.
 - A week runs from Monday to Sunday, and a half day is a whole workday. Extra planning on one day counts toward the week, but never makes up for another day.

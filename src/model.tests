@@ -33,7 +33,7 @@ type Slot = period(PeriodIndex) | clock(Time, Length)
 data Bell { gap_before: Gap, length: Length }
 data Lesson { plan: Plan, site: Site, slot: Slot, when: When }
 type Lessons = List<Lesson> where it.size <= 7
-data Extra { site: Site, slot: Slot, is_cover: Bool }
+data Extra { site: Site, slot: Slot, plan: Plan }
 
 data Day {
   bells: [Bell; 5],
@@ -116,10 +116,10 @@ fn Day.times(self, slot: Slot, site: Site) -> Times? {
 fn Day.is_assembly(self, at: Int) -> Bool { @has_assembly and at == 2 }
 
 // Planning has to name a period.
-fn Lesson.is_refused(self) -> Bool { @plan is :planning and @slot is :clock(_, _) }
+fn is_refused(plan: Plan, slot: Slot) -> Bool { plan is :planning and slot is :clock(_, _) }
 
 fn Lesson.is_held(self, index: Int, day: Day) -> Bool {
-  day.closed != @site and not @is_refused() and match @when {
+  day.closed != @site and not is_refused(@plan, @slot) and match @when {
     :daily => true
     :on(rotation) => day.rotation == rotation
     :except_on(weekday) => index % 7 + 1 != weekday
@@ -138,7 +138,7 @@ fn World.workplace(self, index: Int) -> Site? {
 fn World.extra(self, index: Int) -> Extra? {
   day = try @days[index]
   extra = try day.extra
-  if day.times(extra.slot, extra.site) is none { return none }
+  if day.times(extra.slot, extra.site) is none or is_refused(extra.plan, extra.slot) { return none }
   if day.closed == extra.site or @workplace(index) is none { none } else { extra }
 }
 
@@ -212,19 +212,19 @@ fn World.district(self) -> District {
   district
 }
 
-fn task_at(site: Site, slot: Slot, activity: Activity) -> Task {
+fn task_at(site: Site, slot: Slot, plan: Plan) -> Task {
   Task {
     building: site.name,
     slot: match slot {
       :period(at) => :period("{at}")
       :clock(start, length) => :clock(Span { start, end: start + length })
     },
-    activity,
+    activity: Activity.from_name(plan.name) else panic("a plan is an activity"),
   }
 }
 
 fn Lesson.assignment(self) -> Assignment {
-  task = task_at(@site, @slot, Activity.from_name(@plan.name) else panic("a plan is an activity"))
+  task = task_at(@site, @slot, @plan)
   weekdays: List<Weekday> = [1, 2, 3, 4, 5, 6, 7]
   match @when {
     :daily => Assignment { task }
@@ -245,15 +245,14 @@ fn World.roster(self) -> Roster {
   last_term = task_at(:north, :period(0), :class)
   roster.assign("Ann", Assignment { task: last_term, last_day: january(3) })
 
-  for lesson in @lessons.filter(lesson => not lesson.is_refused()) {
+  for lesson in @lessons.filter(lesson => not is_refused(lesson.plan, lesson.slot)) {
     // The library refuses a rotation that no day has, and the model never holds such a lesson.
     roster.assign("Ann", lesson.assignment()) catch :unknown_rotation(_, _) {}
   }
 
   for index in 0..@days.size {
-    Extra { site, slot, is_cover } = @extra(index) else continue
-    task = task_at(site, slot, if is_cover { :cover } else { :duty })
-    roster.add_duty("Ann", january(4 + index), task)
+    Extra { site, slot, plan } = @extra(index) else continue
+    roster.add_duty("Ann", january(4 + index), task_at(site, slot, plan))
   }
 
   roster
@@ -288,9 +287,13 @@ fn Item.is_work(self) -> Bool { @plan is :class | :cover | :duty }
 
 // Lists what the teacher has to do on a day, in order.
 fn World.items(self, index: Int, day: Day) -> List<Item> {
-  assigned = @lessons.filter(lesson => lesson.is_held(index, day)).filter_map(lesson => {
+  var assigned = @lessons.filter(lesson => lesson.is_held(index, day)).filter_map(lesson => {
     Item { times: try day.times(lesson.slot, lesson.site), plan: lesson.plan, site: lesson.site }
   })
+
+  if @extra(index) is some(Extra { site, slot, plan }) and day.times(slot, site) is some(times) {
+    assigned.push(Item { times, plan, site })
+  }
 
   var items = List<Item>()
   for item in assigned {
@@ -308,11 +311,6 @@ fn World.items(self, index: Int, day: Day) -> List<Item> {
       if start < end { items.push(Item { ..item, times: Times { start, end } }) }
       start = end + 1
     }
-  }
-
-  if @extra(index) is some(Extra { site, slot, is_cover })
-      and day.times(slot, site) is some(times) {
-    items.push(Item { times, plan: if is_cover { :cover } else { :duty }, site })
   }
 
   items.sorted_by(item => (item.times.start, item.times.end))

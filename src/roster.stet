@@ -109,8 +109,8 @@ pub fn Roster.commitments(self, name: Str, date: Date) -> List<Commitment> {
     }
   }
 
-  break_for_lunch(edit commitments)
   if teacher.duties.get(date) is some(duties) { commitments.extend(duties) }
+  break_for_lunch(edit commitments)
   commitments.sort_by(commitment => (commitment.span.start, commitment.span.end))
   commitments
 }
