@@ -50,6 +50,13 @@ test "names match whatever their case and spacing" {
   ]
 }
 
+test "a name that was pasted with another kind of space or apostrophe is the same teacher" {
+  var sheets = sample()
+  space = each("\u{a0}", "\u{202f}", "\u{3000}", " \u{a0}")
+  sheets.assignments += "\nAnn{space}Lee,North,Rally,duty\nO'Neil,North,1,class\nO’Neil,North,Rally,duty"
+  expect parse(sheets).teacher_names() == ["Ann Lee", "O'Neil"]
+}
+
 fn limited_by(column: Str, cell: Str) -> Sheets {
   Sheets {
     ..sample(),
