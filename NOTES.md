@@ -35,4 +35,4 @@ SPEC.md is a brief, so these were decided without the owner. Each changes what i
 - A weekly shortfall is dated on the teacher's last workday of that week, and is listed even if daily claims pay for all of it. A daily claim whose deadline was missed still isn't paid under the weekly one.
 - Each grievance is rounded by itself, and half a cent rounds up.
 - A filing window starts on the day after the grievance's date. If it outlasts the calendar, the calendar's last day is shown with a mark, and `--open-on` treats the grievance as still open, unless its window is of calendar days and those have run out.
-- Names in the files match whatever their case and spacing. An unknown name, column or term, or a missing travel time, stops the whole report.
+- Names in the files match whatever their case, spacing and kind of apostrophe. An unknown name, column or term, or a missing travel time, stops the whole report.

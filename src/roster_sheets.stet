@@ -40,8 +40,10 @@ fn Names.spelling(edit self, name: Str) -> Text { @spellings.get_or_insert(name_
 
 fn Names.cell(edit self, row: Row, column: Str) -> Text { @spelling(row.text(column)) }
 
-// Two names are the same if they differ only in case and spacing.
-pub fn name_key(name: Str) -> Text { unicode.name_key(name).words().list().join(" ") }
+// Two names are the same if they differ only in case, spacing and the shape of an apostrophe.
+pub fn name_key(name: Str) -> Text {
+  unicode.words(unicode.name_key(name)).join(" ").replace("’", "'")
+}
 
 fn read_bells(text: Str, edit names: Names, edit district: District) {
   for row in sheet.rows("bells.csv", text, [
@@ -158,4 +160,4 @@ fn parse_weekdays(text: Str) -> List<Weekday>? {
   weekdays
 }
 
-fn list_items(text: Str) -> List<Text> { text.replace(",", " ").words().map(name_key) }
+fn list_items(text: Str) -> List<Text> { unicode.words(text.replace(",", " ")).map(name_key) }
