@@ -100,6 +100,13 @@ test "a mistake in the calendar is traced to its line" {
     == `line 7: date must be a date such as 2027-01-31, and not "1/7/2027"`
 }
 
+test "a day can't have a rotation that no assignment could name" {
+  expect calendar_error("2027-01-07,regular,,A B")
+    == `line 7: rotation must be one word such as A, and not "A B"`
+  expect calendar_error(`2027-01-07,regular,,"A,B"`)
+    == `line 7: rotation must be one word such as A, and not "A,B"`
+}
+
 test "with no days or no teachers, it doesn't go on to find nothing owed" {
   expect error_in(Sheets { ..sample(), calendar: "date,schedule" })
     == "calendar.csv: it lists no school days"
