@@ -112,3 +112,19 @@ test "with no days or no teachers, it doesn't go on to find nothing owed" {
     == "calendar.csv: it lists no school days"
   expect error_in(Sheets { ..sample(), assignments: "" }) == "assignments.csv: it lists no teachers"
 }
+
+type Piece = letter | digit | space | comma | no_break_space | slash
+
+test "a rotation is either refused, or an assignment that's written the same way is held on it" (
+  pieces: List<Piece>,
+) {
+  rotation = "A" + pieces.map(piece => ["B", "1", " ", ",", "\u{a0}", "/"][Int(piece)]).join("")
+  sheets = Sheets {
+    ..limited_by("rotations", rotation),
+    calendar: "date,schedule,rotation\n2027-01-04,regular,\"{rotation}\"",
+  }
+
+  if error_in(sheets).starts_with("calendar.csv, line 2: rotation must be one word") { return }
+  expect error_in(sheets) == ""
+  expect parse(sheets).workplace("Bo", january(4)) == "North"
+}
