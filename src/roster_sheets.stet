@@ -75,10 +75,15 @@ fn read_calendar(text: Str, edit names: Names, edit district: District) {
       [named]
     }
 
-    day = SchoolDay { schedule, rotation: row.optional("rotation").map(name_key) }
+    is_closed = name_key(schedule) == "closed"
+    var day = SchoolDay { schedule }
+    if row.has("rotation") and not is_closed {
+      day.rotation = row.parse("rotation", "one word such as A", parse_rotation)
+    }
+
     for building in buildings {
       {
-        if name_key(schedule) == "closed" {
+        if is_closed {
           district.check_building(building)
         } else {
           district.open(building, date, day)
@@ -158,6 +163,12 @@ fn parse_weekdays(text: Str) -> List<Weekday>? {
   }
 
   weekdays
+}
+
+// Assignments list rotations by the word, so none would be held on a day that had two.
+fn parse_rotation(text: Str) -> Text? {
+  [rotation] = list_items(text) else return none
+  rotation
 }
 
 fn list_items(text: Str) -> List<Text> { unicode.words(text.replace(",", " ")).map(name_key) }

@@ -105,6 +105,7 @@ test "a day can't have a rotation that no assignment could name" {
     == `line 7: rotation must be one word such as A, and not "A B"`
   expect calendar_error(`2027-01-07,regular,,"A,B"`)
     == `line 7: rotation must be one word such as A, and not "A,B"`
+  expect calendar_error("2027-01-07,closed,,no school") == ""
 }
 
 test "with no days or no teachers, it doesn't go on to find nothing owed" {
