@@ -5,10 +5,15 @@ SPEC.md is a brief, so these were decided without the owner. Each changes what i
 - Does passing time split two free periods in a row? Here it does, so each has to reach the minimum length by itself.
 - Is an interrupted lunch paid in full? Here only the minutes by which its longest unbroken part falls short are paid.
 - Does a duty or a trip end a teaching run? Here any long enough gap in teaching does.
-- Should a teacher who is booked in two buildings at once be refused? Here they finish the work that they're at and then travel, even to something that's over by the time they arrive, so the trip can cost planning or lunch.
+- Should a teacher who is booked in two buildings at once be refused? Here they finish the work that they're at and then travel, even to something that's over by the time they arrive, so the trip can cost planning or lunch. A mistyped building on a duty has that effect, with no warning.
+- Should a teacher with time to spare travel early or late? Here they leave as soon as they're done, unless planning is listed where they are. So a 7 pm duty at another building can take a free last period, and an assembly at the building that they leave is missed.
+- Should bells.csv say which periods are lunches, or which wave each is in? Here that's worked out from the times. Three lunches that fill a long period look like three periods with passing time between them, so they split an unlisted planning period. A long period with nothing of the teacher's in it is free throughout, even if it's a double period. A free period that overlaps one of the teacher's classes by a minute is lost.
+- Does a cover stop for a lunch inside its period, as a class does? Here it doesn't, so covering a long period by name loses that lunch in full.
+- Should a name that's only used once be refused? Here a misspelled teacher in assignments.csv is a new teacher, a misspelled rotation in the calendar is a day with no rotating classes, and a period that one bell schedule spells differently is dropped on those days. Each leaves time looking free, and each could be meant.
 - Can one cover be paid both as lost planning (or lunch) and as an overlong run? Here it can, since SPEC.md only rules out paying a daily and a weekly claim for the same minute.
 - Whose school days count toward a filing deadline? Here, any day on which some building is open, which gives the earlier date.
 - Do part-time teachers have their own minimums, and do absences matter? Here one contract covers everyone in a folder, every unassigned period of a workday is free, and nobody is absent.
+- Do other projects need to import the library? Here it's laid out as one program, so a caller has to be in src/.
 
 ## Rules that must always hold
 1. Passing time, travel, lunch and work never count as my planning time.
@@ -35,4 +40,4 @@ SPEC.md is a brief, so these were decided without the owner. Each changes what i
 - A weekly shortfall is dated on the teacher's last workday of that week, and is listed even if daily claims pay for all of it. A daily claim whose deadline was missed still isn't paid under the weekly one.
 - Each grievance is rounded by itself, and half a cent rounds up.
 - A filing window starts on the day after the grievance's date. If it outlasts the calendar, the calendar's last day is shown with a mark, and `--open-on` treats the grievance as still open, unless its window is of calendar days and those have run out.
-- Names in the files match whatever their case, spacing and kind of apostrophe. An unknown name, column or term, or a missing travel time, stops the whole report.
+- Names in the files match whatever their case, spacing and kind of apostrophe. An unknown name, column or term, a calendar rotation of several words, or a missing travel time, stops the whole report.

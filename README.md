@@ -32,12 +32,14 @@ A folder of six CSV files, each with its column names in the first row. duties.c
 |-|-|-|
 | bells.csv | building, schedule, period, start, end, [all_staff] | Put `yes` in all_staff for an assembly, or it will count as free time. |
 | calendar.csv | date, schedule, [building], [rotation] | A row with no building is for all that have no row of their own. The schedule `closed` means no school. A rotation is one word, such as A or B. |
-| assignments.csv | teacher, building, activity, period or start and end, [weekdays], [rotations], [first_day], [last_day] | The activity is `class`, `cover`, `duty`, `lunch` or `planning`. Lunch has to be listed. Planning needn't be, except to say in which building it's spent. Write lists as `Mon Wed` or `A C`. |
+| assignments.csv | teacher, building, activity, period or start and end, [weekdays], [rotations], [first_day], [last_day] | The activity is `class`, `cover`, `duty`, `lunch` or `planning`. Lunch has to be listed. Planning needn't be, except to say in which building it's spent, or which of several overlapping periods it is. Write lists as `Mon Wed` or `A C`. |
 | duties.csv | teacher, date, building, activity, period or start and end | One-time covers and duties. |
 | travel.csv | from, to, minutes | A row serves both ways, unless the way back has its own. |
 | contract.csv | term, value | See below. |
 
-**List the whole school year in the calendar,** including days still to come. A date that isn't listed has no school, so a calendar that stops on a Wednesday makes that week look short. Deadlines are counted on it too.
+**List the whole school year in the calendar,** including days still to come. A date that isn't listed has no school, so a calendar that stops on a Wednesday makes that week look short. Deadlines are counted on it too. The report then includes what those days will lose, so use `--to` or `--open-on` for what's owed so far.
+
+**Where periods overlap, as with lunch waves, list each teacher's planning period.** Otherwise the wave is worked out from the times, which can go wrong. Check one day with `day`.
 
 | Term | Value | If it's left out |
 |-|-|-|
@@ -98,17 +100,17 @@ The proofs cover every call that returns an answer. That good input gets an answ
 | Proved | Where the proof stops, and there are only tests |
 |-|-|
 | Each assignment that applies on a day, and each extra duty, is in the rebuilt day and is never counted as free, unless it's planning. A class gives way only to lunch. | Which days an assignment applies on, looking up its period's times, and which lunches a class stops for. |
-| A teacher is in one place at a time. Each trip takes its route's time, unless midnight cuts it off. A teacher who has spent a minute at a class, cover or duty stays until it ends. | Whether and when they travel otherwise, including that they join work that they arrive late for, and looking up the route. |
-| Each minute is teaching if a class or a cover takes it, or else a duty if a duty or an assembly does, or else travel, or else lunch. What's left is free exactly when it's in one of the teacher's periods in the building where they are. Those periods are among that day's bells, and include every assembly. | Looking up the day's bells, and which lunch wave's periods are the teacher's. |
+| A teacher is in one place at a time. Each trip takes its route's time, unless midnight cuts it off. A teacher who has spent a minute at a class, cover or duty stays until it ends. | Whether and when they travel otherwise, including that they're on time for all the work that they can reach, that they make no trip for nothing, and that they join work that they arrive late for. Looking up the route. |
+| Each minute is teaching if a class or a cover takes it, or else a duty if a duty or an assembly does, or else travel, or else lunch. What's left is free exactly when it's in one of the teacher's periods in the building where they are. Those periods are among that day's bells, and include every assembly and every period that overlaps no other. | Looking up the day's bells, and which of the periods that overlap are the teacher's. So in a school with lunch waves, it's only tested that passing time is never planning. |
 | Only free stretches of the minimum length count as planning, every such stretch does, and no minute counts twice. | |
 | Every workday with too little planning has a claim on its own date, for what it lacks. So does every lunch that's due and whose longest unbroken part is too short, and every run over the limit. All teaching is in a run, and only a whole break ends one. | |
 | Every Monday-to-Sunday week with too little planning has a claim on its last workday. With the daily claims, it pays for the larger of the two shortfalls and never for both. Nothing else is listed, and nothing is paid twice under one kind of claim. | The order of the list, and the circumstances that are written beside each claim. |
 | The weekly minimum changes only in a short week, only by the contract's rule, and never goes up. | |
 | Pay is the minutes times the rate for that kind of claim, to the nearest cent, and a total is the sum of its pay. | Which grievances the command adds up. |
-| A deadline is the last day in the calendar that's within the filing window, counted from the grievance's own date. It's marked exactly when the window outlasts the calendar, and is never called missed on a school day that's within the window. | That the calendar has just the days on which some building is open, and that a deadline which has gone by is called missed. |
+| A deadline is the last day in the calendar that's within the filing window, counted from the grievance's own date. It's marked exactly when the window outlasts the calendar, and is never called missed on a school day that's within the window. It's called missed once the window is over, unless that takes counting school days beyond the calendar. | That the calendar has just the days on which some building is open. |
 
 Reading the files, filtering and printing are only tested.
 
-Tests also compare every rebuilt minute and every grievance, with its pay and its deadline, against a separate model. Its generated weeks have two buildings, lunch waves, rotations, half days, closures, assigned planning, each rule for short weeks and both kinds of filing window. A script runs the built command on a year for 1,000 teachers, which takes a few seconds.
+Tests also compare every rebuilt minute and every grievance, with its pay and its deadline, against a separate model. Its generated weeks have two buildings, lunch waves, rotations, half days, closures, assigned planning, each rule for short weeks and both kinds of filing window. The model follows the same rules for travel and lunch waves as the code, so those are also tried on generated days whose right answer is known. A script runs the built command on a year for 1,000 teachers, which takes a few seconds.
 
 Ranges, names, overflow and a `Contract`'s own rules are checked at run time.

@@ -15,6 +15,7 @@ pub data Itinerary { stays: List<Stay> = [], trips: List<Trip> = [] }
 //
 // A teacher sets out as soon as they're done in a building. They cut lunch or planning short if
 // they'd otherwise be late, but never work, so a trip that doesn't fit runs into what comes next.
+// They don't travel to lunch or planning that they'd get none of.
 pub fn Itinerary.new(commitments: [Commitment], workplace: Str, district: District) -> Itinerary {
   claim if succeeds {
     every stay in result.stays { not cuts_work_short(stay, commitments) }

@@ -1,4 +1,4 @@
-// Picks out the periods that a teacher follows, where a bell schedule's overlap as lunch waves do.
+// Picks out the periods that a teacher follows, when periods overlap as those of lunch waves do.
 import ./clock { Span }
 import ./district { Period }
 import ./roster { Commitment }
@@ -28,8 +28,7 @@ pub fn own_periods(periods: [Period], building: Str, commitments: [Commitment]) 
       or is_long_period(period.span, periods, assigned)
   })
 
-  // If several waves are left, the one that best fits the teacher's day stays, or else the
-  // earliest.
+  // If several waves are left, keep the one that best fits the teacher's day, or else the earliest.
   rivals = own
     .map(period => period.span)
     .filter(span => straddles_passing(span, own) and not assigned.any(held => held.span == span))
