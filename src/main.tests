@@ -149,3 +149,85 @@ test "a day shows where each minute went" with scenarios {
       == failure("2027-01-18 isn't a workday for Reyes")
   })
 }
+
+fn contents_of(name: Str) -> Text {
+  read_file("example/{name}") else panic("it's in the example")
+}
+
+fn add_row(name: Str, row: Str) { write_file("example/{name}", "{contents_of(name)}{row}\n") }
+
+test "an evening duty in another building doesn't move a teacher there at midday" with scenarios {
+  expected = """
+    Okafor is owed $80.50
+    Date        Claim            Contract  Actual  Payable    Pay  File by     Circumstances
+    2027-01-12  daily planning         40      30       10   7.00  2027-01-20  late start bells
+    2027-01-14  daily planning         40       0       40  28.00  2027-01-22  regular bells; cover (for Chen) 09:50-10:40; duty (concert) 19:00-20:00; travel 18:45-19:00
+    2027-01-14  teaching run          170     215       45  31.50  2027-01-22  08:00-11:35; regular bells; cover (for Chen) 09:50-10:40; duty (concert) 19:00-20:00; travel 18:45-19:00
+    2027-01-15  weekly planning       250     180       20  14.00  2027-01-25  5-day week; 50 min paid daily
+
+    Total owed: $80.50
+
+    """
+
+  with_example(() => {
+    add_row("bells.csv", "Middle,regular,6,13:20,14:10,")
+    add_row("duties.csv", "Okafor,2027-01-14,Middle,,19:00,20:00,duty,concert")
+    expect run_command("report example --teacher Okafor --to 2027-01-15")
+      == CommandResult { stdout: expected }
+  })
+}
+
+// Writes school/, where Lund works for a week at High, 15 minutes from Annex, at a dollar a minute.
+fn with_school(bells: [Str], assignments: [Str], duties: [Str], scene: fn()) {
+  scenarios.run(main, autostart: false, () => {
+    write_sheet("bells", "building,schedule,period,start,end", bells)
+    write_sheet("assignments", "teacher,building,period,activity,rotations", assignments)
+    write_sheet("duties", "teacher,date,building,start,end,activity", duties)
+    write_sheet("travel", "from,to,minutes", ["High,Annex,15"])
+    write_sheet("calendar", "date,schedule", [
+      "2027-01-11,regular", "2027-01-12,regular", "2027-01-13,regular", "2027-01-14,regular",
+      "2027-01-15,regular",
+    ])
+
+    write_sheet("contract", "term,value", [
+      "daily_planning,50",
+      "shortest_planning,20",
+      "hourly_rate,60.00",
+      "filing_window,1 school days",
+    ])
+
+    scene()
+  })
+}
+
+fn write_sheet(name: Str, header: Str, rows: [Str]) {
+  write_file("school/{name}.csv", "{header}\n{rows.join("\n")}\n")
+}
+
+test "a teacher leaves just in time for work that starts at or after the last bell" with scenarios {
+  bells: [Str] = [
+    "High,regular,1,10:45,11:35", "High,regular,Lunch,11:40,12:10", "High,regular,2,12:15,13:05",
+    "Annex,regular,1,10:45,11:35",
+  ]
+
+  duties: [Str] = [
+    "Lund,2027-01-11,Annex,19:00,20:00,duty", "Lund,2027-01-12,Annex,13:05,13:30,duty",
+    "Lund,2027-01-13,Annex,13:04,13:30,duty", "Lund,2027-01-14,High,12:55,13:10,duty",
+    "Lund,2027-01-14,Annex,13:15,14:00,duty",
+  ]
+
+  expected = """
+    Lund is owed $75.00
+    Date        Claim           Contract  Actual  Payable    Pay  File by     Circumstances
+    2027-01-12  daily planning        50      35       15  15.00  2027-01-13  regular bells; duty 13:05-13:30; travel 12:50-13:05
+    2027-01-13  daily planning        50       0       50  50.00  2027-01-14  regular bells; duty 13:04-13:30; travel 12:10-12:25
+    2027-01-14  daily planning        50      40       10  10.00  2027-01-15  regular bells; duty 12:55-13:10; duty 13:15-14:00; travel 13:10-13:25
+
+    Total owed: $75.00
+
+    """
+
+  with_school(bells, ["Lund,High,1,class,", "Lund,High,Lunch,lunch,"], duties, () => {
+    expect run_command("report school") == CommandResult { stdout: expected }
+  })
+}

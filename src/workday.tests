@@ -147,3 +147,9 @@ test "a class in place of lunch, or in another building, doesn't stop for it" {
   expect day_of("class North L, lunch North L").timeline.unbroken_lunch() == 0
   expect day_of("class North 4, lunch South L", "4=11:00-12:30").timeline.unbroken_lunch() == 0
 }
+
+test "a teacher with nothing before an evening duty spends the day where they're assigned" {
+  tasks = each("class North 1, duty South 19:00-20:00", "duty South 19:00-20:00, class North 1")
+  expect planning(tasks, "Exam=8:00-10:00") == "08:00-10:00"
+  expect day_of(tasks, "Exam=8:00-10:00").trips.map(trip => trip.span) == [span_of("18:45-19:00")]
+}
