@@ -70,3 +70,8 @@ pub fn District.periods(self, building: Str, date: Date) -> [Period] {
   day = @school_day(building, date) else return []
   @buildings[building].schedules[day.schedule]
 }
+
+// Returns when the day's last period ends, or 0 if the building is closed.
+pub fn District.last_bell(self, building: Str, date: Date) -> Minutes {
+  @periods(building, date).max_by(period => period.span.end)?.span.end else 0
+}

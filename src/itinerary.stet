@@ -1,4 +1,5 @@
 // Where a teacher is at each time of the day, and when they travel.
+import time { Date }
 import ./clock { Minutes, Span, minutes_per_day }
 import ./district { District }
 import ./problem { Problem }
@@ -10,13 +11,19 @@ pub data Trip { from: Text, to: Text, span: Span }
 // The stays and the trips together cover each minute of the day once.
 pub data Itinerary { stays: List<Stay> = [], trips: List<Trip> = [] }
 
-// Follows a teacher through commitments that are in order of their starts. With none, the whole day
-// is spent at `workplace`.
+// Follows a teacher through commitments that are in order of their starts. With none before the
+// last bell, the school day is spent at `workplace`.
 //
-// A teacher sets out as soon as they're done in a building. They cut lunch or planning short if
-// they'd otherwise be late, but never work, so a trip that doesn't fit runs into what comes next.
-// They don't travel to lunch or planning that they'd get none of.
-pub fn Itinerary.new(commitments: [Commitment], workplace: Str, district: District) -> Itinerary {
+// A teacher sets out as soon as they're done in a building, or just in time for something after
+// school. They cut lunch or planning short if they'd otherwise be late, but never work, so a trip
+// that doesn't fit runs into what comes next. They don't travel to lunch or planning that they'd
+// get none of.
+pub fn Itinerary.new(
+  commitments: [Commitment],
+  workplace: Str,
+  district: District,
+  date: Date,
+) -> Itinerary {
   claim if succeeds {
     every stay in result.stays { not cuts_work_short(stay, commitments) }
   }
@@ -35,8 +42,8 @@ pub fn Itinerary.new(commitments: [Commitment], workplace: Str, district: Distri
   }
 
   var itinerary = Itinerary {}
-  var building: Str = first_building(commitments, district) else workplace
-  var arrival: Minutes = 0, work_end: Minutes = 0, done: Minutes = 0
+  var building: Str = first_building(commitments, workplace, district, date)
+  var arrival: Minutes = 0, held_until: Minutes = 0, done: Minutes = 0
 
   for at, next in commitments {
     invariant every minute in 0..minutes_per_day {
@@ -57,9 +64,15 @@ pub fn Itinerary.new(commitments: [Commitment], workplace: Str, district: Distri
           and held.span.end > arrival
       })
 
-      in_time = if due is some(held) { min(done, held.span.start - length) } else { done }
+      in_time = if is_after_school(next, building, district, date) {
+        next.span.start - length
+      } else if due is some(held) {
+        min(done, held.span.start - length)
+      } else {
+        done
+      }
 
-      var departure: Minutes = max(in_time, max(arrival, work_end))
+      var departure: Minutes = max(in_time, max(arrival, held_until))
 
       // Work that starts after `next` does may be under way by the time the teacher can leave.
       while departure > arrival
@@ -68,7 +81,7 @@ pub fn Itinerary.new(commitments: [Commitment], workplace: Str, district: Distri
         departure = work.span.end
       }
 
-      if is_wasted(departure, length, next, commitments[at + 1..], district) { continue }
+      if is_wasted(departure, length, next, commitments[at + 1..], district, date) { continue }
       itinerary.add_stay(building, arrival, departure)
 
       arrival = min(departure + length, minutes_per_day)  // The day ends at midnight.
@@ -78,10 +91,13 @@ pub fn Itinerary.new(commitments: [Commitment], workplace: Str, district: Distri
 
       building = destination
       done = arrival
+
+      // They stay for at least a minute of what they came for.
+      if not next.task.activity.is_work { held_until = max(arrival, next.span.start) + 1 }
     }
 
     done = max(done, next.span.end)
-    if next.task.activity.is_work { work_end = max(work_end, next.span.end) }
+    if next.task.activity.is_work { held_until = max(held_until, next.span.end) }
   }
 
   itinerary.add_stay(building, arrival, minutes_per_day)
@@ -89,13 +105,26 @@ pub fn Itinerary.new(commitments: [Commitment], workplace: Str, district: Distri
 }
 
 // Getting to the day's first building takes none of the day.
-fn first_building(commitments: [Commitment], district: District) -> Str? {
+fn first_building(
+  commitments: [Commitment],
+  workplace: Str,
+  district: District,
+  date: Date,
+) -> Str {
   for at, first in commitments {
     if is_kept_from(first, commitments) { continue }
-    if not is_wasted(0, 0, first, commitments[at + 1..], district) { return first.task.building }
+    if is_wasted(0, 0, first, commitments[at + 1..], district, date) { continue }
+    if is_after_school(first, workplace, district, date) { break }
+    return first.task.building
   }
 
-  none
+  workplace
+}
+
+// Whether it starts at or after the last bell, both in its own building and in the one being left.
+fn is_after_school(goal: Commitment, from: Str, district: District, date: Date) -> Bool {
+  goal.span.start >= district.last_bell(from, date)
+    and goal.span.start >= district.last_bell(goal.task.building, date)
 }
 
 fn Itinerary.add_stay(edit self, building: Str, start: Minutes, end: Minutes) {
@@ -144,6 +173,7 @@ fn is_wasted(
   goal: Commitment,
   later: [Commitment],
   district: District,
+  date: Date,
 ) -> Bool {
   if goal.task.activity.is_work { return false }
 
@@ -153,5 +183,37 @@ fn is_wasted(
       and due.span.end > departure
       and district.travel_time(goal.task.building, due.task.building) is some(onward)
       and first_minute + onward >= due.span.start
+      and not can_wait(due, goal.task.building, first_minute + 1, later, district, date)
+  })
+}
+
+// Whether a teacher who leaves at `departure` could go on to other stops, set out after every last
+// bell and still be on time for `due`. Their day may end much nearer to an evening duty.
+fn can_wait(
+  due: Commitment,
+  from: Str,
+  departure: Int,
+  stops: [Commitment],
+  district: District,
+  date: Date,
+) -> Bool {
+  var last_bell = 0
+  for building, _ in district.buildings {
+    last_bell = max(last_bell, district.last_bell(building, date))
+  }
+
+  var reached: List<(Text, Int)> = [(from, departure)]
+  for stop in stops {
+    if stop.span.start >= last_bell { break }
+    arrivals = reached.filter_map(((building, time)) => {
+      time + try district.travel_time(building, stop.task.building)
+    })
+
+    if arrivals.min() is some(arrival) { reached.push((stop.task.building, arrival)) }
+  }
+
+  reached.any(((building, time)) => {
+    district.travel_time(building, due.task.building) is some(length)
+      and max(time, last_bell) + length <= due.span.start
   })
 }

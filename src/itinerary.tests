@@ -6,15 +6,28 @@ import ./samples {
 fn trips(tasks: Str) -> Text {
   var district = sample_district()
   add_bells(edit district, "West", "regular", regular_bells)
+  add_bells(edit district, "East", "regular", regular_bells)
+  district.add_route("North", "East", 10)
+  district.add_route("South", "East", 90)  // It's quicker by way of North.
   open_all(edit district, [4], "regular")
   commitments = roster_of(district, tasks).commitments("Ann", january(4))
-  Itinerary(commitments, "North", district).trips.map(trip => "{trip.span} {trip.to}").join(", ")
+  Itinerary(commitments, "North", district, january(4)).trips
+    .map(trip => "{trip.span} {trip.to}")
+    .join(", ")
 }
 
 test "a teacher sets out as soon as they're done in a building" {
   expect trips("class North 1, class North 3") == ""
   expect trips("class North 1, class South 3, class North 5")
     == "08:50-09:05 South, 10:40-10:55 North"
+}
+
+test "a teacher leaves just in time for work or lunch after school, once their own work ends" {
+  expect trips("class North 1, lunch South 13:05-13:35") == "12:50-13:05 South"
+  expect trips("class North 5, cover South 13:10-14:00") == "13:05-13:20 South"
+  expect trips("class North 1, duty South 17:00-18:00, duty North 19:00-20:00")
+    == "16:45-17:00 South, 18:45-19:00 North"
+  expect trips("class North 1, planning South 5, duty South 19:00-20:00") == "08:50-09:05 South"
 }
 
 test "lunch and planning are cut short to be on time" {
@@ -78,6 +91,18 @@ test "nobody travels to a lunch that would be over when they arrived" {
   expect trips("class North 4, lunch South 11:35-11:51") == "11:35-11:50 South"
 }
 
+test "a duty after school doesn't cancel planning somewhere far from it, if the day ends nearby" {
+  tasks = "class North 1, planning South 5, duty East 13:15-14:00"
+  expect trips("{tasks}, class North 12:55-13:05")
+    == "08:50-09:05 South, 12:40-12:55 North, 13:05-13:15 East"
+  expect trips(tasks) == "13:05-13:15 East"
+}
+
+test "a duty after school isn't taken for a shortcut to the next one" {
+  expect trips("class East 1, planning South 5, duty North 13:15-13:20, duty East 13:30-14:00")
+    == "13:05-13:15 North, 13:20-13:30 East"
+}
+
 test "a missing travel time isn't taken to be zero" {
   expect trips("class North 1, class West 3") fails :no_route("North", "West")
 }
@@ -89,12 +114,18 @@ fn commitment_at(site: Site, span: Span, activity: Activity) -> Commitment {
   Commitment { task: Task { building, slot: :clock(span), activity }, span, is_extra: false }
 }
 
+fn itinerary_of(day: [Commitment]) -> Itinerary {
+  var district = sample_district()
+  open_all(edit district, [4], "regular")
+  Itinerary(day, "North", district, january(4))
+}
+
 test "a teacher is in one place at a time" (tasks: List<(Site, Span, Activity)>) {
   commitments = tasks
     .sorted_by(task => task.1.start)
     .map(((site, span, activity)) => commitment_at(site, span, activity))
 
-  itinerary = Itinerary(commitments, "North", sample_district())
+  itinerary = itinerary_of(commitments)
   spans = itinerary.stays.map(stay => stay.span) + itinerary.trips.map(trip => trip.span)
   for minute in 0..minutes_per_day { expect spans.count(span => span.covers(minute)) == 1 }
   for trip in itinerary.trips {
@@ -132,7 +163,7 @@ test "a teacher who can reach all of their work is there for all of it" (
   rests: List<Rest>,
 ) {
   day = workable_day(jobs, rests)
-  stays = Itinerary(day, "North", sample_district()).stays
+  stays = itinerary_of(day).stays
   for work in day.filter(held => held.task.activity is :duty) {
     expect stays.any(stay => {
       stay.building == work.task.building and stay.span.shared_with(work.span) == work.span
@@ -148,13 +179,12 @@ test "nobody hurries back for work that they've already done" {
     commitment_at(:south, span_of("8:15-8:20"), :duty),
   ]
 
-  expect Itinerary(day, "North", sample_district()).trips.map(trip => "{trip.span}")
-    == ["08:20-08:35", "08:40-08:55"]
+  expect itinerary_of(day).trips.map(trip => "{trip.span}") == ["08:20-08:35", "08:40-08:55"]
 }
 
 test "every trip takes a teacher to something that they attend" (jobs: Jobs, rests: List<Rest>) {
   day = workable_day(jobs, rests)
-  Itinerary { stays, trips } = Itinerary(day, "North", sample_district())
+  Itinerary { stays, trips } = itinerary_of(day)
   for trip in trips {
     expect stays.any(stay => {
       stay.span.start == trip.span.end

@@ -113,6 +113,13 @@ fn Day.times(self, slot: Slot, site: Site) -> Times? {
   }
 }
 
+// Whether the last bell has rung at both sites.
+fn Day.is_over(self, minute: Int) -> Bool {
+  Site.all.all(site => {
+    List.filled_by(period_count, at => @period(at, site)?.end else 0).all(end => end <= minute)
+  })
+}
+
 fn Day.is_assembly(self, at: Int) -> Bool { @has_assembly and at == 2 }
 
 // Planning has to name a period.
@@ -131,7 +138,11 @@ fn Lesson.is_held(self, index: Int, day: Day) -> Bool {
 // Returns none if it isn't a workday.
 fn World.workplace(self, index: Int) -> Site? {
   day = try @days[index]
-  @lessons.first_where(lesson => lesson.is_held(index, day))?.site
+  held = @lessons.filter(lesson => lesson.is_held(index, day))
+  if held.first_where(lesson => lesson.slot is :period(_)) is some(lesson) { return lesson.site }
+  held.min_by(
+    lesson => (lesson.plan is :duty, day.times(lesson.slot, lesson.site)?.start else 0)
+  )?.site
 }
 
 // The library refuses a duty in a closed building, on a day off, or in a period that isn't held.
@@ -331,14 +342,17 @@ fn World.is_worth_going(self, items: [Item], leaving: Int, arriving: Int) -> Boo
 }
 
 // Says where the teacher is at each minute, with none for the road.
-fn World.places(self, items: [Item], workplace: Site) -> List<Site?> {
+fn World.places(self, day: Day, items: [Item], workplace: Site) -> List<Site?> {
   stops = List.filled_by(items.size, at => at).filter(at => {
     items[at].is_work() or not items.any(work => {
       work.is_work() and work.site != items[at].site and work.times.has(items[at].times.start)
     })
   })
 
-  first = stops.first_where(at => @is_worth_going(items[at..], leaving: 0, arriving: 0))
+  first = stops.first_where(at => {
+    not day.is_over(items[at].times.start) and @is_worth_going(items[at..], leaving: 0, arriving: 0)
+  })
+
   var places = List<Site?>(), here = first.map(at => items[at].site) else workplace
   var worked = List<Item>(), on_site = List<Item>()  // What's begun, and what's planned here.
   for at in stops {
@@ -360,7 +374,8 @@ fn World.places(self, items: [Item], workplace: Site) -> List<Site?> {
       })
 
       must_stay = (on_site + begun).any(item => item.is_work() and now < item.times.end)
-      may_stay = not is_hurried and on_site.any(item => now < item.times.end)
+      is_waiting = day.is_over(next.times.start) and now < next.times.start
+      may_stay = not is_hurried and (is_waiting or on_site.any(item => now < item.times.end))
       if not (must_stay or may_stay) { break }
 
       begun.append(
@@ -464,7 +479,7 @@ fn World.drawing(self, index: Int) -> Text? {
   items = @items(index, day)
   bells_by_site = Site.all.map(site => @own_bells(index, day, site))
   var drawing = ""
-  for minute, place in @places(items, workplace) {
+  for minute, place in @places(day, items, workplace) {
     doing = items.filter(item => item.times.has(minute)).map(item => item.plan)
     bells: [Bells] = if place is some(site) { bells_by_site[Int(site)] } else { [] }
     drawing.add(

@@ -65,12 +65,23 @@ pub fn Roster.teacher_names(self) -> List<Text> { @teachers.keys().sorted() }
 
 // Returns a building where the teacher is due, or none if it isn't one of their workdays. A teacher
 // is still due on a day whose bell schedule drops all of their periods.
+//
+// Periods come before clock times, and duties by the clock last, so that a regular evening duty
+// doesn't decide where the day is spent.
 pub fn Roster.workplace(self, teacher: Str, date: Date) -> Str? {
   claim if succeeds { (result is not none) == @is_workday(teacher, date) }
 
-  assignment = try @teacher(teacher).assignments
-    .first_where(assignment => assignment.applies_on(date, @district))
-  assignment.task.building
+  best = try @teacher(teacher).assignments.min_by(assignment => {
+    (
+      not assignment.applies_on(date, @district),
+      match assignment.task.slot {
+        :period(_) => (0, 0)
+        :clock(span) => (if assignment.task.activity is :duty { 2 } else { 1 }, span.start)
+      },
+    )
+  })
+
+  if best.applies_on(date, @district) { best.task.building } else { none }
 }
 
 pub spec fn Roster.is_workday(self, name: Str, date: Date) -> Bool {

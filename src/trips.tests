@@ -60,6 +60,10 @@ fn Job.task(self) -> Task {
   Task { building: @site.name, slot, activity: @activity }
 }
 
+fn Job.is_duty_from(self, time: Int) -> Bool {
+  @activity is :duty and @when is :clock(start, length) and span_at(start, length).start >= time
+}
+
 // `first` is assigned ahead of the day's jobs.
 fn Day.rebuilt(self, first: Task? = none, one_time: Task? = none) -> Workday {
   var roster = Roster(@district())
@@ -85,12 +89,21 @@ test "a duty that can be reached after every last bell never changes planning" (
   ready = max(last_bell, earlier.last().map(trip => trip.span.end + 1) else 0)
   from = earlier.last()?.to else before.visits[0].stay.building
 
+  // One who has left early for something else after school has to be in reach from every site.
+  has_left_early =
+    ready > last_bell and before.commitments.any(held => held.span.start >= last_bell)
+  origins = Site.all.filter(site => has_left_early or site.name == from)
+
   for site in Site.all.filter(site => site.name != from) {
-    travel = district.travel_time(from, site.name) else panic("there's a route")
+    travel = origins.filter_map(origin => district.travel_time(origin.name, site.name)).max()
+      else panic("there's a route")
     for start in [ready + travel, ready + travel + 5 * wait] {
       span = Span { start, end: start + 5 * length }
       duty = Task { building: site.name, slot: :clock(span), activity: :duty }
       expect day.rebuilt(one_time: duty).timeline.planning(1) == before.timeline.planning(1)
+
+      // A teacher whose only assignments are evening duties works where the earliest one is.
+      if day.jobs.all(job => job.is_duty_from(start)) { continue }
       expect day.rebuilt(first: duty).timeline.planning(1) == before.timeline.planning(1)
     }
   }

@@ -87,7 +87,7 @@ pub fn rebuild(roster: Roster, teacher: Str, date: Date) -> Workday? {
   claim if succeeds and result is some(day) {
     identical(day.commitments, roster.commitments(teacher, date))
       and roster.workplace(teacher, date) is some(workplace)
-      and Itinerary(day.commitments, workplace, roster.district)
+      and Itinerary(day.commitments, workplace, roster.district, date)
         == Itinerary { stays: day.visits.map(visit => visit.stay), trips: day.trips }
   }
 
@@ -99,7 +99,7 @@ pub fn rebuild(roster: Roster, teacher: Str, date: Date) -> Workday? {
 
   workplace = try roster.workplace(teacher, date)
   commitments = roster.commitments(teacher, date)
-  Itinerary { stays, trips } = Itinerary(commitments, workplace, roster.district)
+  Itinerary { stays, trips } = Itinerary(commitments, workplace, roster.district, date)
   visits = stays.map(stay => {
     day = roster.district.school_day(stay.building, date) else panic("tasks are in open buildings")
     periods = own_periods(roster.district.periods(stay.building, date), stay.building, commitments)

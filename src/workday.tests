@@ -153,3 +153,10 @@ test "a teacher with nothing before an evening duty spends the day where they're
   expect planning(tasks, "Exam=8:00-10:00") == "08:00-10:00"
   expect day_of(tasks, "Exam=8:00-10:00").trips.map(trip => trip.span) == [span_of("18:45-19:00")]
 }
+
+test "a duty is only after school once the last bell has rung in both buildings" {
+  expect day_of("class North 1, duty South 13:00-13:30", "1=8:00-8:50").trips[0].span
+    == span_of("8:50-9:05")
+  expect day_of("class North 1, duty South 13:30-14:00", "1=8:00-8:50 2=13:00-13:31").trips[0].span
+    == span_of("8:50-9:05")
+}
