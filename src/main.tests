@@ -231,3 +231,35 @@ test "a teacher leaves just in time for work that starts at or after the last be
     expect run_command("report school") == CommandResult { stdout: expected }
   })
 }
+
+test "nobody is paid for driving to a duty that's already over" with scenarios {
+  with_example(() => {
+    add_row("duties.csv", "Okafor,2027-01-13,Middle,,9:00,9:20,duty,hall")
+    outcome = run_command("report example --teacher Okafor --from 2027-01-13 --to 2027-01-13")
+    expect outcome.stdout == "No shortfalls to list.\n" and outcome.exit_code == 0
+  })
+}
+
+const morning_bells: [Str] = [
+  "High,regular,1,8:00,8:50", "High,regular,2,8:55,9:45", "High,regular,3,9:50,10:40",
+  "High,regular,Lunch,10:45,11:15", "Annex,regular,1,8:00,8:50", "Annex,regular,2,8:55,9:45",
+]
+
+const free_in_2: [Str] = ["Lund,High,1,class,", "Lund,High,3,class,", "Lund,High,Lunch,lunch,"]
+
+test "a teacher travels for a minute of work, and work that they miss still counts" with scenarios {
+  duties: [Str] = ["Lund,2027-01-11,Annex,8:55,9:05,duty", "Lund,2027-01-12,Annex,8:55,9:06,duty"]
+  expected = """
+    Lund is owed $36.00
+    Date        Claim           Contract  Actual  Payable    Pay  File by     Circumstances
+    2027-01-11  daily planning        50      40       10  10.00  2027-01-12  regular bells; duty 08:55-09:05
+    2027-01-12  daily planning        50      24       26  26.00  2027-01-13  regular bells; duty 08:55-09:06; travel 08:50-09:05; travel 09:06-09:21
+
+    Total owed: $36.00
+
+    """
+
+  with_school(morning_bells, free_in_2, duties, () => {
+    expect run_command("report school") == CommandResult { stdout: expected }
+  })
+}
