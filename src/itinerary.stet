@@ -41,6 +41,11 @@ pub fn Itinerary.new(
     }
   }
 
+  // Every trip takes the teacher to something that they attend for at least a minute.
+  claim if succeeds {
+    every trip in result.trips { has_purpose(trip, result.stays, commitments) }
+  }
+
   var itinerary = Itinerary {}
   var building: Str = first_building(commitments, workplace, district, date)
   var arrival: Minutes = 0, held_until: Minutes = 0, done: Minutes = 0
@@ -141,6 +146,14 @@ pub spec fn cuts_work_short(stay: Stay, commitments: [Commitment]) -> Bool {
     work.task.activity is :class | :cover | :duty
       and work.task.building == stay.building
       and work.span.start < stay.span.end < work.span.end
+  }
+}
+
+pub spec fn has_purpose(trip: Trip, stays: [Stay], commitments: [Commitment]) -> Bool {
+  any stay in stays {
+    stay.building == trip.to and stay.span.start == trip.span.end and any goal in commitments {
+      goal.task.building == trip.to and goal.span.overlaps(stay.span)
+    }
   }
 }
 
