@@ -5,7 +5,6 @@ SPEC.md is a brief, so these were decided without the owner. Each changes what i
 - Does passing time split two free periods in a row? Here it does, so each has to reach the minimum length by itself.
 - Is an interrupted lunch paid in full? Here only the minutes by which its longest unbroken part falls short are paid.
 - Does a duty or a trip end a teaching run? Here any long enough gap in teaching does.
-- Should a teacher who is booked in two buildings at once be refused? Here they finish the work that they're at and then travel, even to something that's over by the time they arrive, so the trip can cost planning or lunch. A mistyped building on a duty has that effect, with no warning.
 - What should happen when a teacher already leaves before the last bell for one thing after school, and a second is added? Rule 8 and leaving just in time can't both hold if the new duty comes first, since it changes where they leave from. Here they leave just in time, so planning can change. It can also change if a direct trip to the new duty is slower than the way round by the first.
 - Should bells.csv say which periods are lunches, or which wave each is in? Here that's worked out from the times. Three lunches that fill a long period look like three periods with passing time between them, so they split an unlisted planning period. A long period with nothing of the teacher's in it is free throughout, even if it's a double period. A free period that overlaps one of the teacher's classes by a minute is lost.
 - Does a cover stop for a lunch inside its period, as a class does? Here it doesn't, so covering a long period by name loses that lunch in full.
@@ -24,6 +23,7 @@ SPEC.md is a brief, so these were decided without the owner. Each changes what i
 6. I am paid the contract's rate for each minute, to the nearest cent.
 7. The last day to file is a school day, and is never later than the contract allows.
 8. Adding a duty in another building that I can reach by leaving after every last bell never changes my planning time that day.
+9. Every trip takes me to something that I attend for at least a minute.
 
 ## Other rules
 - A workday is a day on which one of the teacher's assignments applies in an open building, even if that day's bells drop its period. An extra duty on any other day is refused.
@@ -32,6 +32,7 @@ SPEC.md is a brief, so these were decided without the owner. Each changes what i
 - When work or lunch in another building starts at or after that day's last bell in both buildings, a teacher leaves just in time for it, or when their own work ends if that's later.
 - With nothing earlier that day, they start in their assignments' building. If there are several, it's that of the first assignment that names a period, or else of the earliest that isn't a duty, or else of the earliest duty.
 - For any other trip, a teacher sets out as soon as they're done in a building, and misses any later assembly there. They leave lunch or assigned planning early if they'd otherwise be late for work or lunch, but never leave work early, even if it began after they were due elsewhere. Passing time serves as travel time.
+- A teacher who is booked in two buildings at once finishes the work that they're at, and then travels if a minute of the other will be left. Work that they never reach still counts as work, but they don't leave lunch or planning for it.
 - Nobody travels to a lunch or a planning period that begins while they're working in another building, or that they couldn't spend a minute of and still be on time for work or lunch elsewhere. They have that lunch wherever they are. Nobody travels back for work that they stayed to finish. Getting to the day's first building isn't travel.
 - A period that overlaps a teacher's assigned class, cover, lunch or planning period belongs to another lunch wave, and isn't free, unless it only surrounds that one period. A long period that holds the teacher's lunch and other lunches is theirs too, if those leave a gap in it of more than half a lunch.
 - An assignment whose start and end are a period's is the same as one that names it. A teacher whose assignments don't pick a lunch wave follows the one that has the least of their day in its way, or else the one that starts first.

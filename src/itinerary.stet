@@ -16,8 +16,8 @@ pub data Itinerary { stays: List<Stay> = [], trips: List<Trip> = [] }
 //
 // A teacher sets out as soon as they're done in a building, or just in time for something after
 // school. They cut lunch or planning short if they'd otherwise be late, but never work, so a trip
-// that doesn't fit runs into what comes next. They don't travel to lunch or planning that they'd
-// get none of.
+// that doesn't fit runs into what comes next. They don't travel to anything that they'd get none
+// of.
 pub fn Itinerary.new(
   commitments: [Commitment],
   workplace: Str,
@@ -33,11 +33,11 @@ pub fn Itinerary.new(
     every minute in 0..minutes_per_day { result.places_at(minute) == 1 }
   }
 
-  // A trip takes its route's whole time, unless midnight cuts it off.
+  // A trip takes its route's whole time.
   claim if succeeds {
     every trip in result.trips {
       district.travel_time(trip.from, trip.to) is some(length)
-        and trip.span.end == min(trip.span.start + length, minutes_per_day)
+        and trip.span.end == trip.span.start + length
     }
   }
 
@@ -49,24 +49,41 @@ pub fn Itinerary.new(
   var itinerary = Itinerary {}
   var building: Str = first_building(commitments, workplace, district, date)
   var arrival: Minutes = 0, held_until: Minutes = 0, done: Minutes = 0
+  var missed = List<Commitment>()
 
   for at, next in commitments {
     invariant every minute in 0..minutes_per_day {
       itinerary.places_at(minute) == if minute < arrival { 1 } else { 0 }
     }
 
-    if is_kept_from(next, commitments) or itinerary.has_done(next) { continue }
+    invariant arrival <= held_until
+
+    // The stay that follows the latest trip isn't listed yet, but it will last until `held_until`.
+    invariant every trip in itinerary.trips {
+      has_purpose(trip, itinerary.stays, commitments)
+        or (trip.to == building
+          and trip.span.end == arrival
+          and attends(building, arrival, held_until, commitments))
+    }
 
     destination = next.task.building
+
+    // Work that the teacher never went to doesn't keep them from anything where they are.
+    is_kept =
+      is_kept_from(next, commitments, ignoring: if destination == building { missed } else { [] })
+    if is_kept or itinerary.has_done(next) { continue }
+
     if destination != building {
       length = district.travel_time(building, destination)
         else fail Problem.no_route(building, destination)
 
-      // Nobody hurries for planning, but work or lunch may begin there soon after it does.
+      // Nobody hurries for planning, but lunch, or work that they can reach, may begin there soon
+      // after it does.
       due = commitments[at..].first_where(held => {
-        held.task.building == destination
-          and held.task.activity != :planning
-          and held.span.end > arrival
+        if held.task.building != destination or held.span.end <= arrival { return false }
+        hurried = first_chance(max(held.span.start - length, held_until), building, commitments)
+        held.task.activity is :lunch
+          or (held.task.activity.is_work and hurried + length < held.span.end)
       })
 
       in_time = if is_after_school(next, building, district, date) {
@@ -77,19 +94,14 @@ pub fn Itinerary.new(
         done
       }
 
-      var departure: Minutes = max(in_time, max(arrival, held_until))
-
-      // Work that starts after `next` does may be under way by the time the teacher can leave.
-      while departure > arrival
-          and commitments.first_where(work => is_under_way(work, building, departure))
-            is some(work) {
-        departure = work.span.end
+      departure = first_chance(max(in_time, held_until), building, commitments)
+      if is_wasted(departure, length, next, commitments[at + 1..], district, date) {
+        missed.push(next)
+        continue
       }
 
-      if is_wasted(departure, length, next, commitments[at + 1..], district, date) { continue }
       itinerary.add_stay(building, arrival, departure)
-
-      arrival = min(departure + length, minutes_per_day)  // The day ends at midnight.
+      arrival = departure + length
       if Span.between(departure, arrival) is some(span) {
         itinerary.trips.push(Trip { from: building, to: destination, span })
       }
@@ -98,7 +110,7 @@ pub fn Itinerary.new(
       done = arrival
 
       // They stay for at least a minute of what they came for.
-      if not next.task.activity.is_work { held_until = max(arrival, next.span.start) + 1 }
+      held_until = max(arrival, next.span.start) + 1
     }
 
     done = max(done, next.span.end)
@@ -151,10 +163,30 @@ pub spec fn cuts_work_short(stay: Stay, commitments: [Commitment]) -> Bool {
 
 pub spec fn has_purpose(trip: Trip, stays: [Stay], commitments: [Commitment]) -> Bool {
   any stay in stays {
-    stay.building == trip.to and stay.span.start == trip.span.end and any goal in commitments {
-      goal.task.building == trip.to and goal.span.overlaps(stay.span)
-    }
+    stay.building == trip.to
+      and stay.span.start == trip.span.end
+      and attends(stay.building, stay.span.start, stay.span.end, commitments)
   }
+}
+
+// Whether being in the building from `start` to `end` takes in a minute of some commitment.
+pub spec fn attends(building: Str, start: Int, end: Int, commitments: [Commitment]) -> Bool {
+  any goal in commitments {
+    goal.task.building == building and max(start, goal.span.start) < min(end, goal.span.end)
+  }
+}
+
+// Returns the first time, from `wanted` on, when the teacher isn't in the middle of work there.
+fn first_chance(wanted: Minutes, building: Str, commitments: [Commitment]) -> Minutes {
+  claim result >= wanted
+  claim every work in commitments { not is_under_way(work, building, result) }
+
+  var time = wanted
+  while commitments.first_where(work => is_under_way(work, building, time)) is some(work) {
+    time = work.span.end
+  }
+
+  time
 }
 
 fn is_under_way(work: Commitment, building: Str, time: Minutes) -> Bool {
@@ -170,16 +202,17 @@ fn Itinerary.has_done(self, work: Commitment) -> Bool {
 }
 
 // Nobody travels to a lunch or a planning period that begins while they're working somewhere else.
-fn is_kept_from(commitment: Commitment, others: [Commitment]) -> Bool {
+fn is_kept_from(commitment: Commitment, others: [Commitment], ignoring: [Commitment] = []) -> Bool {
   not commitment.task.activity.is_work and others.any(other => {
     other.task.activity.is_work
       and other.span.covers(commitment.span.start)
       and other.task.building != commitment.task.building
+      and not ignoring.has(other)
   })
 }
 
-// Whether a trip to lunch or planning would get the teacher none of it, because it would be over or
-// because they'd have to turn round at once for work or lunch somewhere else.
+// Whether a trip would get the teacher none of its goal. That may be over, or it may be lunch or
+// planning from which they'd have to turn round at once for work or lunch somewhere else.
 fn is_wasted(
   departure: Minutes,
   length: Minutes,
@@ -188,10 +221,10 @@ fn is_wasted(
   district: District,
   date: Date,
 ) -> Bool {
-  if goal.task.activity.is_work { return false }
-
   first_minute = max(departure + length, goal.span.start)
-  first_minute >= goal.span.end or later.any(due => {
+  if first_minute >= goal.span.end { return true }
+
+  not goal.task.activity.is_work and later.any(due => {
     due.task.activity != :planning
       and due.span.end > departure
       and district.travel_time(goal.task.building, due.task.building) is some(onward)

@@ -42,8 +42,21 @@ test "lunch isn't cut short to be on time for planning" {
 test "a trip that doesn't fit runs into what comes next" {
   expect trips("class North 4, lunch South L") == "11:35-11:50 South"
   expect trips("class North 1, class South 2") == "08:50-09:05 South"
-  expect trips("class North 1, duty South 8:50-8:55, class North 3")
-    == "08:50-09:05 South, 09:05-09:20 North"
+  expect trips("class North 1, duty South 8:50-9:06, class North 3")
+    == "08:50-09:05 South, 09:06-09:21 North"
+}
+
+test "nobody travels to work that would be over when they arrived" {
+  expect trips("class North 1, duty South 8:50-8:55, class North 3") == ""
+  expect trips("class North 1, duty South 8:50-9:05, class North 3") == ""
+  expect trips("duty North 8:30-9:00, class South 8:50-8:55, class North 2") == ""
+  expect trips("duty North 23:00-23:50, duty South 23:55-24:00") == ""
+}
+
+test "work that's out of reach doesn't take a teacher away from lunch" {
+  tasks = "class North 4, lunch North L"
+  expect trips("{tasks}, duty South 11:35-11:45, class South 12:25-13:05") == "12:10-12:25 South"
+  expect trips("{tasks}, planning South L, duty South 11:41-11:50") == ""
 }
 
 test "a short duty inside a class doesn't let a teacher leave the class early" {
@@ -63,7 +76,7 @@ test "a teacher finishes work that began after they were due elsewhere, and does
 }
 
 test "a teacher who is booked in two buildings at once doesn't walk out of a class" {
-  expect trips("duty North 8:30-9:00, class South 8:50-8:55, class North 2") == "09:45-10:00 South"
+  expect trips("duty North 8:30-9:00, class South 8:50-10:30, class North 2") == "09:45-10:00 South"
 }
 
 test "nobody travels to a planning period that they spend covering somewhere else" {
@@ -128,9 +141,7 @@ test "a teacher is in one place at a time" (tasks: List<(Site, Span, Activity)>)
   itinerary = itinerary_of(commitments)
   spans = itinerary.stays.map(stay => stay.span) + itinerary.trips.map(trip => trip.span)
   for minute in 0..minutes_per_day { expect spans.count(span => span.covers(minute)) == 1 }
-  for trip in itinerary.trips {
-    expect trip.span.length() == 15 or trip.span.end == minutes_per_day
-  }
+  for trip in itinerary.trips { expect trip.span.length() == 15 }
 }
 
 // Times come in steps of five minutes, so that they often tie with the 15 that a trip takes.

@@ -296,6 +296,10 @@ data Item { times: Times, plan: Plan, site: Site }
 
 fn Item.is_work(self) -> Bool { @plan is :class | :cover | :duty }
 
+fn Item.keeps_from(self, rest: Item) -> Bool {
+  @is_work() and not rest.is_work() and @site != rest.site and @times.has(rest.times.start)
+}
+
 // Lists what the teacher has to do on a day, in order.
 fn World.items(self, index: Int, day: Day) -> List<Item> {
   var assigned = @lessons.filter(lesson => lesson.is_held(index, day)).filter_map(lesson => {
@@ -327,14 +331,16 @@ fn World.items(self, index: Int, day: Day) -> List<Item> {
   items.sorted_by(item => (item.times.start, item.times.end))
 }
 
-// Whether the first of the items is work, or has a minute that the teacher could spend there and
-// still be on time at the other site.
+// Whether the first of the items has a minute that the teacher could spend there and, unless it's
+// work, still be on time at the other site.
 fn World.is_worth_going(self, items: [Item], leaving: Int, arriving: Int) -> Bool {
   goal = items[0]
+  if goal.is_work() { return arriving < goal.times.end }
+
   due_back = items[1..].filter(
     item => item.site != goal.site and item.plan != :planning and leaving < item.times.end
   )
-  goal.is_work() or List.filled_by(day_length, minute => minute).any(minute => {
+  List.filled_by(day_length, minute => minute).any(minute => {
     minute >= arriving
       and goal.times.has(minute)
       and due_back.all(item => minute + 1 + @travel[Int(goal.site)] <= item.times.start)
@@ -343,11 +349,9 @@ fn World.is_worth_going(self, items: [Item], leaving: Int, arriving: Int) -> Boo
 
 // Says where the teacher is at each minute, with none for the road.
 fn World.places(self, day: Day, items: [Item], workplace: Site) -> List<Site?> {
-  stops = List.filled_by(items.size, at => at).filter(at => {
-    items[at].is_work() or not items.any(work => {
-      work.is_work() and work.site != items[at].site and work.times.has(items[at].times.start)
-    })
-  })
+  stops = List
+    .filled_by(items.size, at => at)
+    .filter(at => not items.any(work => work.keeps_from(items[at])))
 
   first = stops.first_where(at => {
     not day.is_over(items[at].times.start) and @is_worth_going(items[at..], leaving: 0, arriving: 0)
@@ -355,14 +359,15 @@ fn World.places(self, day: Day, items: [Item], workplace: Site) -> List<Site?> {
 
   var places = List<Site?>(), here = first.map(at => items[at].site) else workplace
   var worked = List<Item>(), on_site = List<Item>()  // What's begun, and what's planned here.
-  for at in stops {
-    next = items[at]
+  var given_up = List<Item>()
+  for at, next in items {
     if worked.has(next) { continue }
     if next.site == here {
-      on_site.push(next)
+      if items.all(work => given_up.has(work) or not work.keeps_from(next)) { on_site.push(next) }
       continue
     }
 
+    if not stops.has(at) { continue }
     travel = @travel[Int(here)]
     var now = places.size, begun = copy worked
     loop {
@@ -371,6 +376,7 @@ fn World.places(self, day: Day, items: [Item], workplace: Site) -> List<Site?> {
           and item.plan != :planning
           and places.size < item.times.end
           and now + travel >= item.times.start
+          and (item.plan is :lunch or now + travel < item.times.end)
       })
 
       must_stay = (on_site + begun).any(item => item.is_work() and now < item.times.end)
@@ -384,7 +390,11 @@ fn World.places(self, day: Day, items: [Item], workplace: Site) -> List<Site?> {
       now += 1
     }
 
-    if not @is_worth_going(items[at..], leaving: now, arriving: now + travel) { continue }
+    if not @is_worth_going(items[at..], leaving: now, arriving: now + travel) {
+      given_up.push(next)
+      continue
+    }
+
     places.grow_to(now, here)
     places.grow_by(travel, none)
     here = next.site
