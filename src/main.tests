@@ -156,6 +156,10 @@ fn contents_of(name: Str) -> Text {
 
 fn add_row(name: Str, row: Str) { write_file("example/{name}", "{contents_of(name)}{row}\n") }
 
+fn misspell(name: Str, right: Str, wrong: Str) {
+  write_file("example/{name}", contents_of(name).replace(right, wrong))
+}
+
 test "an evening duty in another building doesn't move a teacher there at midday" with scenarios {
   expected = """
     Okafor is owed $80.50
@@ -261,5 +265,86 @@ test "a teacher travels for a minute of work, and work that they miss still coun
 
   with_school(morning_bells, free_in_2, duties, () => {
     expect run_command("report school") == CommandResult { stdout: expected }
+  })
+}
+
+fn warned(stdout: Str, warnings: [Str]) -> CommandResult {
+  CommandResult {
+    stdout,
+    stderr: warnings.map(line => "planning-time: warning: {line}\n").join(""),
+  }
+}
+
+const okafer_warning = "Okafer has no lunch in assignments.csv. Check the spelling of the name, and that their lunch is listed."
+
+test "a misspelled teacher is warned of, and still reported" with scenarios {
+  expected = """
+    Okafer is owed $31.50
+    Date        Claim  Contract  Actual  Payable    Pay  File by     Circumstances
+    2027-01-11  lunch        30       0       30  31.50  2027-01-19  no lunch scheduled; regular bells
+
+    Total owed: $31.50
+
+    """
+
+  with_example(() => {
+    misspell("assignments.csv", "Okafor,High,2", "Okafer,High,2")
+    expect run_command("report example --to 2027-01-11") == warned(expected, [okafer_warning])
+  })
+}
+
+const second_period_warning = `the late start schedule at High lacks "2", and has "2nd", which no assignment or other schedule there has. Check the names of its periods in bells.csv.`
+
+test "a period that one schedule spells differently is warned of" with scenarios {
+  with_example(() => {
+    misspell("bells.csv", "High,late start,2,", "High,late start,2nd,")
+    expect run_command("report example --teacher Okafor --to 2027-01-12")
+      == warned("No shortfalls to list.\n", [second_period_warning])
+  })
+}
+
+test "a misspelled rotation in the calendar is warned of" with scenarios {
+  assignments: [Str] = [
+    "Lund,High,1,class,",
+    "Lund,High,2,class,blue",
+    "Lund,High,3,class,blue gold",
+    "Lund,High,Lunch,lunch,",
+  ]
+
+  expected = """
+    Lund is owed $50.00
+    Date        Claim           Contract  Actual  Payable    Pay  File by     Circumstances
+    2027-01-11  daily planning        50       0       50  50.00  2027-01-12  regular bells
+
+    Total owed: $50.00
+
+    """
+
+  with_school(morning_bells, assignments, [], () => {
+    write_sheet("calendar", "date,schedule,rotation", [
+      "2027-01-11,regular,blue", "2027-01-12,regular,gold", "2027-01-13,regular,bleu",
+      "2027-01-14,regular,gold",
+    ])
+
+    expect run_command("report school") == warned(expected, [
+      `no assignment names the rotation "bleu", first used on 2027-01-13. Check its spelling in calendar.csv.`,
+    ])
+  })
+}
+
+test "work in two buildings at once is warned of" with scenarios {
+  expected = """
+    Lund is owed $50.00
+    Date        Claim           Contract  Actual  Payable    Pay  File by     Circumstances
+    2027-01-13  daily planning        50       0       50  50.00  2027-01-14  regular bells; duty 08:30-09:15; travel 08:50-09:05; travel 09:15-09:30
+
+    Total owed: $50.00
+
+    """
+
+  with_school(morning_bells, free_in_2, ["Lund,2027-01-13,Annex,8:30,9:15,duty"], () => {
+    expect run_command("report school") == warned(expected, [
+      "on 2027-01-13, Lund has both class 08:00-08:50 at High and duty 08:30-09:15 at Annex. Check their buildings, dates and times.",
+    ])
   })
 }
