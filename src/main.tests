@@ -348,3 +348,19 @@ test "work in two buildings at once is warned of" with scenarios {
     ])
   })
 }
+
+test "no misspelled teacher or period changes the example's report without a word" with scenarios {
+  (name, column) =
+    each(("assignments.csv", 0), ("assignments.csv", 2), ("bells.csv", 2), ("duties.csv", 0))
+  with_example(() => {
+    right = run_command("report example")
+    original = contents_of(name)
+    for row in original.lines()[1..] {
+      var cells: List<Text> = row.split(',').map(cell => "{cell}")
+      cells[column].add("x")
+      write_file("example/{name}", original.replace(row, cells.join(",")))
+      outcome = run_command("report example")
+      expect outcome.stdout == right.stdout or not outcome.stderr.is_empty()
+    }
+  })
+}
