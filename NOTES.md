@@ -8,7 +8,6 @@ SPEC.md is a brief, so these were decided without the owner. Each changes what i
 - What should happen when a teacher already leaves before the last bell for one thing after school, and a second is added? Rule 8 and leaving just in time can't both hold if the new duty comes first, since it changes where they leave from. Here they leave just in time, so planning can change. It can also change if a direct trip to the new duty is slower than the way round by the first.
 - Should bells.csv say which periods are lunches, or which wave each is in? Here that's worked out from the times. Three lunches that fill a long period look like three periods with passing time between them, so they split an unlisted planning period. A long period with nothing of the teacher's in it is free throughout, even if it's a double period. A free period that overlaps one of the teacher's classes by a minute is lost.
 - Does a cover stop for a lunch inside its period, as a class does? Here it doesn't, so covering a long period by name loses that lunch in full.
-- Should a name that's only used once be refused? Here a misspelled teacher in assignments.csv is a new teacher, a misspelled rotation in the calendar is a day with no rotating classes, and a period that one bell schedule spells differently is dropped on those days. Each leaves time looking free, and each could be meant.
 - Can one cover be paid both as lost planning (or lunch) and as an overlong run? Here it can, since SPEC.md only rules out paying a daily and a weekly claim for the same minute.
 - Whose school days count toward a filing deadline? Here, any day on which some building is open, which gives the earlier date.
 - Do part-time teachers have their own minimums, and do absences matter? Here one contract covers everyone in a folder, every unassigned period of a workday is free, and nobody is absent.
@@ -24,6 +23,7 @@ SPEC.md is a brief, so these were decided without the owner. Each changes what i
 7. The last day to file is a school day, and is never later than the contract allows.
 8. Adding a duty in another building that I can reach by leaving after every last bell never changes my planning time that day.
 9. Every trip takes me to something that I attend for at least a minute.
+10. A warning never changes the report or the exit status.
 
 ## Other rules
 - A workday is a day on which one of the teacher's assignments applies in an open building, even if that day's bells drop its period. An extra duty on any other day is refused.
@@ -45,3 +45,6 @@ SPEC.md is a brief, so these were decided without the owner. Each changes what i
 - Each grievance is rounded by itself, and half a cent rounds up.
 - A filing window starts on the day after the grievance's date. If it outlasts the calendar, the calendar's last day is shown with a mark, and `--open-on` treats the grievance as still open, unless its window is of calendar days and those have run out.
 - Names in the files match whatever their case, spacing and kind of apostrophe. An unknown name, column or term, a calendar rotation of several words, or a missing travel time, stops the whole report.
+- A likely typo is never refused or corrected. A misspelled teacher in assignments.csv is a new teacher, a misspelled rotation in the calendar is a day with no rotating classes, and a period that one bell schedule spells differently is dropped on those days.
+- A teacher's day gets at most one warning, for its first double booking or else its first unreached work. A class that stops for lunch is reached if any part of it is. An assembly isn't work for these warnings unless it's listed as a duty.
+- Warnings follow the report, and a report that's refused has none. They give a rotation in lower case.

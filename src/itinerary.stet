@@ -195,8 +195,9 @@ fn is_under_way(work: Commitment, building: Str, time: Minutes) -> Bool {
     and work.span.start < time < work.span.end
 }
 
-// Nobody travels back for work that they stayed to finish.
-fn Itinerary.has_done(self, work: Commitment) -> Bool {
+// Whether the teacher was there for any of this work. If so they stayed to finish it, and don't
+// travel back for it.
+pub fn Itinerary.has_done(self, work: Commitment) -> Bool {
   work.task.activity.is_work
     and @stays.any(stay => stay.building == work.task.building and stay.span.overlaps(work.span))
 }

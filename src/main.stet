@@ -11,6 +11,7 @@ import ./problem { Problem }
 import ./report
 import ./roster { Roster }
 import ./roster_sheets { Sheets, name_key }
+import ./warning { Warning }
 import ./workday
 
 // Finds the lost planning time, cut lunches and overlong teaching runs that a contract pays for.
@@ -61,7 +62,9 @@ fn Report.includes(self, found: Grievance) -> Bool {
   date <= today and not found.deadline.has_passed(today)
 }
 
-fn run_report(folder: Path, options: Report) -> Text {
+data Answer { text: Text, warnings: List<Warning> = [] }
+
+fn run_report(folder: Path, options: Report) -> Answer {
   contract = read_contract(folder)
   roster = read_roster(folder)
   teachers: List<Text> = if options.teacher is some(typed) {
@@ -74,7 +77,8 @@ fn run_report(folder: Path, options: Report) -> Text {
     grievance.find(roster, teacher, contract).filter(found => options.includes(found))
   })
 
-  if options.csv { report.as_csv(grievances) } else { report.as_tables(grievances) }
+  text = if options.csv { report.as_csv(grievances) } else { report.as_tables(grievances) }
+  Answer { text, warnings: warning.find(roster, teachers) }
 }
 
 fn run_day(folder: Path, typed_name: Str, date: Date) -> Text {
@@ -85,12 +89,22 @@ fn run_day(folder: Path, typed_name: Str, date: Date) -> Text {
   day_view.describe(teacher, day, contract)
 }
 
+fn run(command: Command) {
+  answer = match command {
+    :report(folder, options) => run_report(folder.path(), options)
+    :day(folder, teacher, date) => Answer { text: run_day(folder.path(), teacher, date) }
+  }
+
+  // The warnings come last, so that a long report doesn't push them off the screen.
+  io.write_stdout(answer.text)
+  for found in answer.warnings {
+    Log.line("planning-time: warning: {system.unquoted_line("{found}")}")
+  }
+}
+
 fn main() -> u8 {
   command = cli.read<Command>("planning-time") catch error { return cli.report(error) }
-  io.write_stdout(match command {
-    :report(folder, options) => run_report(folder.path(), options)
-    :day(folder, teacher, date) => run_day(folder.path(), teacher, date)
-  }) catch error {
+  run(command) catch error {
     return io.report(1, "planning-time: {system.unquoted_line("{error}")}")
   }
 

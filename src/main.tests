@@ -236,11 +236,13 @@ test "a teacher leaves just in time for work that starts at or after the last be
   })
 }
 
+const hall_duty_warning = "on 2027-01-13, Okafor has both class (Algebra) 08:55-09:45 at High and duty (hall) 09:00-09:20 at Middle. Check their buildings, dates and times."
+
 test "nobody is paid for driving to a duty that's already over" with scenarios {
   with_example(() => {
     add_row("duties.csv", "Okafor,2027-01-13,Middle,,9:00,9:20,duty,hall")
-    outcome = run_command("report example --teacher Okafor --from 2027-01-13 --to 2027-01-13")
-    expect outcome.stdout == "No shortfalls to list.\n" and outcome.exit_code == 0
+    expect run_command("report example --teacher Okafor --from 2027-01-13 --to 2027-01-13")
+      == warned("No shortfalls to list.\n", [hall_duty_warning])
   })
 }
 
@@ -264,7 +266,9 @@ test "a teacher travels for a minute of work, and work that they miss still coun
     """
 
   with_school(morning_bells, free_in_2, duties, () => {
-    expect run_command("report school") == CommandResult { stdout: expected }
+    expect run_command("report school") == warned(expected, [
+      "on 2027-01-11, Lund never reaches duty 08:55-09:05 at Annex. Check its building, date and time.",
+    ])
   })
 }
 
@@ -362,5 +366,37 @@ test "no misspelled teacher or period changes the example's report without a wor
       outcome = run_command("report example")
       expect outcome.stdout == right.stdout or not outcome.stderr.is_empty()
     }
+  })
+}
+
+test "--teacher leaves out only other teachers' warnings, and dates leave out none" with scenarios {
+  with_example(() => {
+    misspell("assignments.csv", "Okafor,High,4", "Okafer,High,4")
+    misspell("bells.csv", "High,late start,2,", "High,late start,2nd,")
+    add_row("duties.csv", "Okafor,2027-01-13,Middle,,9:00,9:20,duty,hall")
+
+    report = "report example {each("--from 2027-02-01", "--to 2027-01-01", "--open-on 2027-01-01")}"
+    nothing = "No shortfalls to list.\n"
+    expect run_command(report)
+      == warned(nothing, [second_period_warning, okafer_warning, hall_duty_warning])
+    expect run_command("{report} --teacher okafor")
+      == warned(nothing, [second_period_warning, hall_duty_warning])
+    expect run_command("{report} --teacher Reyes") == warned(nothing, [second_period_warning])
+    expect run_command("{report} --csv").stderr == run_command(report).stderr
+  })
+}
+
+test "looking for warnings doesn't stop a report over another teacher's route" with scenarios {
+  with_example(() => {
+    expected = run_command("report example --teacher Okafor").stdout
+    write_file("example/travel.csv", "")
+    expect run_command("report example --teacher Okafor") == CommandResult { stdout: expected }
+  })
+}
+
+test "a warning is one line, whatever is in a name" with scenarios {
+  with_example(() => {
+    add_row("assignments.csv", "\"Oka\nfor\",High,3,class,")
+    expect run_command("report example").stderr.count("\n") == 1
   })
 }
