@@ -6,6 +6,7 @@ import ./district { District, Period, SchoolDay }
 import ./grievance
 import ./roster { Activity, Assignment, Roster, Task, Weekday }
 import ./samples { january }
+import ./warning
 import ./workday
 
 // The lengths are tiny, so that they often tie with the contract's limits.
@@ -300,8 +301,7 @@ fn Item.keeps_from(self, rest: Item) -> Bool {
   @is_work() and not rest.is_work() and @site != rest.site and @times.has(rest.times.start)
 }
 
-// Lists what the teacher has to do on a day, in order.
-fn World.items(self, index: Int, day: Day) -> List<Item> {
+fn World.assigned(self, index: Int, day: Day) -> List<Item> {
   var assigned = @lessons.filter(lesson => lesson.is_held(index, day)).filter_map(lesson => {
     Item { times: try day.times(lesson.slot, lesson.site), plan: lesson.plan, site: lesson.site }
   })
@@ -310,25 +310,35 @@ fn World.items(self, index: Int, day: Day) -> List<Item> {
     assigned.push(Item { times, plan, site })
   }
 
-  var items = List<Item>()
-  for item in assigned {
-    breaks = assigned.filter(lunch => {
-      item.plan is :class
-        and lunch.plan is :lunch
-        and lunch.site == item.site
-        and item.times.surrounds(lunch.times)
-        and item.times != lunch.times
-    })
+  assigned
+}
 
-    var start = item.times.start
-    for end in item.times.start..=item.times.end {
-      if end < item.times.end and not breaks.any(lunch => lunch.times.has(end)) { continue }
-      if start < end { items.push(Item { ..item, times: Times { start, end } }) }
-      start = end + 1
-    }
+// Splits a class around the lunches inside it.
+fn Item.parts(self, assigned: [Item]) -> List<Item> {
+  breaks = assigned.filter(lunch => {
+    @plan is :class
+      and lunch.plan is :lunch
+      and lunch.site == @site
+      and @times.surrounds(lunch.times)
+      and @times != lunch.times
+  })
+
+  var parts = List<Item>(), start = @times.start
+  for end in @times.start..=@times.end {
+    if end < @times.end and not breaks.any(lunch => lunch.times.has(end)) { continue }
+    if start < end { parts.push(Item { ..self, times: Times { start, end } }) }
+    start = end + 1
   }
 
-  items.sorted_by(item => (item.times.start, item.times.end))
+  parts
+}
+
+// Lists what the teacher has to do on a day, in order.
+fn World.items(self, index: Int, day: Day) -> List<Item> {
+  assigned = @assigned(index, day)
+  assigned
+    .flat_map(item => item.parts(assigned))
+    .sorted_by(item => (item.times.start, item.times.end))
 }
 
 // Whether the first of the items has a minute that the teacher could spend there and, unless it's
@@ -629,4 +639,31 @@ test "the library rebuilds each day as the model draws it" (world: World) {
 
     expect drawn == world.drawing(index)
   }
+}
+
+// Whether some work that day overlaps work at the other site, or is never reached.
+fn World.has_clash(self, index: Int) -> Bool {
+  workplace = @workplace(index) else return false
+  day = @days[index] else return false
+  items = @items(index, day)
+  places = @places(day, items, workplace)
+  parts = items.filter(item => item.is_work())
+  if parts.any(one => parts.any(other => one.site != other.site and one.times.meets(other.times))) {
+    return true
+  }
+
+  assigned = @assigned(index, day)
+  assigned.any(work => {
+    work.is_work() and not work.parts(assigned)
+      .any(part => { places[part.times.start..part.times.end].has(part.site) })
+  })
+}
+
+test "the library warns of the days on which the model's work clashes" (world: World) {
+  warned = warning.find(world.roster(), ["Ann"]).filter_map(found => match found {
+    :double_booked(_, date, _, _) | :unreached_work(_, date, _) => date.day - 4
+    else => none
+  })
+
+  expect warned == List.filled_by(world.days.size, at => at).filter(at => world.has_clash(at))
 }

@@ -1,0 +1,78 @@
+import ./district { SchoolDay }
+import ./samples { add_bells, january, open_all, roster_of, sample_district, task_of }
+
+fn warnings_of(roster: Roster) -> List<Warning> { find(roster, roster.teacher_names()) }
+
+fn one_day(tasks: Str) -> Roster {
+  var district = sample_district()
+  open_all(edit district, [4], "regular")
+  roster_of(district, tasks)
+}
+
+test "only a regular lunch counts as having one" {
+  var roster = one_day("class North 1")
+  roster.add_duty("Ann", january(4), task_of("lunch North L"))
+  expect warnings_of(roster) == [:no_lunch("Ann")]
+  expect find(roster, []).is_empty()
+
+  roster.assign("Ann", Assignment { task: task_of("lunch North 11:00-11:30"), weekdays: [5] })
+  expect warnings_of(roster).is_empty()
+}
+
+test "each rotation that nobody names is given once, with its first date in any building" {
+  var district = sample_district()
+  for (building, day, rotation) in [
+    ("North", 8, "x"),
+    ("North", 4, "a"),
+    ("North", 7, "y"),
+    ("South", 5, "x"),
+    ("South", 6, "a"),
+  ] {
+    district.open(building, january(day), SchoolDay { schedule: "regular", rotation })
+  }
+
+  var roster = roster_of(district, "lunch North L")
+  expect warnings_of(roster).is_empty()
+
+  roster.assign("Bo", Assignment { task: task_of("class North 1"), rotations: ["a"] })
+  expect find(roster, ["Ann"])
+    == [:stray_rotation("x", january(5)), :stray_rotation("y", january(7))]
+}
+
+// North has a schedule named odd with these bells, and South has one with a period 1st.
+fn bell_warnings(bells: Str, tasks: Str = "class North 1", used: Str = "odd") -> List<Warning> {
+  var district = sample_district()
+  add_bells(edit district, "North", "odd", "{bells} L=11:40-12:10")
+  add_bells(edit district, "South", "odd", "1st=8:00-8:50")
+  district.open("North", january(4), SchoolDay { schedule: used })
+  warnings_of(roster_of(district, "{tasks}, lunch North L, class South 1st, class South 5"))
+}
+
+test "a schedule in use is warned of if it both lacks an assigned period and has a stray one" {
+  expect bell_warnings("1st=8:00-8:50 2=8:55-9:45 Club=13:00-14:00")
+    == [:stray_periods("North", "odd", ["1"], ["1st", "Club"])]
+  expect bell_warnings("1st=8:00-8:50", used: "regular").is_empty()
+  expect bell_warnings("1=8:00-8:50 Club=13:00-14:00").is_empty()
+}
+
+test "a period isn't stray if it's all-staff, assigned there or in another schedule there" {
+  expect bell_warnings("Rally=8:00-8:50").is_empty()
+  expect bell_warnings("Exam=8:00-8:50", "class North 1, duty North Exam").is_empty()
+  expect bell_warnings("2=8:00-8:50").is_empty()
+}
+
+fn clashes(tasks: Str) -> List<Warning> { warnings_of(one_day("lunch North L, {tasks}")) }
+
+test "a day with clashing or unreached work gets one warning" {
+  expect clashes("class North 1, duty South 8:49-10:00") is [:double_booked("Ann", _, _, _)]
+  expect clashes("class North 1, duty South 8:50-9:05") is [:unreached_work("Ann", _, _)]
+  expect clashes("class North 1, class South 2, duty South 8:56-9:00") is [:unreached_work(_, _, _)]
+  expect clashes("class North 1, cover South 1, duty South 8:50-9:05").size == 1
+}
+
+test "being late, missing lunch or planning, and overlaps in one building aren't warned of" {
+  expect clashes("class North 1, duty South 8:50-9:06").is_empty()
+  expect clashes("cover South L, planning North 1, class South 1").is_empty()
+  expect clashes("class North 1, duty North 8:10-8:20").is_empty()
+  expect clashes("class South 4, class North 11:35-13:00").is_empty()
+}
