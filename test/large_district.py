@@ -58,3 +58,13 @@ write("duties.csv", "teacher,date,building,start,end,activity", [
 assert f"Total owed: ${45 * WEEKS * TEACHERS:,}.00\n" in run("report", "district")
 assert run("report", "district", "--csv").count("\n") == 1 + 3 * WEEKS * TEACHERS
 assert run("day", "district", "T7", "2026-09-02").startswith("T7, 2026-09-02: 0 min of planning")
+
+# A warning that can't be written changes neither the report nor the exit status.
+with open("district/assignments.csv", "a") as assignments:
+    assignments.write("\nT7,B8,1,duty")
+command = [os.environ["PROGRAM"], "report", "district", "--teacher", "T7"]
+warned = subprocess.run(command, capture_output=True, check=True)
+assert warned.stderr.count(b"\n") == len(days)
+reader, broken_pipe = os.pipe()
+os.close(reader)
+assert subprocess.check_output(command, stderr=broken_pipe) == warned.stdout
