@@ -1,17 +1,8 @@
 # Notes
 
 ## Open questions
-SPEC.md is a brief, so these were decided without the owner. Each changes what is owed.
-- Does passing time split two free periods in a row? Here it does, so each has to reach the minimum length by itself.
-- Is an interrupted lunch paid in full? Here only the minutes by which its longest unbroken part falls short are paid.
-- Does a duty or a trip end a teaching run? Here any long enough gap in teaching does.
-- What should happen when a teacher already leaves before the last bell for one thing after school, and a second is added? Rule 8 and leaving just in time can't both hold if the new duty comes first, since it changes where they leave from. Here they leave just in time, so planning can change. It can also change if a direct trip to the new duty is slower than the way round by the first.
-- Should bells.csv say which periods are lunches, or which wave each is in? Here that's worked out from the times. Three lunches that fill a long period look like three periods with passing time between them, so they split an unlisted planning period. A long period with nothing of the teacher's in it is free throughout, even if it's a double period. A free period that overlaps one of the teacher's classes by a minute is lost.
-- Does a cover stop for a lunch inside its period, as a class does? Here it doesn't, so covering a long period by name loses that lunch in full.
-- Can one cover be paid both as lost planning (or lunch) and as an overlong run? Here it can, since SPEC.md only rules out paying a daily and a weekly claim for the same minute.
-- Whose school days count toward a filing deadline? Here, any day on which some building is open, which gives the earlier date.
-- Do part-time teachers have their own minimums, and do absences matter? Here one contract covers everyone in a folder, every unassigned period of a workday is free, and nobody is absent.
-- Do other projects need to import the library? Here it's laid out as one program, so a caller has to be in src/.
+- Does rule 8 cover a teacher who already leaves before the last bell for something else after school? Here it doesn't. A new duty can change where they leave from, or make a lunch not worth the trip, and their planning changes with it.
+- Does rule 8 cover a teacher whose only assignments are duties after school? Here the earliest one says where their day is spent, so assigning a still earlier one elsewhere moves them. A one-time duty doesn't.
 
 ## Rules that must always hold
 1. Passing time, travel, lunch and work never count as my planning time.
@@ -27,23 +18,27 @@ SPEC.md is a brief, so these were decided without the owner. Each changes what i
 
 ## Other rules
 - A workday is a day on which one of the teacher's assignments applies in an open building, even if that day's bells drop its period. An extra duty on any other day is refused.
-- Time before the first bell or after the last is never planning.
+- One contract covers everyone in a folder, even part-time teachers. Every unassigned period of a workday is free, and nobody is absent.
+- Time before the first bell or after the last is never planning. Passing time splits two free periods in a row, so each has to reach the minimum length by itself.
 - Where things overlap, teaching takes the minute first, then a duty or an assembly, then travel, then lunch. Free time is never turned into lunch.
 - When work or lunch in another building starts at or after that day's last bell in both buildings, a teacher leaves just in time for it, or when their own work ends if that's later.
 - With nothing earlier that day, they start in their assignments' building. If there are several, it's that of the first assignment that names a period, or else of the earliest that isn't a duty, or else of the earliest duty.
-- For any other trip, a teacher sets out as soon as they're done in a building, and misses any later assembly there. They leave lunch or assigned planning early if they'd otherwise be late for work or lunch, but never leave work early, even if it began after they were due elsewhere. Passing time serves as travel time.
+- For any other trip, a teacher sets out as soon as they're done in a building, which includes any planning that's listed there. They leave lunch or assigned planning early if they'd otherwise be late for work or lunch, but never leave work early, even if it began after they were due elsewhere. Passing time serves as travel time.
 - A teacher who is booked in two buildings at once finishes the work that they're at, and then travels if a minute of the other will be left. Work that they never reach still counts as work, but they don't leave lunch or planning for it.
 - Nobody travels to a lunch or a planning period that begins while they're working in another building, or that they couldn't spend a minute of and still be on time for work or lunch elsewhere. They have that lunch wherever they are. Nobody travels back for work that they stayed to finish. Getting to the day's first building isn't travel.
 - A period that overlaps a teacher's assigned class, cover, lunch or planning period belongs to another lunch wave, and isn't free, unless it only surrounds that one period. A long period that holds the teacher's lunch and other lunches is theirs too, if those leave a gap in it of more than half a lunch.
+- Three lunches that fill a long period look like three periods with passing time between them, so they split an unlisted planning period. A long period with nothing of the teacher's in it is free throughout, even if it's a double period.
 - An assignment whose start and end are a period's is the same as one that names it. A teacher whose assignments don't pick a lunch wave follows the one that has the least of their day in its way, or else the one that starts first.
 - A class stops for each of the teacher's lunches that lies inside it, in the same building, unless that lunch is the whole class. Either may be a one-time one.
-- Covering is teaching. Gaps that are too short to be a break count toward a run's length.
+- Covering is teaching. Gaps that are too short to be a break count toward a run's length. Any long enough gap in teaching ends a run, even a duty or a trip.
+- One cover can be paid both as lost planning or lunch, and as an overlong run.
+- An interrupted lunch is paid for the minutes by which its longest unbroken part falls short.
 - Whether lunch is due goes by the minutes from first bell to last, plus any duties and travel outside them.
 - A week runs from Monday to Sunday, and a half day is a whole workday. Extra planning on one day counts toward the week, but never makes up for another day.
 - A prorated minimum is rounded up to a minute. A length of week that the contract's list leaves out keeps the full minimum.
 - A weekly shortfall is dated on the teacher's last workday of that week, and is listed even if daily claims pay for all of it. A daily claim whose deadline was missed still isn't paid under the weekly one.
 - Each grievance is rounded by itself, and half a cent rounds up.
-- A filing window starts on the day after the grievance's date. If it outlasts the calendar, the calendar's last day is shown with a mark, and `--open-on` treats the grievance as still open, unless its window is of calendar days and those have run out.
+- A filing window starts on the day after the grievance's date, and a school day is one on which any building is open. If it outlasts the calendar, the calendar's last day is shown with a mark, and `--open-on` treats the grievance as still open, unless its window is of calendar days and those have run out.
 - Names in the files match whatever their case, spacing and kind of apostrophe. An unknown name, column or term, a calendar rotation of several words, or a missing travel time, stops the whole report.
 - A likely typo is never refused or corrected. A misspelled teacher in assignments.csv is a new teacher, a misspelled rotation in the calendar is a day with no rotating classes, and a period that one bell schedule spells differently is dropped on those days.
 - A teacher's day gets at most one warning, for its first double booking or else its first unreached work. A class that stops for lunch is reached if any part of it is. An assembly isn't work for these warnings unless it's listed as a duty.

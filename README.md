@@ -56,8 +56,31 @@ A folder of six CSV files, each with its column names in the first row. duties.c
 
 NOTES.md has the finer rules, and the readings of the contract to check against your own.
 
+## Warnings
+A typo can change the pay, so `report` writes a line to standard error for each:
+- teacher with no lunch in assignments.csv, who may be another teacher misspelled;
+- rotation of an open day that no assignment names, if any assignment names one;
+- bell schedule in use that lacks a period which an assignment in its building names, and has one that isn't all-staff and that no assignment or other schedule there has;
+- teacher and date with work that they never reach, or that overlaps work in another building.
+
+Any of these could be meant, so a warning never changes the report or the exit status. `--teacher` leaves out the warnings about other teachers, and the date options leave out none.
+
+They can't catch these typos, so check a few days with `day`:
+- a name that's mistyped as another real one, such as the wrong teacher, period, schedule or rotation;
+- a misspelled teacher, if both spellings have a lunch;
+- a misspelled rotation that some assignment spells the same way;
+- a misspelled period in bells.csv that's all-staff, or that an assignment or another schedule in that building spells the same way;
+- a wrong building, date or time, unless it makes work clash or puts it out of reach;
+- a wrong weekday, activity, travel time or contract value, or a missing row, unless it has one of the effects that are warned of.
+
+## Limits
+- **A cover takes any lunch inside it.** If it stopped for lunch, give it by its real times, with a row for each part.
+- **bells.csv doesn't mark lunch waves,** so a free period that overlaps one of the teacher's classes by even a minute is lost. List it as their planning to keep it.
+- **A teacher who has left a building misses its assembly.** If they stayed for it, list it as their duty.
+- **Another project can't import the library.** Copy the .stet files in src/, apart from main.stet, into that project.
+
 ## The library
-Only src/main.stet reads or prints anything. Build a `District` and then a `Roster`, by hand or with `roster_sheets.parse`. Then call `grievance.find` for a teacher's grievances, or `workday.rebuild` for one day. From a file in src/, this prints `2027-01-12: $10.50`:
+Only src/main.stet reads or prints anything. Build a `District` and then a `Roster`, by hand or with `roster_sheets.parse`. Then call `grievance.find` for a teacher's grievances, `workday.rebuild` for one day, or `warning.find(roster, roster.teacher_names())` for the warnings. From a file in src/, this prints `2027-01-12: $10.50`:
 
 ```stet
 import time { Date }
@@ -100,7 +123,7 @@ The proofs cover every call that returns an answer. That good input gets an answ
 | Proved | Where the proof stops, and there are only tests |
 |-|-|
 | Each assignment that applies on a day, and each extra duty, is in the rebuilt day and is never counted as free, unless it's planning. A class gives way only to lunch. | Which days an assignment applies on, looking up its period's times, and which lunches a class stops for. |
-| A teacher is in one place at a time. Each trip takes its route's time, unless midnight cuts it off. A teacher who has spent a minute at a class, cover or duty stays until it ends. | Whether and when they travel otherwise, including that they're on time for all the work that they can reach, that they make no trip for nothing, and that they join work that they arrive late for. Looking up the route. |
+| A teacher is in one place at a time. Each trip takes its route's time, and the teacher then spends at least a minute at work, lunch or listed planning in that building. A teacher who has spent a minute at a class, cover or duty stays until it ends. | Whether and when they travel otherwise, including that they're on time for all the work that they can reach, that they leave just in time for something after school, that an evening duty leaves planning alone, and that they join work that they arrive late for. Looking up the route. |
 | Each minute is teaching if a class or a cover takes it, or else a duty if a duty or an assembly does, or else travel, or else lunch. What's left is free exactly when it's in one of the teacher's periods in the building where they are. Those periods are among that day's bells, and include every assembly and every period that overlaps no other. | Looking up the day's bells, and which of the periods that overlap are the teacher's. So in a school with lunch waves, it's only tested that passing time is never planning. |
 | Only free stretches of the minimum length count as planning, every such stretch does, and no minute counts twice. | |
 | Every workday with too little planning has a claim on its own date, for what it lacks. So does every lunch that's due and whose longest unbroken part is too short, and every run over the limit. All teaching is in a run, and only a whole break ends one. | |
@@ -109,8 +132,8 @@ The proofs cover every call that returns an answer. That good input gets an answ
 | Pay is the minutes times the rate for that kind of claim, to the nearest cent, and a total is the sum of its pay. | Which grievances the command adds up. |
 | A deadline is the last day in the calendar that's within the filing window, counted from the grievance's own date. It's marked exactly when the window outlasts the calendar, and is never called missed on a school day that's within the window. It's called missed once the window is over, unless that takes counting school days beyond the calendar. | That the calendar has just the days on which some building is open. |
 
-Reading the files, filtering and printing are only tested.
+Reading the files, warnings, filtering and printing are only tested.
 
-Tests also compare every rebuilt minute and every grievance, with its pay and its deadline, against a separate model. Its generated weeks have two buildings, lunch waves, rotations, half days, closures, assigned planning, each rule for short weeks and both kinds of filing window. The model follows the same rules for travel and lunch waves as the code, so those are also tried on generated days whose right answer is known. A script runs the built command on a year for 1,000 teachers, which takes a few seconds.
+Tests also compare every rebuilt minute, every grievance with its pay and its deadline, and the days that get a warning against a separate model. Its generated weeks have two buildings, lunch waves, rotations, half days, closures, assigned planning, each rule for short weeks and both kinds of filing window. The model follows the same rules for travel and lunch waves as the code, so those are also tried on generated days whose right answer is known. A script runs the built command on a year for 1,000 teachers, which takes a few seconds.
 
 Ranges, names, overflow and a `Contract`'s own rules are checked at run time.
