@@ -654,8 +654,10 @@ fn World.has_clash(self, index: Int) -> Bool {
 
   assigned = @assigned(index, day)
   assigned.any(work => {
-    work.is_work() and not work.parts(assigned)
-      .any(part => { places[part.times.start..part.times.end].has(part.site) })
+    left = work.parts(assigned)
+    work.is_work()
+      and not left.is_empty()
+      and not left.any(part => places[part.times.start..part.times.end].has(part.site))
   })
 }
 

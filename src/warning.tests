@@ -76,3 +76,7 @@ test "being late, missing lunch or planning, and overlaps in one building aren't
   expect clashes("class North 1, duty North 8:10-8:20").is_empty()
   expect clashes("class South 4, class North 11:35-13:00").is_empty()
 }
+
+test "a class that lunches leave nothing of isn't unreached" {
+  expect clashes("class North 1, lunch North 8:00-8:20, lunch North 8:20-8:50").is_empty()
+}
