@@ -96,7 +96,7 @@ pub fn Itinerary.new(
 
       departure = first_chance(max(in_time, held_until), building, commitments)
       if is_wasted(departure, length, next, commitments[at + 1..], district, date) {
-        missed.push(next)
+        if next.task.activity.is_work { missed.push(next) }
         continue
       }
 
@@ -249,17 +249,20 @@ fn can_wait(
     last_bell = max(last_bell, district.last_bell(building, date))
   }
 
-  var reached: List<(Text, Int)> = [(from, departure)]
+  var soonest = Map<Text, Int>()
+  soonest[from] = departure
   for stop in stops {
     if stop.span.start >= last_bell { break }
-    arrivals = reached.filter_map(((building, time)) => {
+    arrivals = soonest.filter_map((building, time) => {
       time + try district.travel_time(building, stop.task.building)
     })
 
-    if arrivals.min() is some(arrival) { reached.push((stop.task.building, arrival)) }
+    arrival = arrivals.min() else continue
+    edit best = soonest.get_or_insert(stop.task.building, arrival)
+    best = min(best, arrival)
   }
 
-  reached.any(((building, time)) => {
+  soonest.any((building, time) => {
     district.travel_time(building, due.task.building) is some(length)
       and max(time, last_bell) + length <= due.span.start
   })
