@@ -1,8 +1,7 @@
 # Notes
 
 ## Open questions
-- Does rule 8 cover a teacher who already leaves before the last bell for something else after school? Here it doesn't. A new duty can change where they leave from, or make a lunch not worth the trip, and their planning changes with it.
-- Does rule 8 cover a teacher whose only assignments are duties after school? Here the earliest one says where their day is spent, so assigning a still earlier one elsewhere moves them. A one-time duty doesn't.
+- A window of calendar days can end on a day with no school, such as a Sunday. Is a filing on that Saturday in time under rule 13? Here it's `filed late`, since `--open-on` and rule 7 end the window on its last school day.
 
 ## Rules that must always hold
 1. Passing time, travel, lunch and work never count as my planning time.
@@ -12,9 +11,14 @@
 5. A cut lunch or an overlong teaching run is always found.
 6. I am paid the contract's rate for each minute, to the nearest cent.
 7. The last day to file is a school day, and is never later than the contract allows.
-8. Adding a duty in another building that I can reach by leaving after every last bell never changes my planning time that day.
+8. Adding a duty in another building that I can reach by leaving after every last bell never changes my planning time that day, with two exceptions:
+   - I already leave before the last bell for something else after school. A new duty can then change where I leave from, or make a lunch not worth the trip, and my planning changes with it.
+   - My only assignments are duties after school. The earliest one says where my day is spent, so assigning a still earlier one elsewhere moves me. A one-time duty doesn't.
 9. Every trip takes me to something that I attend for at least a minute.
-10. A warning never changes the report or the exit status.
+10. A warning never changes the report, the list of cases or the exit status.
+11. I never ask twice for the same money: while any planning case in my week has a positive balance, none in it is overpaid.
+12. Credit never makes or loses a cent: my week's planning balances add up to what it's owed minus what's been paid for it.
+13. Once I've filed a case in time, it's never shown as late, missed or to file.
 
 ## Other rules
 - A workday is a day on which one of the teacher's assignments applies in an open building, even if that day's bells drop its period. An extra duty on any other day is refused.
@@ -42,4 +46,11 @@
 - Names in the files match whatever their case, spacing and kind of apostrophe. An unknown name, column or term, a calendar rotation of several words, or a missing travel time, stops the whole report.
 - A likely typo is never refused or corrected. A misspelled teacher in assignments.csv is a new teacher, a misspelled rotation in the calendar is a day with no rotating classes, and a period that one bell schedule spells differently is dropped on those days.
 - A teacher's day gets at most one warning, for its first double booking or else its first unreached work. A class that stops for lunch is reached if any part of it is. An assembly isn't work for these warnings unless it's listed as a duty.
-- Warnings follow the report, and a report that's refused has none. They give a rotation in lower case.
+- Warnings follow the report or the list of cases, and one that's refused has none. They give a rotation in lower case.
+- `status` counts a row of filings.csv if its `on` is DAY or earlier, but a mistake in any row stops it. A row that's repeated counts twice, so two equal payments add up.
+- An amount is written like a rate in contract.csv, with no thousands separator. Amounts that are too large to add up stop `status`.
+- A claim, an event and the status after `--only` match whatever their case and spacing. `--only filed` leaves out `filed late`.
+- A grievance that pays nothing, such as a weekly one that daily claims cover, is a case only if it has an event. It then keeps its own date and deadline.
+- Until the teacher's last workday of a week, its weekly case has no grievance. So an early payment for it is credit, or else overpaid.
+- Only money moves between cases. A filing under a date that's later corrected doesn't file the case on the right date.
+- In the CSV of cases, a blank File by has `no` under Deadline may be later.
