@@ -1,7 +1,7 @@
 // Reads contract.csv, which has a row for each term.
 import ./calendar { DayCount, FilingWindow }
-import ./contract { Contract, HourlyRate, Money, ShortWeeks, WeekMinutes, Workdays }
-import ./sheet { Row, SheetError }
+import ./contract { Contract, HourlyRate, ShortWeeks, WeekMinutes, Workdays }
+import ./sheet { Row, SheetError, parse_money }
 
 const file_name = "contract.csv"
 
@@ -59,11 +59,7 @@ fn required(terms: Map<Text, Row>, term: Str) -> read Row {
 }
 
 fn rate(row: Row) -> HourlyRate {
-  row.parse(
-    "value",
-    "an amount such as 42.50",
-    cell => HourlyRate.of(try Money.read(cell.trim_prefix("$"))),
-  )
+  row.parse("value", "an amount such as 42.50", cell => HourlyRate.of(try parse_money(cell)))
 }
 
 fn parse_week_minutes(text: Str) -> WeekMinutes? { WeekMinutes.of(try text.to_int()) }

@@ -19,6 +19,7 @@ pub type Problem =
   | period_not_held(building: Text, date: Date)
   | not_a_workday(teacher: Text, date: Date)
   | no_route(from: Text, to: Text)
+  | event_before_claim(on: Date, date: Date)
 
 pub Problem is Shown {
   fn text(self) -> Text {
@@ -39,6 +40,7 @@ pub Problem is Shown {
       :period_not_held(building, date) => "{building} didn't hold that period on {date}"
       :not_a_workday(teacher, date) => "{date} isn't a workday for {teacher}"
       :no_route(from, to) => "no travel time is given between {from} and {to}"
+      :event_before_claim(on, date) => "the event on {on} is before its claim's date, {date}"
     }
   }
 }

@@ -2,14 +2,6 @@
 import csv
 import unicode
 import ./grievance { Grievance, total_pay }
-import ./shortfall { Term }
-
-table term_name(term: Term) -> Str {
-  :daily_planning  => "daily planning"
-  :weekly_planning => "weekly planning"
-  :lunch           => "lunch"
-  :teaching_run(_) => "teaching run"
-}
 
 // Gives each teacher a table. A teacher's grievances have to be next to each other.
 pub fn as_tables(grievances: [Grievance]) -> Text {
@@ -56,7 +48,7 @@ pub fn as_csv(grievances: [Grievance]) -> Text {
 fn cells(found: Grievance, deadline_mark: Str = "") -> List<Text> {
   [
     "{found.shortfall.date}",
-    term_name(found.shortfall.term),
+    found.shortfall.term.kind().title,
     "{found.shortfall.limit}",
     "{found.shortfall.actual}",
     "{found.shortfall.payable}",

@@ -63,6 +63,8 @@ pub fn Roster.add_duty(edit self, teacher: Str, date: Date, take task: Task) {
 
 pub fn Roster.teacher_names(self) -> List<Text> { @teachers.keys().sorted() }
 
+pub fn Roster.check_teacher(self, name: Str) { _ = @teacher(name) }
+
 pub fn Roster.assignments(self, teacher: Str) -> [Assignment] { @teacher(teacher).assignments }
 
 // Returns a building where the teacher is due, or none if it isn't one of their workdays. A teacher

@@ -3,6 +3,7 @@ import csv
 import time { Date }
 import unicode
 import ./clock { Minutes, Span, minutes_per_day, parse_time }
+import ./contract { Money }
 
 // `line` is none if the sheet lacks something.
 pub data SheetError { sheet: Text, line: Int?, message: Text }
@@ -87,3 +88,5 @@ pub fn Row.span(self) -> Span {
   end = @parse("end", expected, parse_time)
   Span.between(start, end) else fail @error("end must be after start")
 }
+
+pub fn parse_money(cell: Str) -> Money? { Money.read(cell.trim_prefix("$")) }

@@ -6,6 +6,23 @@ import ./timeline { Timeline }
 
 pub type Term = daily_planning | weekly_planning | lunch | teaching_run(Span)
 
+// The kinds of claim, in the order in which one day's are listed.
+pub table Kind    | title: Str        | is_planning: Bool {
+  daily_planning  | "daily planning"  | true
+  lunch           | "lunch"           | false
+  teaching_run    | "teaching run"    | false
+  weekly_planning | "weekly planning" | true
+}
+
+pub fn Term.kind(self) -> Kind {
+  match self {
+    :daily_planning => :daily_planning
+    :weekly_planning => :weekly_planning
+    :lunch => :lunch
+    :teaching_run(_) => :teaching_run
+  }
+}
+
 // `limit` is what the contract promises or allows, and `actual` is what happened. `payable` is the
 // gap between them, less what daily claims already pay for if this is a weekly one.
 pub data Shortfall {
