@@ -14,6 +14,10 @@ pub type Event = filed | paid(Payment) | dropped
 // named by any date in its week.
 pub data Entry { date: Date, kind: Kind, event: Event, on: Date }
 
+pub fn Entry.amount(self) -> Money {
+  if @event is :paid(amount) { amount } else { 0 }
+}
+
 pub type Filings { by_teacher: Map<Text, List<Entry>> }
 
 pub fn Filings.new() -> Filings { Filings { by_teacher: Map() } }

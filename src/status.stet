@@ -1,0 +1,63 @@
+// Where one case stands.
+import time { Date }
+import ./calendar { Deadline }
+import ./contract { Money }
+import ./shortfall { Kind }
+
+pub type Amount = Money where it >= 0
+
+// All of a teacher's claims of one kind on one date, as they stand on the day `as_of`.
+pub data Case {
+  teacher: Text,
+  date: Date,
+  kind: Kind,
+  owed: Amount,
+  paid: Amount,
+  deadline: Deadline?,  // It's none if there's no grievance.
+  first_filed: Date?,
+  is_dropped: Bool,
+  as_of: Date,
+}
+
+pub table Status | title: Str {
+  overpaid       | "overpaid"
+  not_owed       | "not owed"
+  settled        | "settled"
+  dropped        | "dropped"
+  filed_late     | "filed late"
+  filed          | "filed"
+  missed         | "missed"
+  to_file        | "to file"
+}
+
+pub fn Case.balance(self) -> Money { @owed - @paid }
+
+pub fn Case.status(self) -> Status {
+  if @balance() < 0 { return :overpaid }
+  if @owed == 0 { return :not_owed }
+  if @balance() == 0 { return :settled }
+  if @is_dropped { return :dropped }
+  if @first_filed is some(day) {
+    return if @is_late_on(day) { :filed_late } else { :filed }
+  }
+
+  if @is_late_on(@as_of) { :missed } else { :to_file }
+}
+
+pub fn Case.is_late_on(self, day: Date) -> Bool {
+  @deadline is some(deadline) and deadline.has_passed(day)
+}
+
+pub data TotalTooLarge {}
+
+pub TotalTooLarge is Shown {
+  fn text(self) -> Text {
+    "the amounts are too large to add up, so check the payments and the contract's rates"
+  }
+}
+
+pub fn total(amounts: [Money]) -> Money {
+  var sum: Money = 0
+  for amount in amounts { sum = sum.checked_add(amount) else fail TotalTooLarge {} }
+  sum
+}
