@@ -2,6 +2,7 @@
 import time { Date }
 import ./calendar { Deadline }
 import ./contract { Contract, Money }
+import ./credit
 import ./filing { Entry, Filings }
 import ./grievance { Grievance, total_pay }
 import ./roster { Roster }
@@ -17,7 +18,8 @@ pub fn find(
   filings: Filings,
   day: Date,
 ) -> List<Case> {
-  among(grievance.find(roster, teacher, contract), filings.entries(teacher), teacher, day)
+  grievances = grievance.find(roster, teacher, contract)
+  credit.share(among(grievances, filings.entries(teacher), teacher, day))
 }
 
 fn among(grievances: [Grievance], entries: [Entry], teacher: Str, day: Date) -> List<Case> {

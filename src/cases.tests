@@ -76,6 +76,11 @@ test "a grievance that pays nothing is a case only if it has an event, and keeps
     == [daily, "8 weekly planning: 0.00 by 12, not owed"]
 }
 
+test "one sum for the week settles a missed day too" {
+  expect summaries(8, [entry_of(8, :weekly_planning, :paid(21), on: 8)])
+    == ["5 daily planning: 0.00 by 7, settled", "8 weekly planning: -1.00 by 12, overpaid"]
+}
+
 test "payments that are too large to add up are refused" {
   most = entry_of(5, :daily_planning, :paid(Money.units(Int.max_value())), on: 8)
   expect summaries(8, [most, most]) fails TotalTooLarge {}

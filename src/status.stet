@@ -13,6 +13,7 @@ pub data Case {
   kind: Kind,
   owed: Amount,
   paid: Amount,
+  credit: Money = 0,    // It's positive for a case that receives, and negative for one that gives.
   deadline: Deadline?,  // It's none if there's no grievance.
   first_filed: Date?,
   is_dropped: Bool,
@@ -30,7 +31,7 @@ pub table Status | title: Str {
   to_file        | "to file"
 }
 
-pub fn Case.balance(self) -> Money { @owed - @paid }
+pub fn Case.balance(self) -> Money { @owed - @paid - @credit }
 
 pub fn Case.status(self) -> Status {
   if @balance() < 0 { return :overpaid }
