@@ -400,3 +400,230 @@ test "a warning is one line, whatever is in a name" with scenarios {
     expect run_command("report example").stderr.count("\n") == 1
   })
 }
+
+fn write_filings(rows: Str) {
+  write_file("example/filings.csv", "teacher,date,claim,event,on,amount,note\n{rows}\n")
+}
+
+test "with a missing or empty record, each case is missed or to file" with scenarios {
+  expected = """
+    Okafor
+    Date        Claim             Owed  Paid  Credit  Balance  File by     Status
+    2027-01-12  daily planning    7.00  0.00    0.00     7.00  2027-01-20  missed
+    2027-01-14  daily planning   28.00  0.00    0.00    28.00  2027-01-22  to file
+    2027-01-14  teaching run     31.50  0.00    0.00    31.50  2027-01-22  to file
+    2027-01-15  weekly planning  14.00  0.00    0.00    14.00  2027-01-25  to file
+    2027-01-22  daily planning    3.50  0.00    0.00     3.50  2027-01-29  to file
+    2027-01-22  weekly planning   7.00  0.00    0.00     7.00  2027-01-29  to file
+
+    Reyes
+    Date        Claim             Owed  Paid  Credit  Balance  File by     Status
+    2027-01-12  daily planning    7.00  0.00    0.00     7.00  2027-01-20  missed
+    2027-01-12  lunch            10.50  0.00    0.00    10.50  2027-01-20  missed
+    2027-01-15  weekly planning   7.00  0.00    0.00     7.00  2027-01-25  to file
+    2027-01-22  daily planning    3.50  0.00    0.00     3.50  2027-01-29  to file
+    2027-01-22  weekly planning   7.00  0.00    0.00     7.00  2027-01-29  to file
+
+    To file: $101.50
+    Awaiting payment: $0.00
+    Missed or dropped: $24.50
+    Overpaid: $0.00
+    Paid so far: $0.00
+
+    """
+
+  scenarios.run(main, autostart: false, () => {
+    for (name, contents) in example {
+      if name != "filings.csv" { write_file("example/{name}", contents) }
+    }
+
+    expect run_command("status example 2027-01-22") == CommandResult { stdout: expected }
+    write_file("example/filings.csv", "")
+    expect run_command("status example 2027-01-22") == CommandResult { stdout: expected }
+  })
+}
+
+test "filings, payments and denials in any order set each case's status" with scenarios {
+  filings = """
+    Okafor,2027-01-12,daily planning,paid,2027-01-25,$7.00,
+    Okafor,2027-01-12,daily planning,filed,2027-01-13,,grievance 27-04
+    okafor,2027-01-14,Daily Planning,Filed,2027-01-25,,filed again
+    Okafor,2027-01-14,daily planning,filed,2027-01-22,,
+    Okafor,2027-01-14,daily planning,paid,2027-01-25,10,
+    Okafor,2027-01-14,daily planning,paid,2027-01-26,5.50,
+    Okafor,2027-01-14,daily planning,paid,2027-01-27,12.50,
+    Okafor,2027-01-14,teaching run,filed,2027-01-23,,
+    Okafor,2027-01-11,weekly planning,filed,2027-01-25,,
+    Reyes,2027-01-12,lunch,filed,2027-01-13,,
+    Reyes,2027-01-12,lunch,dropped,2027-01-21,,denied
+    Reyes,2027-01-13,lunch,filed,2027-01-14,,
+    Reyes,2027-01-26,daily planning,filed,2027-01-27,,
+    """
+
+  expected = """
+    Okafor
+    Date        Claim             Owed   Paid  Credit  Balance  File by     Status
+    2027-01-12  daily planning    7.00   7.00    0.00     0.00  2027-01-20  settled
+    2027-01-14  daily planning   28.00  15.50    0.00    12.50  2027-01-22  filed
+    2027-01-14  teaching run     31.50   0.00    0.00    31.50  2027-01-22  filed late
+    2027-01-15  weekly planning  14.00   0.00    0.00    14.00  2027-01-25  filed
+    2027-01-22  daily planning    3.50   0.00    0.00     3.50  2027-01-29  to file
+    2027-01-22  weekly planning   7.00   0.00    0.00     7.00  2027-01-29  to file
+
+    Reyes
+    Date        Claim             Owed  Paid  Credit  Balance  File by      Status
+    2027-01-12  daily planning    7.00  0.00    0.00     7.00  2027-01-20   missed
+    2027-01-12  lunch            10.50  0.00    0.00    10.50  2027-01-20   dropped
+    2027-01-13  lunch             0.00  0.00    0.00     0.00               not owed
+    2027-01-15  weekly planning   7.00  0.00    0.00     7.00  2027-01-25   missed
+    2027-01-22  daily planning    3.50  0.00    0.00     3.50  2027-01-29   to file
+    2027-01-22  weekly planning   7.00  0.00    0.00     7.00  2027-01-29   to file
+    2027-01-26  daily planning   10.50  0.00    0.00    10.50  2027-01-29*  to file
+
+    To file: $31.50
+    Awaiting payment: $58.00
+    Missed or dropped: $24.50
+    Overpaid: $0.00
+    Paid so far: $22.50
+    * The calendar ends on this day, so the real deadline may be later.
+
+    """
+
+  with_example(() => {
+    write_filings(filings)
+    expect run_command("status example 2027-01-26") == CommandResult { stdout: expected }
+  })
+}
+
+test "in the example, one sum for a week goes toward its days" with scenarios {
+  expected = """
+    Okafor
+    Date        Claim             Owed   Paid  Credit  Balance  File by     Status
+    2027-01-12  daily planning    7.00   0.00    7.00     0.00  2027-01-20  settled
+    2027-01-14  daily planning   28.00   0.00   19.00     9.00  2027-01-22  filed
+    2027-01-14  teaching run     31.50   0.00    0.00    31.50  2027-01-22  missed
+    2027-01-15  weekly planning  14.00  40.00  -26.00     0.00  2027-01-25  settled
+    2027-01-22  daily planning    3.50   0.00    0.00     3.50  2027-01-29  to file
+    2027-01-22  weekly planning   7.00   0.00    0.00     7.00  2027-01-29  to file
+
+    Reyes
+    Date        Claim             Owed   Paid  Credit  Balance  File by     Status
+    2027-01-12  daily planning    7.00   0.00    7.00     0.00  2027-01-20  settled
+    2027-01-12  lunch            10.50   0.00    0.00    10.50  2027-01-20  missed
+    2027-01-15  weekly planning   7.00  20.00   -7.00    -6.00  2027-01-25  overpaid
+    2027-01-22  daily planning    3.50   0.00    0.00     3.50  2027-01-29  to file
+    2027-01-22  weekly planning   7.00   0.00    0.00     7.00  2027-01-29  to file
+
+    To file: $21.00
+    Awaiting payment: $9.00
+    Missed or dropped: $42.00
+    Overpaid: $6.00
+    Paid so far: $60.00
+
+    """
+
+  with_example(() => {
+    expect run_command("status example 2027-01-25") == CommandResult { stdout: expected }
+  })
+}
+
+test "pay under a wrong date is credit for planning, but not for a run" with scenarios {
+  filings = """
+    Okafor,2027-01-13,daily planning,filed,2027-01-15,,the cover was really on the 14th
+    Okafor,2027-01-13,daily planning,paid,2027-01-20,28.00,
+    Okafor,2027-01-13,teaching run,paid,2027-01-20,31.50,
+    Okafor,2027-01-12,daily planning,paid,2027-01-20,10.00,
+    Okafor,2027-01-17,weekly planning,paid,2027-01-20,14.00,
+    """
+
+  expected = """
+    Okafor
+    Date        Claim             Owed   Paid  Credit  Balance  File by     Status
+    2027-01-12  daily planning    7.00  10.00   -3.00     0.00  2027-01-20  settled
+    2027-01-13  daily planning    0.00  28.00  -25.00    -3.00              overpaid
+    2027-01-13  teaching run      0.00  31.50    0.00   -31.50              overpaid
+    2027-01-14  daily planning   28.00   0.00   28.00     0.00  2027-01-22  settled
+    2027-01-14  teaching run     31.50   0.00    0.00    31.50  2027-01-22  to file
+    2027-01-15  weekly planning  14.00  14.00    0.00     0.00  2027-01-25  settled
+
+    To file: $31.50
+    Awaiting payment: $0.00
+    Missed or dropped: $0.00
+    Overpaid: $34.50
+    Paid so far: $83.50
+
+    """
+
+  with_example(() => {
+    write_filings(filings)
+    expect run_command("status example 2027-01-21 --teacher Okafor")
+      == CommandResult { stdout: expected }
+  })
+}
+
+test "a snow day keeps a weekly filing, and one day's runs are one case" with scenarios {
+  filings = """
+    Okafor,2027-01-15,weekly planning,filed,2027-01-19,,
+    Okafor,2027-01-13,teaching run,filed,2027-01-19,,
+    Okafor,2027-01-13,teaching run,paid,2027-01-29,10.00,
+    Reyes,2027-01-26,daily planning,filed,2027-02-02,,
+    """
+
+  expected = """
+    \u{feff}Teacher,Date,Claim,Owed,Paid,Credit,Balance,File by,Status,Deadline may be later
+    Okafor,2027-01-13,teaching run,24.50,10.00,0.00,14.50,2027-01-22,filed,no
+    Okafor,2027-01-14,weekly planning,14.00,0.00,0.00,14.00,2027-01-25,filed,no
+    Reyes,2027-01-26,daily planning,10.50,0.00,0.00,10.50,2027-01-29,filed,yes
+
+    """
+
+  with_example(() => {
+    write_file(
+      "example/calendar.csv",
+      contents_of("calendar.csv").replace("15,regular,,", "15,closed,,snow"),
+    )
+    add_row("duties.csv", "Okafor,2027-01-13,High,,06:45,07:55,cover,zero hour")
+    add_row("duties.csv", "Okafor,2027-01-13,High,,13:10,15:30,cover,credit recovery")
+    write_filings(filings)
+    expect run_command("status example 2027-02-15 --only filed --csv")
+      == CommandResult { stdout: expected }
+  })
+}
+
+test "the report's warnings follow, even with no cases" with scenarios {
+  with_example(() => {
+    add_row("duties.csv", "Okafor,2027-01-13,Middle,,9:00,9:20,duty,hall")
+    write_filings("Okafor,2027-01-12,daily planning,filed,2027-01-13,,")
+    expect run_command("status example 2027-01-11")
+      == warned("No cases to list.\n", [hall_duty_warning])
+    expect run_command("status example 2027-01-11 --teacher Reyes")
+      == CommandResult { stdout: "No cases to list.\n" }
+  })
+}
+
+test "a mistake in the record stops only status, whatever its options" with scenarios {
+  filings = """
+    Okafor,2027-01-12,daily planning,filed,2027-01-13,,
+    Reyes,2027-01-22,daily planning,paid,2027-01-29,3.505,
+    """
+
+  with_example(() => {
+    others: [Str] = ["report example", "day example Reyes 2027-01-22"]
+    before = others.map(command => run_command(command))
+    write_filings(filings)
+    expect run_command("status example 2027-01-15 --teacher Okafor") == failure(
+      `filings.csv, line 3: amount must be positive and in whole cents, such as 42.50, and not "3.505"`
+    )
+    expect others.map(command => run_command(command)) == before
+  })
+}
+
+test "an unknown status is a mistake in the command line" with scenarios {
+  with_example(() => {
+    write_filings("")
+    outcome = run_command("status example 2027-01-22 --only pending")
+    expect outcome.exit_code == 2 and outcome.stdout.is_empty()
+    expect outcome.stderr.contains("pending")
+    expect run_command("status nowhere 2027-01-22 --only pending") == outcome
+  })
+}

@@ -3,6 +3,9 @@ import csv
 import unicode
 import ./grievance { Grievance, total_pay }
 
+pub const deadline_footnote =
+  "* The calendar ends on this day, so the real deadline may be later.\n"
+
 // Gives each teacher a table. A teacher's grievances have to be next to each other.
 pub fn as_tables(grievances: [Grievance]) -> Text {
   if grievances.is_empty() { return "No shortfalls to list.\n" }
@@ -10,10 +13,7 @@ pub fn as_tables(grievances: [Grievance]) -> Text {
   var text = ""
   for own in grievances.chunks_by(found => found.teacher[..]) { text.add("{teacher_table(own)}\n") }
   text.add("Total owed: ${total_pay(grievances).text().with_commas()}\n")
-  if grievances.any(found => found.deadline.outlasts_calendar) {
-    text.add("* The calendar ends on this day, so the real deadline may be later.\n")
-  }
-
+  if grievances.any(found => found.deadline.outlasts_calendar) { text.add(deadline_footnote) }
   text
 }
 
@@ -28,18 +28,28 @@ fn teacher_table(grievances: [Grievance]) -> Text {
     rows.push(cells(found, deadline_mark: if found.deadline.outlasts_calendar { "*" } else { "" }))
   }
 
+  titled_table(title, rows)
+}
+
+// The third to the sixth columns hold numbers.
+pub fn titled_table(title: Str, rows: [List<Text>]) -> Text {
   // The title is a table too, so that control characters in a name can't reach the terminal.
   unicode.format_table([[title]], [])
     + unicode.format_table(rows, [:left, :left, :right, :right, :right, :right])
 }
 
 pub fn as_csv(grievances: [Grievance]) -> Text {
-  var writer = csv.Writer.for_people(',', line_ending: :lf)
-  writer.write_row(["Teacher"] + headings + ["Deadline may be later"])
-  for found in grievances {
+  csv_text(headings, grievances, found => {
     may_be_later: Text = if found.deadline.outlasts_calendar { "yes" } else { "no" }
-    writer.write_row([found.teacher] + cells(found) + [may_be_later])
-  }
+    [found.teacher] + cells(found) + [may_be_later]
+  })
+}
+
+// Each row has the teacher, a cell for each of `columns`, and whether the deadline may be later.
+pub fn csv_text<T>(columns: [Text], items: [T], row_for: fn(T) -> List<Text>) -> Text {
+  var writer = csv.Writer.for_people(',', line_ending: :lf)
+  writer.write_row(["Teacher"] + columns + ["Deadline may be later"])
+  for item in items { writer.write_row(row_for(item)) }
 
   // Without a byte-order mark, Excel garbles names that have accents.
   "\u{feff}{writer.take_text()}"

@@ -49,6 +49,32 @@ pub fn Case.is_late_on(self, day: Date) -> Bool {
   @deadline is some(deadline) and deadline.has_passed(day)
 }
 
+// The first four add up balances, with what's overpaid as a positive amount.
+pub data Totals {
+  to_file: Money,
+  awaiting_payment: Money,
+  missed_or_dropped: Money,
+  overpaid: Money,
+  paid: Money,
+}
+
+pub fn Totals.new(cases: [Case]) -> Totals {
+  // This comes first, so that a total of overpayments which is too large to negate is refused.
+  paid = total(cases.map(case => case.paid))
+
+  Totals {
+    to_file: total_balance(cases, [:to_file]),
+    awaiting_payment: total_balance(cases, [:filed, :filed_late]),
+    missed_or_dropped: total_balance(cases, [:missed, :dropped]),
+    overpaid: -total_balance(cases, [:overpaid]),
+    paid,
+  }
+}
+
+fn total_balance(cases: [Case], statuses: [Status]) -> Money {
+  total(cases.map(case => if statuses.has(case.status()) { case.balance() } else { 0 }))
+}
+
 pub data TotalTooLarge {}
 
 pub TotalTooLarge is Shown {
