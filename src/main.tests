@@ -68,8 +68,10 @@ test "a damaged sheet never crashes the command" (file: u8, position: u16, byte:
 
   with_example(() => {
     write_file("example/{name}", damaged)
-    outcome = run_command("report example")
-    expect outcome.exit_code == if outcome.stdout.is_empty() { 1 } else { 0 }
+    for command in ["report example", "status example 2027-01-26"] {
+      outcome = run_command(command)
+      expect outcome.exit_code == if outcome.stdout.is_empty() { 1 } else { 0 }
+    }
   })
 }
 
@@ -625,5 +627,65 @@ test "an unknown status is a mistake in the command line" with scenarios {
     expect outcome.exit_code == 2 and outcome.stdout.is_empty()
     expect outcome.stderr.contains("pending")
     expect run_command("status nowhere 2027-01-22 --only pending") == outcome
+  })
+}
+
+fn status_rows(options: Str) -> List<Text> {
+  stdout = run_command("status example 2027-01-25 --csv {options}").stdout
+  stdout.lines()[1..].map(line => line.replace("\"", ""))
+}
+
+test "options choose rows and never change one" with scenarios {
+  title = each(Status.all).title
+  with_example(() => {
+    add_row("filings.csv", "Okafor,2027-01-14,teaching run,filed,2027-01-25,,")
+    add_row("filings.csv", "Reyes,2027-01-22,daily planning,dropped,2027-01-25,,")
+    add_row("filings.csv", "Reyes,2027-01-13,lunch,filed,2027-01-14,,")
+
+    wanted = status_rows("").filter(row => row.ends_with(",{title},no"))
+    expect not wanted.is_empty()
+    expect status_rows("--only '{title.upper_ascii()}'") == wanted
+    expect status_rows("--only '{title}' --teacher reyes")
+      == wanted.filter(row => row.starts_with("Reyes"))
+  })
+}
+
+test "the totals and the footnote are for the rows shown" with scenarios {
+  expected = """
+    Reyes
+    Date        Claim            Owed     Paid  Credit   Balance  File by     Status
+    2027-01-15  weekly planning  7.00  1020.00   -7.00  -1006.00  2027-01-25  overpaid
+
+    To file: $0.00
+    Awaiting payment: $0.00
+    Missed or dropped: $0.00
+    Overpaid: $1,006.00
+    Paid so far: $1,020.00
+
+    """
+
+  with_example(() => {
+    add_row("filings.csv", "Reyes,2027-01-17,weekly planning,paid,2027-01-26,1000,")
+    expect run_command("status example 9999-12-31 --only overpaid")
+      == CommandResult { stdout: expected }
+  })
+}
+
+test "a record that can't be read isn't taken for a missing one" with scenarios {
+  with_example(() => {
+    write_file("example/filings.csv", [u8(0xff)])
+    outcome = run_command("status example 2027-01-25")
+    expect outcome.exit_code == 1 and outcome.stdout.is_empty()
+    expect outcome.stderr.contains("filings.csv")
+  })
+}
+
+test "a total of payments that's too large gets a message" with scenarios {
+  with_example(() => {
+    write_filings("Okafor,2027-01-11,lunch,paid,2027-01-11,92233720368547758.07,")
+    add_row("filings.csv", "Reyes,2027-01-11,lunch,paid,2027-01-11,0.01,")
+    expect run_command("status example 2027-01-11") == failure(
+      "the amounts are too large to add up, so check the payments and the contract's rates"
+    )
   })
 }
