@@ -2,12 +2,11 @@
 import time { Date }
 import ./calendar { Deadline }
 import ./contract { Contract, Money }
-import ./credit
+import ./credit { net_credit, share_a_week }
 import ./filing { Entry, Filings }
 import ./grievance { Grievance, total_pay }
 import ./roster { Roster }
-import ./shortfall { Kind }
-import ./status { Case, total }
+import ./status { Case, CaseKey, times_listed, total }
 
 // Lists the teacher's cases that are owed something or have an event, as they stand on `day`, by
 // date and then by kind.
@@ -18,35 +17,114 @@ pub fn find(
   filings: Filings,
   day: Date,
 ) -> List<Case> {
+  // Nobody asks twice for the same money.
+  claim if succeeds {
+    every one in result {
+      every other in result {
+        if share_a_week(one, other) and one.balance() > 0 { other.status() != :overpaid }
+      }
+    }
+  }
+
+  // Credit never makes or loses a cent.
+  claim if succeeds {
+    every monday: Date { net_credit(result, monday) == 0 }
+  }
+
+  // A case that was filed in time is never shown as late, missed or to file.
+  claim if succeeds {
+    every case in result {
+      every entry in entries_for(case.key(), filings.entries(teacher), day) {
+        if entry.event is :filed
+            and not (case.deadline is some(last) and last.has_passed(entry.on)) {
+          case.status() is not :filed_late | :missed | :to_file
+        }
+      }
+    }
+  }
+
+  // Each cent that's owed or paid by `day` is in exactly one case.
+  claim if succeeds and grievance.find(roster, teacher, contract) returns owed {
+    every case in result { is_drawn_from(case, owed, filings.entries(teacher), day) }
+  }
+
+  claim if succeeds and grievance.find(roster, teacher, contract) returns owed {
+    every key: CaseKey {
+      times_listed(result, key) == Int(is_listed(key, owed, filings.entries(teacher), day))
+    }
+  }
+
   grievances = grievance.find(roster, teacher, contract)
   credit.share(among(grievances, filings.entries(teacher), teacher, day))
 }
 
 fn among(grievances: [Grievance], entries: [Entry], teacher: Str, day: Date) -> List<Case> {
+  claim if succeeds {
+    every case in result { is_drawn_from(case, grievances, entries, day) }
+  }
+
+  claim if succeeds {
+    every key: CaseKey {
+      times_listed(result, key) == Int(is_listed(key, grievances, entries, day))
+    }
+  }
+
   grieved = grievances
     .filter(found => found.shortfall.date <= day)
     .group_by(found => CaseKey(found.shortfall.date, found.shortfall.term.kind()))
   recorded =
     entries.filter(entry => entry.on <= day).group_by(entry => CaseKey(entry.date, entry.kind))
+  prove every key: CaseKey {
+    identical(grieved.get(key) else [], grievances_for(key, grievances, day))
+  }
 
-  keys = recorded.keys() + grieved.keys()
-    .filter(key => not recorded.has(key) and grieved[key].any(found => found.pay > 0))
-  keys
-    .map(
-      key => case_of(grieved.get(key) else [], recorded.get(key) else [], teacher, key.kind, day)
-    )
-    .sorted_by(case => (case.date, Int(case.kind)))
+  prove every key: CaseKey {
+    identical(recorded.get(key) else [], entries_for(key, entries, day))
+  }
+
+  owed_keys = grieved.keys().filter(key => grieved[key].any(found => found.pay > 0))
+  keys = Set.of(owed_keys + recorded.keys()).keys()
+  prove every key: CaseKey { keys.has(key) == is_listed(key, grievances, entries, day) }
+  prove every key: CaseKey { keys.count(other => other == key) == Int(keys.has(key)) }
+  prove every key: CaseKey {
+    keys.count(other => other == key) == Int(is_listed(key, grievances, entries, day))
+  }
+
+  listed =
+    keys.map(key => case_of(grieved.get(key) else [], recorded.get(key) else [], teacher, key, day))
+  prove every at, case in listed { case.key() == keys[at] }
+  prove every case in listed { is_drawn_from(case, grievances, entries, day) }
+  prove identical(listed.map(case => case.key()), keys)
+  prove every key: CaseKey {
+    times_listed(listed, key) == listed.map(case => case.key()).count(other => other == key)
+  }
+
+  in_listed_order(listed)
 }
 
-// A weekly case goes by its Monday, since a snow day can move the last workday.
-data CaseKey { date: Date, kind: Kind }
+fn in_listed_order(cases: [Case]) -> List<Case> {
+  claim every case in result { cases.has(case) }
+  claim every key: CaseKey { times_listed(result, key) == times_listed(cases, key) }
 
-fn CaseKey.new(date: Date, kind: Kind) -> CaseKey {
-  CaseKey { date: if kind is :weekly_planning { date.monday() } else { date }, kind }
+  cases.sorted_by(case => (case.date, Int(case.kind)))
 }
 
 // Takes the grievances and the entries of one case.
-fn case_of(grievances: [Grievance], entries: [Entry], teacher: Str, kind: Kind, day: Date) -> Case {
+fn case_of(
+  grievances: [Grievance],
+  entries: [Entry],
+  teacher: Str,
+  key: CaseKey,
+  day: Date,
+) -> Case {
+  proved require every found in grievances {
+    CaseKey(found.shortfall.date, found.shortfall.term.kind()) == key
+  }
+
+  proved require every entry in entries { CaseKey(entry.date, entry.kind) == key }
+
+  claim if succeeds { result.key() == key and sums_up(result, grievances, entries) }
+
   date = grievances.first()?.shortfall.date
     else entries.map(entry => entry.date).min()
     else panic("a case has a grievance or an entry")
@@ -54,7 +132,7 @@ fn case_of(grievances: [Grievance], entries: [Entry], teacher: Str, kind: Kind, 
   Case {
     teacher,
     date,
-    kind,
+    kind: key.kind,
     owed: total_pay(grievances),
     paid: total(entries.map(entry => entry.amount())),
     deadline: grievances.first()?.deadline,
@@ -62,4 +140,40 @@ fn case_of(grievances: [Grievance], entries: [Entry], teacher: Str, kind: Kind, 
     is_dropped: entries.any(entry => entry.event is :dropped),
     as_of: day,
   }
+}
+
+pub spec fn grievances_for(key: CaseKey, grievances: [Grievance], day: Date) -> [Grievance] {
+  grievances
+    .filter(found => found.shortfall.date <= day)
+    .filter(found => CaseKey(found.shortfall.date, found.shortfall.term.kind()) == key)
+}
+
+pub spec fn entries_for(key: CaseKey, entries: [Entry], day: Date) -> [Entry] {
+  entries.filter(entry => entry.on <= day).filter(entry => CaseKey(entry.date, entry.kind) == key)
+}
+
+pub spec fn is_listed(key: CaseKey, grievances: [Grievance], entries: [Entry], day: Date) -> Bool {
+  grievances_for(key, grievances, day).any(found => found.pay > 0)
+    or not entries_for(key, entries, day).is_empty()
+}
+
+// Whether the case has the pay and the deadline of its grievances, and all of its payments and
+// filings.
+pub spec fn is_drawn_from(
+  case: Case,
+  grievances: [Grievance],
+  entries: [Entry],
+  day: Date,
+) -> Bool {
+  sums_up(case, grievances_for(case.key(), grievances, day), entries_for(case.key(), entries, day))
+}
+
+spec fn sums_up(case: Case, grievances: [Grievance], entries: [Entry]) -> Bool {
+  case.owed.units == grievances.sum(found => found.pay.units)
+    and case.paid.units
+      == entries.sum(entry => if entry.event is :paid(amount) { amount.units } else { 0 })
+    and case.deadline == grievances.first()?.deadline
+    and every entry in entries {
+      if entry.event is :filed { case.first_filed is some(first) and first <= entry.on }
+    }
 }

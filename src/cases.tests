@@ -1,6 +1,7 @@
 import ./filing { Event }
 import ./samples { january, open_all, roster_of, sample_contract, sample_district, task_of }
 import ./status { TotalTooLarge }
+import ./shortfall { Kind }
 
 // Ann is owed $10 for a late start on the 5th, to file by the 7th, and $10 more for that week,
 // which is dated the 8th, to file by the 12th.

@@ -20,6 +20,32 @@ pub data Case {
   as_of: Date,
 }
 
+// Tells one teacher's cases apart.
+pub data CaseKey { date: Date, kind: Kind }
+
+// A weekly case goes by its Monday, since a snow day can move the last workday.
+pub fn CaseKey.new(date: Date, kind: Kind) -> CaseKey {
+  CaseKey { date: if kind is :weekly_planning { date.monday() } else { date }, kind }
+}
+
+pub proof fn only_a_weekly_case_has_several_dates(
+  date: Date,
+  kind: Kind,
+  other_date: Date,
+  other_kind: Kind,
+) {
+  claim (CaseKey(date, kind) == CaseKey(other_date, other_kind))
+    == (kind == other_kind
+      and (date == other_date
+        or (kind is :weekly_planning and date.monday() == other_date.monday())))
+}
+
+pub spec fn Case.key(self) -> CaseKey { CaseKey(@date, @kind) }
+
+pub spec fn times_listed(cases: [Case], key: CaseKey) -> Int {
+  cases.count(case => case.key() == key)
+}
+
 pub table Status | title: Str {
   overpaid       | "overpaid"
   not_owed       | "not owed"
@@ -31,7 +57,13 @@ pub table Status | title: Str {
   to_file        | "to file"
 }
 
-pub fn Case.balance(self) -> Money { @owed - @paid - @credit }
+pub spec fn Case.cents_due(self) -> Int { @owed.units - @paid.units - @credit.units }
+
+pub fn Case.balance(self) -> Money {
+  claim result.units == @cents_due()
+
+  @owed - @paid - @credit
+}
 
 pub fn Case.status(self) -> Status {
   if @balance() < 0 { return :overpaid }
@@ -45,7 +77,7 @@ pub fn Case.status(self) -> Status {
   if @is_late_on(@as_of) { :missed } else { :to_file }
 }
 
-pub fn Case.is_late_on(self, day: Date) -> Bool {
+fn Case.is_late_on(self, day: Date) -> Bool {
   @deadline is some(deadline) and deadline.has_passed(day)
 }
 
@@ -84,6 +116,8 @@ pub TotalTooLarge is Shown {
 }
 
 pub fn total(amounts: [Money]) -> Money {
+  claim if succeeds { result.units == amounts.sum(amount => amount.units) }
+
   var sum: Money = 0
   for amount in amounts { sum = sum.checked_add(amount) else fail TotalTooLarge {} }
   sum
