@@ -91,8 +91,6 @@ proof fn keeps_each_key_in_its_week(cases: [Case], monday: Date) {
     times_listed(cases.filter(case => case.date.monday() == monday), key)
       == if key.date.monday() == monday { times_listed(cases, key) } else { 0 }
   }
-
-  prove every case in cases { case.key().date.monday() == case.date.monday() }
 }
 
 // Whether each case is one of `before` apart from its credit, which only a planning case can have.
