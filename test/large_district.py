@@ -59,12 +59,32 @@ assert f"Total owed: ${45 * WEEKS * TEACHERS:,}.00\n" in run("report", "district
 assert run("report", "district", "--csv").count("\n") == 1 + 3 * WEEKS * TEACHERS
 assert run("day", "district", "T7", "2026-09-02").startswith("T7, 2026-09-02: 0 min of planning")
 
-# A warning that can't be written changes neither the report nor the exit status.
+# Each week's planning is paid $45 as one sum, which settles Wednesday and leaves $5 over. Each
+# lunch is filed, and paid $2 of its $5.
+write("filings.csv", "teacher,date,claim,event,on,amount", [
+    f"T{teacher},{day},{claim},{event},{day + datetime.timedelta(7)},{amount}"
+    for day in reversed(days[::5])
+    for teacher in range(TEACHERS)
+    for claim, event, amount in [
+        ("weekly planning", "paid", 45), ("lunch", "filed", ""), ("lunch", "paid", 2),
+    ]
+])
+assert run("status", "district", "2027-06-30").endswith(
+    "To file: $0.00\n"
+    f"Awaiting payment: ${3 * WEEKS * TEACHERS:,}.00\n"
+    "Missed or dropped: $0.00\n"
+    f"Overpaid: ${5 * WEEKS * TEACHERS:,}.00\n"
+    f"Paid so far: ${47 * WEEKS * TEACHERS:,}.00\n"
+    "* The calendar ends on this day, so the real deadline may be later.\n"
+)
+
+# A warning that can't be written changes neither the output nor the exit status.
 with open("district/assignments.csv", "a") as assignments:
     assignments.write("\nT7,B8,1,duty")
-command = [os.environ["PROGRAM"], "report", "district", "--teacher", "T7"]
-warned = subprocess.run(command, capture_output=True, check=True)
-assert warned.stderr.count(b"\n") == len(days)
 reader, broken_pipe = os.pipe()
 os.close(reader)
-assert subprocess.check_output(command, stderr=broken_pipe) == warned.stdout
+for arguments in [["report", "district"], ["status", "district", "2027-06-30"]]:
+    command = [os.environ["PROGRAM"], *arguments, "--teacher", "T7"]
+    warned = subprocess.run(command, capture_output=True, check=True)
+    assert warned.stderr.count(b"\n") == len(days)
+    assert subprocess.check_output(command, stderr=broken_pipe) == warned.stdout
