@@ -1,6 +1,6 @@
 # Teachers' Lost Planning Time
 
-Lays a teacher's assignments over changing bell schedules, to find the short planning periods, interrupted lunches and overlong teaching runs that the contract compensates. It lists each shortfall, the pay owed and the last school day to file. It's a library, with a small command that drives it.
+Lays a teacher's assignments over changing bell schedules, to find the short planning periods, interrupted lunches and overlong teaching runs that the contract compensates. It lists each shortfall, the pay owed and the last school day to file, and keeps track of what's been filed and paid. It's a library, with a small command that drives it.
 
 ## Running it
 `stet release -o out/planning-time` builds the command. example/ is a small district to try, and to copy.
@@ -26,7 +26,7 @@ Contract, Actual and Payable are minutes. That week is 70 short, but daily claim
 The command exits with 1 for a mistake in a file, and with 2 for one in the command line.
 
 ## What you supply
-A folder of six CSV files, each with its column names in the first row. duties.csv and travel.csv may be empty. Columns in brackets are optional, and any file may have a `note` column. Write dates as 2027-01-31, and times as 8:05, 13:05 or 1:05 pm.
+A folder of seven CSV files, each with its column names in the first row. duties.csv and travel.csv may be empty, and filings.csv may be empty or missing. Columns in brackets are optional, and any file may have a `note` column. Write dates as 2027-01-31, and times as 8:05, 13:05 or 1:05 pm.
 
 | File | Columns | |
 |-|-|-|
@@ -36,6 +36,7 @@ A folder of six CSV files, each with its column names in the first row. duties.c
 | duties.csv | teacher, date, building, activity, period or start and end | One-time covers and duties. |
 | travel.csv | from, to, minutes | A row serves both ways, unless the way back has its own. |
 | contract.csv | term, value | See below. |
+| filings.csv | teacher, date, claim, event, on, [amount] | Only `status` reads it. The claim is `daily planning`, `lunch`, `teaching run` or `weekly planning`. The event is `filed`, `paid` or `dropped` (withdrawn or finally denied). `on` is when that happened, and can't be before the date. A `paid` row needs a positive amount in whole cents, such as $28.00, and no other row may have one. |
 
 **List the whole school year in the calendar,** including days still to come. A date that isn't listed has no school, so a calendar that stops on a Wednesday makes that week look short. Deadlines are counted on it too. The report then includes what those days will lose, so use `--to` or `--open-on` for what's owed so far.
 
@@ -56,14 +57,51 @@ A folder of six CSV files, each with its column names in the first row. duties.c
 
 NOTES.md has the finer rules, and the readings of the contract to check against your own.
 
+## What's been filed and paid
+`status FOLDER DAY` sets the report against filings.csv, and ignores grievances and events after DAY. `--teacher NAME` and `--only STATUS`, as in `--only "to file"`, choose rows and never change one. The totals are of the rows shown, and `--csv` prints the rows without them.
+
+    out/planning-time status example 2027-01-25 --teacher Okafor
+
+    Okafor
+    Date        Claim             Owed   Paid  Credit  Balance  File by     Status
+    2027-01-12  daily planning    7.00   0.00    7.00     0.00  2027-01-20  settled
+    2027-01-14  daily planning   28.00   0.00   19.00     9.00  2027-01-22  filed
+    2027-01-14  teaching run     31.50   0.00    0.00    31.50  2027-01-22  missed
+    2027-01-15  weekly planning  14.00  40.00  -26.00     0.00  2027-01-25  settled
+    2027-01-22  daily planning    3.50   0.00    0.00     3.50  2027-01-29  to file
+    2027-01-22  weekly planning   7.00   0.00    0.00     7.00  2027-01-29  to file
+
+    To file: $10.50
+    Awaiting payment: $9.00
+    Missed or dropped: $31.50
+    Overpaid: $0.00
+    Paid so far: $40.00
+
+A case is a teacher, date and claim, so one day's teaching runs are one case. A weekly row in filings.csv may give any date in its Monday-to-Sunday week. Each case that's owed something or has an event is listed. One with no grievance is owed 0.00, has a blank File by, and takes the earliest date that its counted rows give.
+
+Balance is Owed minus Paid minus Credit. What a daily or weekly planning case is paid beyond its Owed becomes credit for that teacher's other planning cases that week, even missed or dropped ones. Cases give and receive in listed order, and what nobody lacks stays with the giver. Lunches and teaching runs neither give nor receive.
+
+The status is the first that fits:
+
+| Status | When | Its balance counts toward |
+|-|-|-|
+| overpaid | Balance is negative | Overpaid |
+| not owed | Owed is zero | |
+| settled | Balance is zero | |
+| dropped | It has that event | Missed or dropped |
+| filed late | Its deadline had passed, as `--open-on` judges it, on the day of its earliest filing | Awaiting payment |
+| filed | It has that event | Awaiting payment |
+| missed | Its deadline has passed on DAY | Missed or dropped |
+| to file | Otherwise | To file |
+
 ## Warnings
-A typo can change the pay, so `report` writes a line to standard error for each:
+A typo can change the pay, so `report` and `status` write a line to standard error for each:
 - teacher with no lunch in assignments.csv, who may be another teacher misspelled;
 - rotation of an open day that no assignment names, if any assignment names one;
 - bell schedule in use that lacks a period which an assignment in its building names, and has one that isn't all-staff and that no assignment or other schedule there has;
 - teacher and date with work that they never reach, or that overlaps work in another building.
 
-Any of these could be meant, so a warning never changes the report or the exit status. `--teacher` leaves out the warnings about other teachers, and the date options leave out none.
+Any of these could be meant, so a warning never changes the output or the exit status. `--teacher` leaves out the warnings about other teachers, and dates and `--only` leave out none.
 
 They can't catch these typos, so check a few days with `day`:
 - a name that's mistyped as another real one, such as the wrong teacher, period, schedule or rotation;
@@ -115,6 +153,8 @@ fn main() {
 }
 ```
 
+For what's been filed and paid, make a `Filings` with `filing_sheet.parse(text, roster)`, or start from `Filings()` and call `add(roster, teacher, entry)`. `cases.find(roster, teacher, contract, filings, day)` then lists a teacher's cases. Each has `balance()` and `status()`, and `status.Totals(cases)` adds them up.
+
 A `Contract` can't list a short week that has a full week's days or more than its minutes, or set `longest_run` without `shortest_break`. Building one that does panics, so check a list from outside with `ShortWeeks.fits` first.
 
 ## What's proved, and what isn't
@@ -131,9 +171,12 @@ The proofs cover every call that returns an answer. That good input gets an answ
 | The weekly minimum changes only in a short week, only by the contract's rule, and never goes up. | |
 | Pay is the minutes times the rate for that kind of claim, to the nearest cent, and a total is the sum of its pay. | Which grievances the command adds up. |
 | A deadline is the last day in the calendar that's within the filing window, counted from the grievance's own date. It's marked exactly when the window outlasts the calendar, and is never called missed on a school day that's within the window. It's called missed once the window is over, unless that takes counting school days beyond the calendar. | That the calendar has just the days on which some building is open. |
+| Each case that's owed something or has an event by DAY is listed once, and no other is. Its Owed is its grievances' pay, its Paid is its payments, and its deadline is that of its first grievance. | That the record keeps each row under its teacher, which of the four kinds a grievance goes under, the order of the cases, and which day of its week a weekly case shows. |
+| While a planning case has a positive balance, none in its week is overpaid. A week's planning credits add up to zero, so those balances add up to Owed minus Paid. | Which kinds count as planning, which cases give and receive first, and the five totals. |
+| A case with a filing by DAY, on a day when its deadline hadn't passed, is never `filed late`, `missed` or `to file`. | The rest of the choice of a status. |
 
 Reading the files, warnings, filtering and printing are only tested.
 
-Tests also compare every rebuilt minute, every grievance with its pay and its deadline, and the days that get a warning against a separate model. Its generated weeks have two buildings, lunch waves, rotations, half days, closures, assigned planning, each rule for short weeks and both kinds of filing window. The model follows the same rules for travel and lunch waves as the code, so those are also tried on generated days whose right answer is known. A script runs the built command on a year for 1,000 teachers, which takes a few seconds.
+Tests also compare every rebuilt minute, every grievance with its pay and its deadline, and the days that get a warning against a separate model. Its generated weeks have two buildings, lunch waves, rotations, half days, closures, assigned planning, each rule for short weeks and both kinds of filing window. The model follows the same rules for travel and lunch waves as the code, so those are also tried on generated days whose right answer is known. A second model, which moves credit a cent at a time, checks every case, status and total on generated records. A script runs the built command on a year for 1,000 teachers with 108,000 rows of filings, where a report or a list of cases takes a few seconds.
 
 Ranges, names, overflow and a `Contract`'s own rules are checked at run time.
