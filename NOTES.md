@@ -1,7 +1,7 @@
 # Notes
 
 ## Open questions
-- A window of calendar days can end on a day with no school, such as a Sunday. Is a filing on that Saturday in time under rule 13? Here it's `filed late`, since `--open-on` and rule 7 end the window on its last school day.
+None.
 
 ## Rules that must always hold
 1. Passing time, travel, lunch and work never count as my planning time.
@@ -10,7 +10,7 @@
 4. A short week reduces my weekly minimum only as the contract says, and never raises it.
 5. A cut lunch or an overlong teaching run is always found.
 6. I am paid the contract's rate for each minute, to the nearest cent.
-7. The last day to file is a school day, and is never later than the contract allows.
+7. My File by date is a school day, and is never later than the contract allows.
 8. Adding a duty in another building that I can reach by leaving after every last bell never changes my planning time that day, with two exceptions:
    - I already leave before the last bell for something else after school. A new duty can then change where I leave from, or make a lunch not worth the trip, and my planning changes with it.
    - My only assignments are duties after school. The earliest one says where my day is spent, so assigning a still earlier one elsewhere moves me. A one-time duty doesn't.
@@ -18,7 +18,9 @@
 10. A warning never changes the report, the list of cases or the exit status.
 11. I never ask twice for the same money: while any planning case in my week has a positive balance, none in it is overpaid.
 12. Credit never makes or loses a cent: my week's planning balances add up to what it's owed minus what's been paid for it.
-13. Once I've filed a case in time, it's never shown as late, missed or to file.
+13. Once I've filed a case within the contract's window, it's never shown as late, missed or to file.
+14. With `cover_pay` set to `always`, every minute of planning that my one-time covers cost me is paid under that day's claim.
+15. Without `always`, a daily planning claim pays just the minutes by which my day falls short.
 
 ## Other rules
 - A workday is a day on which one of the teacher's assignments applies in an open building, even if that day's bells drop its period. An extra duty on any other day is refused.
@@ -36,6 +38,9 @@
 - A class stops for each of the teacher's lunches that lies inside it, in the same building, unless that lunch is the whole class. Either may be a one-time one.
 - Covering is teaching. Gaps that are too short to be a break count toward a run's length. Any long enough gap in teaching ends a run, even a duty or a trip.
 - One cover can be paid both as lost planning or lunch, and as an overlong run.
+- To find the minutes lost to covers, the day is rebuilt with all of its one-time covers left out together, and its trips and lunch wave are worked out afresh. So planning that one cover frees is set against what another takes.
+- With `always`, `report` and `status` need the travel times for that rebuilt day too, even for a trip that was never made.
+- All that a daily claim pays comes off the weekly claim, including minutes lost to covers on a day that met its minimum.
 - An interrupted lunch is paid for the minutes by which its longest unbroken part falls short.
 - Whether lunch is due goes by the minutes from first bell to last, plus any duties and travel outside them.
 - A week runs from Monday to Sunday, and a half day is a whole workday. Extra planning on one day counts toward the week, but never makes up for another day.
@@ -43,6 +48,7 @@
 - A weekly shortfall is dated on the teacher's last workday of that week, and is listed even if daily claims pay for all of it. A daily claim whose deadline was missed still isn't paid under the weekly one.
 - Each grievance is rounded by itself, and half a cent rounds up.
 - A filing window starts on the day after the grievance's date, and a school day is one on which any building is open. If it outlasts the calendar, the calendar's last day is shown with a mark, and `--open-on` treats the grievance as still open, unless its window is of calendar days and those have run out.
+- A window of calendar days stays open through its last day, even if that day has no school and File by is earlier. A window of school days closes with its last school day.
 - Names in the files match whatever their case, spacing and kind of apostrophe. An unknown name, column or term, a calendar rotation of several words, or a missing travel time, stops the whole report.
 - A likely typo is never refused or corrected. A misspelled teacher in assignments.csv is a new teacher, a misspelled rotation in the calendar is a day with no rotating classes, and a period that one bell schedule spells differently is dropped on those days.
 - A teacher's day gets at most one warning, for its first double booking or else its first unreached work. A class that stops for lunch is reached if any part of it is. An assembly isn't work for these warnings unless it's listed as a duty.
