@@ -26,7 +26,7 @@ pub type FilingWindow = school_days(DayCount) | calendar_days(DayCount)
 pub data Deadline {
   date: Date,
   outlasts_calendar: Bool = false,
-  days_beyond: DayCount? = none,  // How far a window of calendar days runs past the calendar.
+  days_beyond: DayCount? = none,  // How far a window of calendar days runs past `date`, if it does.
 }
 
 // Returns the last school day for filing a grievance about the school day `event`.
@@ -62,25 +62,22 @@ pub fn Calendar.deadline(self, event: Date, window: FilingWindow) -> Deadline {
       Deadline { date }
     }
     :calendar_days(allowed) => {
-      days_beyond = allowed - time.days_between(event, last)
-      if days_beyond > 0 {
-        return Deadline { date: last, outlasts_calendar: true, days_beyond }
-      }
-
       in_time = from_event.partition_point(day => time.days_between(event, day) <= allowed)
-      Deadline { date: from_event[in_time - 1] }
+      date = from_event[in_time - 1]
+      days_beyond = allowed - time.days_between(event, date)
+      if days_beyond == 0 { return Deadline { date } }
+      Deadline { date, outlasts_calendar: date == last, days_beyond }
     }
   }
 }
 
 // School days can't be counted past the calendar, so such a deadline is never reported as missed.
 pub fn Deadline.has_passed(self, today: Date) -> Bool {
-  if not @outlasts_calendar { return @date < today }
-  @days_beyond is some(days) and time.days_between(@date, today) > days
+  if @days_beyond is some(days) { return time.days_between(@date, today) > days }
+  not @outlasts_calendar and @date < today
 }
 
-// Nobody is told to give up on a grievance that they could still file, even if the school day
-// `today` has yet to be added to the end of the calendar.
+// Nobody is told to give up on a grievance that they could still file, even on a day off.
 pub proof fn is_only_missed_after_its_window(
   calendar: Calendar,
   event: Date,
@@ -88,7 +85,6 @@ pub proof fn is_only_missed_after_its_window(
   today: Date,
 ) {
   require calendar.days.has(event)
-  require calendar.days.has(today) or calendar.days.all(day => day < today)
 
   claim if calendar.deadline(event, window).has_passed(today) {
     match window {

@@ -17,9 +17,20 @@ test "school days are counted from the next one, past weekends and holidays" {
   expect sample().deadline(january(14), :school_days(3)) == Deadline { date: january(20) }
 }
 
-test "a window that ends on a day off closes on the school day before it" {
-  expect sample().deadline(january(14), :calendar_days(each(1..=4)))
-    == Deadline { date: january(15) }
+test "a window that ends on a day off shows the school day before it, and stays open to its end" {
+  allowed = each(2..=4)
+  deadline = sample().deadline(january(14), :calendar_days(allowed))
+  expect deadline == Deadline { date: january(15), days_beyond: allowed - 1 }
+  expect not deadline.has_passed(january(14 + allowed))
+  expect deadline.has_passed(january(15 + allowed))
+}
+
+test "a window of school days doesn't take in the days off that follow it" {
+  expect sample().deadline(january(14), :school_days(1)).has_passed(january(16))
+}
+
+test "a window that ends on a school day closes on it" {
+  expect sample().deadline(january(14), :calendar_days(1)) == Deadline { date: january(15) }
   expect sample().deadline(january(14), :calendar_days(5)) == Deadline { date: january(19) }
   expect sample().deadline(january(14), :calendar_days(6)) == Deadline { date: january(20) }
 }

@@ -143,23 +143,30 @@ fn move_a_cent(edit lines: List<Line>) -> Bool {
   false
 }
 
-fn Line.first_fit(self, rows: [Row], today: Int) -> Text {
+fn Line.first_fit(self, world: World, today: Int) -> Text {
+  rows = world.counted_rows(@kind, @date, today)
   filed = rows.filter(row => row.happening is :filed)
   fits = [
     ("overpaid", @balance() < 0),
     ("not owed", @owed == 0),
     ("settled", @balance() == 0),
     ("dropped", rows.any(row => row.happening is :dropped)),
-    ("filed late", not filed.is_empty() and filed.all(row => @is_closed_on(row.on()))),
+    ("filed late", not filed.is_empty() and filed.all(row => world.is_closed(@date, on: row.on()))),
     ("filed", not filed.is_empty()),
-    ("missed", @is_closed_on(today)),
+    ("missed", world.is_closed(@date, on: today)),
   ]
 
   fits.first_where(fit => fit.1)?.0 else "to file"
 }
 
-fn Line.is_closed_on(self, day: Int) -> Bool {
-  @deadline is some(last) and last.has_passed(january(day))
+// Whether the whole window for a grievance of that date lies before the day `on`.
+fn World.is_closed(self, date: Int, on: Int) -> Bool {
+  var used = 0
+  for day in date + 1..on {
+    if @counts_days_off or (@days.get(day - 8) is some(held) and held != :closed) { used += 1 }
+  }
+
+  date < on and used >= @days_to_file
 }
 
 fn World.expected(self, grievances: [Grievance], today: Int) -> List<Line> {
@@ -171,9 +178,7 @@ fn World.expected(self, grievances: [Grievance], today: Int) -> List<Line> {
   }
 
   while move_a_cent(edit lines) {}
-  for edit line in lines {
-    line.status = line.first_fit(@counted_rows(line.kind, line.date, today), today)
-  }
+  for edit line in lines { line.status = line.first_fit(self, today) }
 
   lines
 }

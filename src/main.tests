@@ -689,3 +689,65 @@ test "a total of payments that's too large gets a message" with scenarios {
     )
   })
 }
+
+// Keeps the example's bells and travel. Okafor teaches these periods at High, on regular bells from
+// January 11 to 26, for $42 an hour.
+fn with_okafor(periods: [Int], terms: [Str], duties: [Str], scene: fn()) {
+  with_example(() => {
+    write_file("example/calendar.csv", "date,schedule\n")
+    for day in [11, 12, 13, 14, 15, 19, 20, 21, 22, 25, 26] {
+      add_row("calendar.csv", "2027-01-{day},regular")
+    }
+
+    write_file("example/assignments.csv", "teacher,building,activity,period,weekdays\n")
+    for period in periods { add_row("assignments.csv", "Okafor,High,class,{period},") }
+    add_row("assignments.csv", "Okafor,High,lunch,Lunch,")
+
+    write_file(
+      "example/contract.csv",
+      "term,value\nshortest_planning,20\nhourly_rate,42.00\nlunch,30\n",
+    )
+    for term in terms { add_row("contract.csv", term) }
+
+    write_file("example/duties.csv", "teacher,date,building,activity,period,start,end\n")
+    for duty in duties { add_row("duties.csv", "Okafor,{duty}") }
+
+    write_filings("")
+    scene()
+  })
+}
+
+test "a window of calendar days stays open through a last day that has no school" with scenarios {
+  duties: [Str] = [
+    "2027-01-11,High,cover,3,,", "2027-01-12,High,cover,3,,", "2027-01-12,High,duty,Lunch,,",
+    "2027-01-13,High,cover,3,,", "2027-01-14,High,cover,3,,",
+  ]
+
+  expected = """
+    Okafor
+    Date        Claim            Owed  Paid  Credit  Balance  File by     Status
+    2027-01-11  daily planning  28.00  0.00    0.00    28.00  2027-01-15  filed late
+    2027-01-12  daily planning  28.00  0.00    0.00    28.00  2027-01-15  filed
+    2027-01-12  lunch           21.00  0.00    0.00    21.00  2027-01-15  missed
+    2027-01-13  daily planning  28.00  0.00    0.00    28.00  2027-01-15  to file
+    2027-01-14  daily planning  28.00  0.00    0.00    28.00  2027-01-19  to file
+
+    To file: $56.00
+    Awaiting payment: $56.00
+    Missed or dropped: $21.00
+    Overpaid: $0.00
+    Paid so far: $0.00
+
+    """
+
+  with_okafor([1, 2, 4, 5], ["filing_window,5 calendar days", "daily_planning,40"], duties, () => {
+    add_row("filings.csv", "Okafor,2027-01-11,daily planning,filed,2027-01-17,,")
+    add_row("filings.csv", "Okafor,2027-01-12,daily planning,filed,2027-01-17,,")
+    expect run_command("status example 2027-01-18") == CommandResult { stdout: expected }
+
+    expect okafors_title("--open-on 2027-01-16") == "Okafor is owed $133.00"
+    expect okafors_title("--open-on 2027-01-17") == "Okafor is owed $105.00"
+    expect okafors_title("--open-on 2027-01-18") == "Okafor is owed $56.00"
+    expect okafors_title("--open-on 2027-01-19") == "Okafor is owed $28.00"
+  })
+}
