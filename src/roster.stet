@@ -38,6 +38,8 @@ pub data Assignment {
 // A task at the time when it really took place.
 pub data Commitment { task: Task, span: Span, is_extra: Bool }
 
+pub fn Commitment.is_one_time_cover(self) -> Bool { @is_extra and @task.activity is :cover }
+
 type Teacher { assignments: List<Assignment> = [], duties: Map<Date, List<Commitment>> = Map() }
 
 // A roster owns its district, so the bells can't change once tasks have been checked against them.

@@ -1,7 +1,7 @@
 // Rebuilds one teacher's real day.
 import time { Date }
 import ./clock { Span, minutes_per_day }
-import ./district { Period }
+import ./district { District, Period }
 import ./itinerary { Itinerary, Stay, Trip }
 import ./roster { Activity, Commitment, Roster, is_due }
 import ./timeline { Timeline, Use }
@@ -12,6 +12,7 @@ pub data Visit { stay: Stay, schedule: Text, periods: List<Period> }
 
 pub type Workday {
   pub readonly date: Date,
+  pub readonly workplace: Text,
   pub readonly visits: List<Visit>,
   pub readonly trips: List<Trip>,
   pub readonly commitments: List<Commitment>,
@@ -98,16 +99,32 @@ pub fn rebuild(roster: Roster, teacher: Str, date: Date) -> Workday? {
   }
 
   workplace = try roster.workplace(teacher, date)
-  commitments = roster.commitments(teacher, date)
-  Itinerary { stays, trips } = Itinerary(commitments, workplace, roster.district, date)
+  from_commitments(roster.commitments(teacher, date), workplace, roster.district, date)
+}
+
+// Returns the day as it would have gone without its one-time covers, or none if it has none. Its
+// trips and its lunch wave may differ, so it can need a travel time that the real day doesn't.
+pub fn Workday.without_covers(self, district: District) -> Workday? {
+  if not @commitments.any(held => held.is_one_time_cover()) { return none }
+  others = @commitments.filter(held => not held.is_one_time_cover())
+  from_commitments(others, @workplace, district, @date)
+}
+
+fn from_commitments(
+  take commitments: List<Commitment>,
+  workplace: Str,
+  district: District,
+  date: Date,
+) -> Workday {
+  Itinerary { stays, trips } = Itinerary(commitments, workplace, district, date)
   visits = stays.map(stay => {
-    day = roster.district.school_day(stay.building, date) else panic("tasks are in open buildings")
-    periods = own_periods(roster.district.periods(stay.building, date), stay.building, commitments)
+    day = district.school_day(stay.building, date) else panic("tasks are in open buildings")
+    periods = own_periods(district.periods(stay.building, date), stay.building, commitments)
     Visit { stay, schedule: day.schedule, periods }
   })
 
   timeline = lay_out(visits, trips, commitments)
-  Workday { date, visits, trips, commitments, timeline }
+  Workday { date, workplace, visits, trips, commitments, timeline }
 }
 
 // Rebuilds those of the dates that are the teacher's workdays.

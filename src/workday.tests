@@ -1,6 +1,7 @@
 import ./district { SchoolDay }
 import ./samples {
-  add_bells, january, late_bells, regular_bells, roster_of, sample_district, span_of,
+  add_bells, january, late_bells, open_all, regular_bells, roster_of, sample_district, span_of,
+  task_of,
 }
 
 // Rebuilds Ann's day with these bells at North, and regular ones at South.
@@ -159,4 +160,26 @@ test "a duty is only after school once the last bell has rung in both buildings"
     == span_of("8:50-9:05")
   expect day_of("class North 1, duty South 13:30-14:00", "1=8:00-8:50 2=13:00-13:31").trips[0].span
     == span_of("8:50-9:05")
+}
+
+// Rebuilds Ann's day on regular bells with these one-time tasks, and then without its covers.
+fn day_without_covers(tasks: Str, extras: [Str]) -> Workday? {
+  var district = sample_district()
+  open_all(edit district, [4], "regular")
+  var roster = roster_of(district, tasks)
+  for extra in extras { roster.add_duty("Ann", january(4), task_of(extra)) }
+  day = rebuild(roster, "Ann", january(4)) else panic("it's a workday")
+  day.without_covers(roster.district)
+}
+
+test "neither a duty nor an assigned cover is a one-time cover" {
+  expect day_without_covers("cover North 1", ["duty North 2", "class North 3"]) is none
+}
+
+test "a day without its covers loses their trips too, and keeps all its other work" {
+  extras: [Str] = ["cover South 2", "duty North 9:50-10:00", "cover North 4"]
+  day = day_without_covers("class North 1, lunch North L, cover North 5", extras)
+    else panic("it has covers")
+  expect day.events() == "regular bells; duty 09:50-10:00"
+  expect day.timeline.planning(20) == ["8:55-9:45", "10:00-10:40", "10:45-11:35"].map(span_of)
 }
