@@ -19,12 +19,16 @@ pub fn ShortWeeks.fits(self, full_week: Workdays, weekly_planning: WeekMinutes) 
   minimums.all((days, minimum) => days < full_week and minimum <= weekly_planning)
 }
 
+// Whether planning that a one-time cover takes is paid even on a day that meets its minimum.
+pub type CoverPay = shortfall | always
+
 pub data Contract {
   daily_planning: Minutes = 0,
   weekly_planning: WeekMinutes = 0,
   shortest_planning: Minutes,
   full_week: Workdays = 5,
   short_weeks: ShortWeeks = :unreduced,
+  cover_pay: CoverPay = :shortfall,
   lunch: Minutes = 0,
   shortest_day_with_lunch: Minutes = 0,
   longest_run: Minutes = minutes_per_day,
@@ -62,19 +66,20 @@ pub fn Contract.daily_shortfall(self, planning: Minutes) -> Minutes {
   max(@daily_planning - planning, 0)
 }
 
-// Returns the minutes that a weekly claim pays, given the planning on each of the week's workdays.
-pub fn Contract.weekly_payable(self, planning: [Minutes]) -> WeekMinutes {
+// Returns the minutes that a weekly claim pays, given the planning on each of the week's workdays,
+// and the minutes that their daily claims pay.
+pub fn Contract.weekly_payable(self, planning: [Minutes], paid_daily: WeekMinutes) -> WeekMinutes {
   require 1 <= planning.size <= 7
 
   spec minimum = @weekly_minimum(planning.size)
-  spec had_or_paid_daily = planning.sum() + planning.sum(minutes => @daily_shortfall(minutes))
+  spec had_or_paid_daily = planning.sum() + paid_daily
 
   // A weekly claim fills the week up to its minimum, and never pays a minute beyond it.
   claim had_or_paid_daily + result >= minimum
   claim if result > 0 { had_or_paid_daily + result == minimum }
 
   shortfall = @weekly_minimum(planning.size) - planning.sum()
-  max(shortfall - planning.sum(minutes => @daily_shortfall(minutes)), 0)
+  max(shortfall - paid_daily, 0)
 }
 
 pub data PayTooLarge {}

@@ -51,10 +51,10 @@ test "no caller can limit a run without saying what ends one" {
 }
 
 test "a weekly claim pays only what the daily claims didn't" {
-  expect sample_contract().weekly_payable([50, 50, 50, 50, 50]) == 0
-  expect sample_contract().weekly_payable([40, 40, 40, 40, 40]) == 50
-  expect sample_contract().weekly_payable([0, 50, 50, 50, 50]) == 10
-  expect sample_contract().weekly_payable([0, 70, 50, 50, 50]) == 0
+  expect sample_contract().weekly_payable([50, 50, 50, 50, 50], paid_daily: 0) == 0
+  expect sample_contract().weekly_payable([40, 40, 40, 40, 40], paid_daily: 0) == 50
+  expect sample_contract().weekly_payable([0, 50, 50, 50, 50], paid_daily: 40) == 10
+  expect sample_contract().weekly_payable([0, 70, 50, 50, 50], paid_daily: 40) == 0
 }
 
 test "pay is rounded to the nearest cent" {

@@ -2,9 +2,9 @@
 import time { Date }
 import ./calendar { Calendar, Deadline }
 import ./contract { Contract, HourlyRate, Money, PayTooLarge, pay_for }
+import ./measured_day { MeasuredDay, measure_days }
 import ./roster { Roster }
 import ./shortfall { Shortfall, Term }
-import ./workday { Workday, workdays_among }
 import ./workweek { settles, shortfalls_in }
 
 pub data Grievance {
@@ -30,7 +30,7 @@ pub fn find(roster: Roster, teacher: Str, contract: Contract) -> List<Grievance>
   // The grievances dated in each week are exactly those that its workdays earn.
   claim if succeeds {
     every monday: Date {
-      if workdays_among(dates_in_week(roster, monday), roster, teacher) returns week {
+      if measure_days(dates_in_week(roster, monday), roster, teacher, contract) returns week {
         settles(shortfalls_of_week(result, monday), week, contract)
       }
     }
@@ -44,18 +44,18 @@ pub fn find(roster: Roster, teacher: Str, contract: Contract) -> List<Grievance>
       if _rest.has(other) {
         shortfalls_of_week(grievances, other).is_empty()
       } else {
-        if workdays_among(dates_in_week(roster, other), roster, teacher) returns week {
+        if measure_days(dates_in_week(roster, other), roster, teacher, contract) returns week {
           settles(shortfalls_of_week(grievances, other), week, contract)
         }
       }
     }
 
-    week = workdays_among(dates, roster, teacher)
+    week = measure_days(dates, roster, teacher, contract)
     if week.is_empty() { continue }
 
     // Without these steps, the proof takes a long search.
     prove every date in dates { date.monday() == monday }
-    prove every day in week { day.date.monday() == monday }
+    prove every day in week { day.workday.date.monday() == monday }
 
     added = grievances_in(week, teacher, calendar, contract)
     proof adds_to_one_week(grievances, added, monday)
@@ -66,7 +66,7 @@ pub fn find(roster: Roster, teacher: Str, contract: Contract) -> List<Grievance>
 }
 
 fn grievances_in(
-  week: [Workday],
+  week: [MeasuredDay],
   teacher: Str,
   calendar: Calendar,
   contract: Contract,
@@ -82,7 +82,7 @@ fn grievances_in(
       found.teacher == teacher
         and found.is_paid_in_full(contract)
         and found.has_own_deadline(calendar, contract)
-        and week.any(day => day.date == found.shortfall.date)
+        and week.any(day => day.workday.date == found.shortfall.date)
     }
   }
 
@@ -149,10 +149,14 @@ fn rate_for(term: Term, contract: Contract) -> HourlyRate {
   }
 }
 
-fn circumstances(found: Shortfall, week: [Workday]) -> Text {
-  day = week.first_where(day => day.date == found.date) else panic("a shortfall is on a workday")
+fn circumstances(found: Shortfall, week: [MeasuredDay]) -> Text {
+  day = week.first_where(day => day.workday.date == found.date)?.workday
+    else panic("a shortfall is on a workday")
   match found.term {
-    :daily_planning => day.events()
+    :daily_planning => {
+      lost = found.lost_to_covers
+      day.events() + if lost > 0 { "; {lost} min lost to covers" } else { "" }
+    }
     :weekly_planning => {
       paid_daily = found.limit - found.actual - found.payable
       "{week.size}-day week" + if paid_daily > 0 { "; {paid_daily} min paid daily" } else { "" }

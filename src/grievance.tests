@@ -1,7 +1,9 @@
 import time { Date }
 import ./district { SchoolDay }
 import ./roster { Assignment }
-import ./samples { january, open_all, roster_of, sample_contract, sample_district, task_of }
+import ./samples {
+  add_bells, january, open_all, regular_bells, roster_of, sample_contract, sample_district, task_of,
+}
 
 // On regular bells this is exactly what the sample contract promises: 50 minutes of planning a day.
 const usual_day = "class North 1, class North 2, class North 4, lunch North L, class North 5"
@@ -73,4 +75,50 @@ test "a total that's too large is refused" {
   contract = Contract { ..sample_contract(), hourly_rate: Money.units(Int.max_value()) }
   grievances = find(school([4, 5, 6, 7, 11, 12, 13, 14]), "Ann", contract)
   expect total_pay(grievances) fails PayTooLarge {}
+}
+
+fn paying_for_covers(weekly_planning: Int) -> Contract {
+  Contract { ..sample_contract(), cover_pay: :always, weekly_planning }
+}
+
+// With periods 2 and 4 free, Ann has 100 minutes of planning on each day of a full week.
+const two_free = "class North 1, class North 3, lunch North L, class North 5"
+
+fn covering_on_monday(cover: Str, tasks: Str = two_free) -> Roster {
+  var district = sample_district()
+  open_all(edit district, [4, 5, 6, 7, 8], "regular")
+  var roster = roster_of(district, tasks)
+  roster.add_duty("Ann", january(4), task_of(cover))
+  roster
+}
+
+test "minutes lost to covers aren't paid again under the weekly claim" {
+  roster = covering_on_monday("cover North 2")
+  daily = "4: 50.00 by 6, regular bells; cover 08:55-09:45; 50 min lost to covers"
+  expect summaries(roster, paying_for_covers(weekly_planning: 450)) == [daily]
+  expect summaries(roster, paying_for_covers(weekly_planning: 480))
+    == [daily, "8: 0.00 by 8, 5-day week; 30 min paid daily"]
+  expect summaries(roster, paying_for_covers(weekly_planning: 510))
+    == [daily, "8: 10.00 by 8, 5-day week; 50 min paid daily"]
+}
+
+test "a cover that leaves a teacher with more planning loses none" {
+  // Ann stays for the cover, and so travels during lunch instead of her free period.
+  roster =
+    covering_on_monday("cover North 11:35-11:40", "class North 1, lunch South L, class South 5")
+  expect summaries(roster, Contract { ..paying_for_covers(weekly_planning: 720), lunch: 0 })
+    == ["8: 10.00 by 8, 5-day week"]
+}
+
+test "only a contract that always pays for covers needs the route that a cover avoided" {
+  var district = sample_district()
+  add_bells(edit district, "West", "regular", regular_bells)
+  district.add_route("South", "West", 5)
+  open_all(edit district, [4], "regular")
+  var roster = roster_of(district, "class North 1, class West 4, lunch West L")
+  roster.add_duty("Ann", january(4), task_of("cover South 2"))
+
+  contract = paying_for_covers(weekly_planning: 0)
+  expect find(roster, "Ann", Contract { ..contract, cover_pay: :shortfall }).is_empty()
+  expect find(roster, "Ann", contract) fails :no_route("North", "West")
 }

@@ -35,6 +35,7 @@ data Bell { gap_before: Gap, length: Length }
 data Lesson { plan: Plan, site: Site, slot: Slot, when: When }
 type Lessons = List<Lesson> where it.size <= 7
 data Extra { site: Site, slot: Slot, plan: Plan }
+type Extras = List<Extra> where it.size <= 3
 
 data Day {
   bells: [Bell; 5],
@@ -45,7 +46,7 @@ data Day {
   is_half: Bool,  // A half day drops period 4, and the second wave.
   closed: Site?,
   rotation: Rotation,
-  extra: Extra?,
+  extras: Extras,
 }
 
 type Reduction = unreduced | prorated | listed([u8?; 6])  // The cut for a week of 1 to 6 days.
@@ -57,6 +58,7 @@ data Terms {
   shortest: Length,
   full_week: Workdays,
   reduction: Reduction,
+  pays_covers: Bool,
   lunch: Length,
   day_with_lunch: Time,
   run: Length,
@@ -147,11 +149,26 @@ fn World.workplace(self, index: Int) -> Site? {
 }
 
 // The library refuses a duty in a closed building, on a day off, or in a period that isn't held.
-fn World.extra(self, index: Int) -> Extra? {
-  day = try @days[index]
-  extra = try day.extra
-  if day.times(extra.slot, extra.site) is none or is_refused(extra.plan, extra.slot) { return none }
-  if day.closed == extra.site or @workplace(index) is none { none } else { extra }
+fn World.extras(self, index: Int) -> List<Extra> {
+  day = @days[index] else return []
+  if @workplace(index) is none { return [] }
+  day.extras.filter(extra => {
+    day.times(extra.slot, extra.site) is not none
+      and not is_refused(extra.plan, extra.slot)
+      and day.closed != extra.site
+  })
+}
+
+// The same world, had nobody written a cover in duties.csv.
+fn World.without_covers(self) -> World {
+  var world = self
+  for edit school_day in world.days {
+    if edit school_day is some(day) {
+      day.extras = day.extras.filter(extra => extra.plan != :cover)
+    }
+  }
+
+  world
 }
 
 fn Terms.listed_minimum(self, workdays: Int) -> Int? {
@@ -174,6 +191,7 @@ fn Terms.contract(self) -> Contract {
       :prorated => :prorated
       :listed(_) => :listed(minimums)
     },
+    cover_pay: if @pays_covers { :always } else { :shortfall },
     lunch: @lunch,
     shortest_day_with_lunch: @day_with_lunch,
     longest_run: @run,
@@ -263,8 +281,9 @@ fn World.roster(self) -> Roster {
   }
 
   for index in 0..@days.size {
-    Extra { site, slot, plan } = @extra(index) else continue
-    roster.add_duty("Ann", january(4 + index), task_at(site, slot, plan))
+    for extra in @extras(index) {
+      roster.add_duty("Ann", january(4 + index), task_at(extra.site, extra.slot, extra.plan))
+    }
   }
 
   roster
@@ -306,8 +325,9 @@ fn World.assigned(self, index: Int, day: Day) -> List<Item> {
     Item { times: try day.times(lesson.slot, lesson.site), plan: lesson.plan, site: lesson.site }
   })
 
-  if @extra(index) is some(Extra { site, slot, plan }) and day.times(slot, site) is some(times) {
-    assigned.push(Item { times, plan, site })
+  for extra in @extras(index) {
+    times = day.times(extra.slot, extra.site) else panic("its period is held")
+    assigned.push(Item { times, plan: extra.plan, site: extra.site })
   }
 
   assigned
@@ -568,20 +588,24 @@ fn World.deadline(self, date: Int) -> (Int, Bool) {
   (file_by, left > 0)
 }
 
-fn World.owed(self, date: Int, kind: Str, limit: Int, actual: Int, paid_daily: Int = 0) -> Owed {
+fn World.owed(self, date: Int, kind: Str, limit: Int, actual: Int, payable: Int) -> Owed {
   own_rate = match kind {
     "lunch" => @terms.lunch_rate
     "run" => @terms.run_rate
     else => none
   }
 
-  payable = max((limit - actual).abs() - paid_daily, 0)
   cents = (Int(own_rate else @terms.rate) * payable + 30) / 60
   (file_by, may_be_later) = @deadline(date)
   Owed { date, kind, limit, actual, payable, cents, file_by, may_be_later }
 }
 
+fn Terms.planning_in(self, drawing: Str) -> Int {
+  stretches_of(drawing, 'F').filter(length => length >= @shortest).sum()
+}
+
 fn World.expected(self) -> List<Owed> {
+  spared = @without_covers()
   var owed = List<Owed>()
   for (monday, week_end) in [(0, 7), (7, 9)] {
     var workdays = List<Int>(), had = 0, had_or_paid = 0
@@ -589,26 +613,36 @@ fn World.expected(self) -> List<Owed> {
       drawing = @drawing(index) else continue
       date = 4 + index
       is_lunch_due = drawing.size - drawing.count(" ") >= @terms.day_with_lunch
-      planning = stretches_of(drawing, 'F').filter(length => length >= @terms.shortest).sum()
+      planning = @terms.planning_in(drawing)
       lunch = stretches_of(drawing, 'L').max() else 0
-      if planning < @terms.daily { owed.push(@owed(date, "daily", @terms.daily, planning)) }
+      var made_up_to = Int(@terms.daily)
+      if @terms.pays_covers and spared.drawing(index) is some(otherwise) {
+        made_up_to = max(made_up_to, @terms.planning_in(otherwise))
+      }
+
+      if planning < made_up_to {
+        owed.push(@owed(date, "daily", @terms.daily, planning, made_up_to - planning))
+      }
+
       if is_lunch_due and lunch < @terms.lunch {
-        owed.push(@owed(date, "lunch", @terms.lunch, lunch))
+        owed.push(@owed(date, "lunch", @terms.lunch, lunch, @terms.lunch - lunch))
       }
 
       for run in teaching_runs(drawing, @terms.rest) {
-        if run > @terms.run { owed.push(@owed(date, "run", @terms.run, run)) }
+        if run > @terms.run {
+          owed.push(@owed(date, "run", @terms.run, run, run - @terms.run))
+        }
       }
 
       workdays.push(date)
       had += planning
-      had_or_paid += max(planning, @terms.daily)
+      had_or_paid += max(planning, made_up_to)
     }
 
     last_day = workdays.last() else continue
     promised = @terms.promised(workdays.size)
     if had < promised {
-      owed.push(@owed(last_day, "weekly", promised, had, had_or_paid - had))
+      owed.push(@owed(last_day, "weekly", promised, had, max(promised - had_or_paid, 0)))
     }
   }
 

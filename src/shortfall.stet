@@ -24,21 +24,30 @@ pub fn Term.kind(self) -> Kind {
 }
 
 // `limit` is what the contract promises or allows, and `actual` is what happened. `payable` is the
-// gap between them, less what daily claims already pay for if this is a weekly one.
+// gap between them, less what daily claims already pay for if this is a weekly one. A daily one
+// pays `lost_to_covers` instead, if that's more.
 pub data Shortfall {
   term: Term,
   date: Date,
   limit: WeekMinutes,
   actual: WeekMinutes,
   payable: WeekMinutes,
+  lost_to_covers: Minutes = 0,
 }
 
-pub spec fn Shortfall.is_for_day(self, date: Date, planning: Int, contract: Contract) -> Bool {
+pub spec fn Shortfall.is_for_day(
+  self,
+  date: Date,
+  planning: Int,
+  lost_to_covers: Int,
+  contract: Contract,
+) -> Bool {
   @term is :daily_planning
     and @date == date
     and @limit == contract.daily_planning
     and @actual == planning
-    and 0 < @payable == @limit - @actual
+    and @lost_to_covers == lost_to_covers
+    and 0 < @payable == max(@limit - @actual, lost_to_covers)
 }
 
 pub spec fn Shortfall.is_for_lunch(self, date: Date, unbroken: Int, contract: Contract) -> Bool {
@@ -46,6 +55,7 @@ pub spec fn Shortfall.is_for_lunch(self, date: Date, unbroken: Int, contract: Co
     and @date == date
     and @limit == contract.lunch
     and @actual == unbroken
+    and @lost_to_covers == 0
     and 0 < @payable == @limit - @actual
 }
 
@@ -54,16 +64,17 @@ pub spec fn Shortfall.is_for_run(self, date: Date, run: Span, contract: Contract
     and @date == date
     and @limit == contract.longest_run
     and @actual == run.end - run.start
+    and @lost_to_covers == 0
     and 0 < @payable == @actual - @limit
 }
 
-pub data DayPlanning { date: Date, minutes: Minutes }
+pub data DayPlanning { date: Date, minutes: Minutes, lost_to_covers: Minutes = 0 }
 
 // Takes one week's workdays in order. A weekly shortfall is dated on the last of them.
 pub fn in_planning(week: [DayPlanning], contract: Contract) -> List<Shortfall> {
   require 1 <= week.size <= 7
 
-  spec lost_by_day = week.sum(day => max(contract.daily_planning - day.minutes, 0))
+  spec lost_by_day = week.sum(day => max(contract.daily_planning - day.minutes, day.lost_to_covers))
   spec lost_by_week = contract.weekly_minimum(week.size) - week.sum(day => day.minutes)
 
   // The two measures count the same lost minutes, so the week pays the larger and never their sum.
@@ -74,10 +85,13 @@ pub fn in_planning(week: [DayPlanning], contract: Contract) -> List<Shortfall> {
     0
   }) == lost_by_day
 
-  // Each short day has a claim on its own date, for its own minutes.
+  // Each day that's short, or that lost any to covers, has a claim on its own date, for its own
+  // minutes.
   claim every day in week {
-    if day.minutes < contract.daily_planning {
-      any found in result { found.is_for_day(day.date, day.minutes, contract) }
+    if day.minutes < contract.daily_planning or day.lost_to_covers > 0 {
+      any found in result {
+        found.is_for_day(day.date, day.minutes, day.lost_to_covers, contract)
+      }
     }
   }
 
@@ -91,8 +105,11 @@ pub fn in_planning(week: [DayPlanning], contract: Contract) -> List<Shortfall> {
         and found.limit == contract.weekly_minimum(week.size)
         and found.limit - found.actual == lost_by_week
         and found.payable == max(lost_by_week - lost_by_day, 0)
+        and found.lost_to_covers == 0
     } else {
-      any day in week { found.is_for_day(day.date, day.minutes, contract) }
+      any day in week {
+        found.is_for_day(day.date, day.minutes, day.lost_to_covers, contract)
+      }
     }
   }
 
@@ -101,7 +118,7 @@ pub fn in_planning(week: [DayPlanning], contract: Contract) -> List<Shortfall> {
     // Without this, the proof that there's one weekly claim takes a long search.
     invariant shortfalls.count(found => found.term is :weekly_planning) == 0
 
-    payable = contract.daily_shortfall(day.minutes)
+    payable = max(contract.daily_shortfall(day.minutes), day.lost_to_covers)
     if payable == 0 { continue }
     shortfalls.push(Shortfall {
       term: :daily_planning,
@@ -109,18 +126,20 @@ pub fn in_planning(week: [DayPlanning], contract: Contract) -> List<Shortfall> {
       limit: contract.daily_planning,
       actual: day.minutes,
       payable,
+      lost_to_covers: day.lost_to_covers,
     })
   }
 
   planning = week.map(day => day.minutes)
   limit = contract.weekly_minimum(week.size)
   if planning.sum() < limit {
+    paid_daily = shortfalls.sum(daily => daily.payable)
     shortfalls.push(Shortfall {
       term: :weekly_planning,
       date: week[week.size - 1].date,
       limit,
       actual: planning.sum(),
-      payable: contract.weekly_payable(planning),
+      payable: contract.weekly_payable(planning, paid_daily),
     })
   }
 

@@ -1,11 +1,11 @@
 // Everything that falls short of the contract in one of a teacher's weeks.
-import ./clock { Minutes }
 import ./contract { Contract }
+import ./measured_day { MeasuredDay, planning_in, planning_minutes }
 import ./shortfall { DayPlanning, Shortfall, in_lunch, in_planning, in_teaching_runs }
 import ./workday { Workday }
 
 // Takes one week's workdays in order, and lists their shortfalls by date.
-pub fn shortfalls_in(week: [Workday], contract: Contract) -> List<Shortfall> {
+pub fn shortfalls_in(week: [MeasuredDay], contract: Contract) -> List<Shortfall> {
   require 1 <= week.size <= 7
 
   claim settles(result, week, contract)
@@ -24,7 +24,8 @@ pub fn shortfalls_in(week: [Workday], contract: Contract) -> List<Shortfall> {
     }
 
     invariant shortfalls.sum(found => found.payable)
-      == lost_planning(week, contract) + week[..at].sum(done => lost_lunch_and_runs(done, contract))
+      == lost_planning(week, contract)
+        + week[..at].sum(done => lost_lunch_and_runs(done.workday, contract))
 
     shortfalls.append(lunch_and_run_shortfalls(day, contract))
   }
@@ -34,29 +35,32 @@ pub fn shortfalls_in(week: [Workday], contract: Contract) -> List<Shortfall> {
 }
 
 // Whether the shortfalls are exactly those that are owed for a week, with no minute paid twice.
-pub spec fn settles(shortfalls: [Shortfall], week: [Workday], contract: Contract) -> Bool {
+pub spec fn settles(shortfalls: [Shortfall], week: [MeasuredDay], contract: Contract) -> Bool {
   (every found in shortfalls { is_owed(found, week, contract) })
     and (every owed: Shortfall {
       if is_owed(owed, week, contract) { shortfalls.has(owed) }
     })
     and shortfalls.sum(found => found.payable)
-      == lost_planning(week, contract) + week.sum(day => lost_lunch_and_runs(day, contract))
+      == lost_planning(week, contract) + week.sum(day => lost_lunch_and_runs(day.workday, contract))
 }
 
-pub spec fn is_owed(owed: Shortfall, week: [Workday], contract: Contract) -> Bool {
+pub spec fn is_owed(owed: Shortfall, week: [MeasuredDay], contract: Contract) -> Bool {
   if owed.term != :weekly_planning { return week.any(day => is_owed_for_day(owed, day, contract)) }
 
   1 <= week.size <= 7
-    and owed.date == week[week.size - 1].date
+    and owed.date == week[week.size - 1].workday.date
     and owed.limit == contract.weekly_minimum(week.size)
-    and owed.actual == week.sum(day => planning_in(day, contract))
+    and owed.actual == week.sum(day => planning_in(day.workday, contract))
     and owed.actual < owed.limit
     and owed.payable == max(owed.limit - owed.actual - lost_by_day(week, contract), 0)
+    and owed.lost_to_covers == 0
 }
 
-pub spec fn is_owed_for_day(owed: Shortfall, day: Workday, contract: Contract) -> Bool {
+pub spec fn is_owed_for_day(owed: Shortfall, measured: MeasuredDay, contract: Contract) -> Bool {
+  day = measured.workday
   match owed.term {
-    :daily_planning => owed.is_for_day(day.date, planning_in(day, contract), contract)
+    :daily_planning =>
+      owed.is_for_day(day.date, planning_in(day, contract), measured.lost_to_covers, contract)
     :weekly_planning => false
     :lunch => is_lunch_due(day, contract)
       and owed.is_for_lunch(day.date, day.timeline.unbroken_lunch(), contract)
@@ -66,18 +70,17 @@ pub spec fn is_owed_for_day(owed: Shortfall, day: Workday, contract: Contract) -
 }
 
 // The daily and the weekly minimum measure the same lost minutes, so this is the larger loss.
-pub spec fn lost_planning(week: [Workday], contract: Contract) -> Int {
+pub spec fn lost_planning(week: [MeasuredDay], contract: Contract) -> Int {
   if not 1 <= week.size <= 7 { return 0 }
-  lost_by_week = contract.weekly_minimum(week.size) - week.sum(day => planning_in(day, contract))
+  lost_by_week =
+    contract.weekly_minimum(week.size) - week.sum(day => planning_in(day.workday, contract))
   max(lost_by_day(week, contract), lost_by_week)
 }
 
-pub spec fn lost_by_day(week: [Workday], contract: Contract) -> Int {
-  week.sum(day => max(contract.daily_planning - planning_in(day, contract), 0))
-}
-
-pub spec fn planning_in(day: Workday, contract: Contract) -> Int {
-  day.timeline.planning(contract.shortest_planning).sum(span => span.end - span.start)
+pub spec fn lost_by_day(week: [MeasuredDay], contract: Contract) -> Int {
+  week.sum(
+    day => max(contract.daily_planning - planning_in(day.workday, contract), day.lost_to_covers)
+  )
 }
 
 pub spec fn is_lunch_due(day: Workday, contract: Contract) -> Bool {
@@ -99,7 +102,7 @@ spec fn is_planning(shortfall: Shortfall) -> Bool {
   shortfall.term is :daily_planning | :weekly_planning
 }
 
-fn planning_shortfalls(week: [Workday], contract: Contract) -> List<Shortfall> {
+fn planning_shortfalls(week: [MeasuredDay], contract: Contract) -> List<Shortfall> {
   require 1 <= week.size <= 7
 
   claim every found in result { is_owed(found, week, contract) }
@@ -109,29 +112,28 @@ fn planning_shortfalls(week: [Workday], contract: Contract) -> List<Shortfall> {
 
   claim result.sum(found => found.payable) == lost_planning(week, contract)
 
-  planning =
-    week.map(day => DayPlanning { date: day.date, minutes: planning_minutes(day, contract) })
-  prove planning.sum(day => day.minutes) == week.sum(day => planning_in(day, contract))
-  prove planning.sum(day => max(contract.daily_planning - day.minutes, 0))
+  planning = week.map(day => DayPlanning {
+    date: day.workday.date,
+    minutes: planning_minutes(day.workday, contract),
+    lost_to_covers: day.lost_to_covers,
+  })
+
+  prove planning.sum(day => day.minutes) == week.sum(day => planning_in(day.workday, contract))
+  prove planning.sum(day => max(contract.daily_planning - day.minutes, day.lost_to_covers))
     == lost_by_day(week, contract)
 
   in_planning(planning, contract)
 }
 
-fn planning_minutes(day: Workday, contract: Contract) -> Minutes {
-  claim result == planning_in(day, contract)
-
-  day.timeline.planning(contract.shortest_planning).sum(span => span.length())
-}
-
-fn lunch_and_run_shortfalls(day: Workday, contract: Contract) -> List<Shortfall> {
+fn lunch_and_run_shortfalls(day: MeasuredDay, contract: Contract) -> List<Shortfall> {
   claim every found in result { is_owed_for_day(found, day, contract) }
   claim every owed: Shortfall {
     if not is_planning(owed) and is_owed_for_day(owed, day, contract) { result.has(owed) }
   }
 
-  claim result.sum(found => found.payable) == lost_lunch_and_runs(day, contract)
+  claim result.sum(found => found.payable) == lost_lunch_and_runs(day.workday, contract)
 
-  runs = in_teaching_runs(day.date, day.timeline, contract)
-  if in_lunch(day.date, day.timeline, contract) is some(lunch) { [lunch] + runs } else { runs }
+  Workday { date, timeline, .. } = day.workday
+  runs = in_teaching_runs(date, timeline, contract)
+  if in_lunch(date, timeline, contract) is some(lunch) { [lunch] + runs } else { runs }
 }
