@@ -1,6 +1,6 @@
 // Reads contract.csv, which has a row for each term.
 import ./calendar { DayCount, FilingWindow }
-import ./contract { Contract, HourlyRate, ShortWeeks, WeekMinutes, Workdays }
+import ./contract { Contract, CoverPay, HourlyRate, ShortWeeks, WeekMinutes, Workdays }
 import ./sheet { Row, SheetError, parse_money }
 
 const file_name = "contract.csv"
@@ -31,6 +31,8 @@ pub fn parse(text: Str) -> Contract {
       "full_week" => contract.full_week = row.parse("value", "1 to 7 days", parse_workdays)
       "short_weeks" => short_weeks =
         row.parse("value", "unreduced, prorated or a list like 4=200 3=150", parse_short_weeks)
+      "cover_pay" => contract.cover_pay =
+        row.parse("value", "shortfall or always", cell => CoverPay.from_name(cell.lower_ascii()))
       "lunch" => contract.lunch = row.minutes("value")
       "shortest_day_with_lunch" => contract.shortest_day_with_lunch = row.minutes("value")
       "longest_run" => longest_run = row.minutes("value")

@@ -16,6 +16,7 @@ test "every term reaches its own field" {
     weekly_planning,225
     full_week,4
     short_weeks,3=170 2=0
+    cover_pay,Always
     lunch,30
     shortest_day_with_lunch,240
     longest_run,180
@@ -30,6 +31,7 @@ test "every term reaches its own field" {
     shortest_planning: 20,
     full_week: 4,
     short_weeks: :listed(Map.of_pairs([(3, 170), (2, 0)])),
+    cover_pay: :always,
     lunch: 30,
     shortest_day_with_lunch: 240,
     longest_run: 180,
@@ -61,6 +63,7 @@ test "a value that's out of range is refused" {
     "run_hourly_rate,1.005",
     "short_weeks,half",
     "short_weeks,4=0 4=0",
+    "cover_pay,yes",
   )
   expect error_in(least + row).starts_with("contract.csv, line 5: value must be")
 }

@@ -158,8 +158,8 @@ fn contents_of(name: Str) -> Text {
 
 fn add_row(name: Str, row: Str) { write_file("example/{name}", "{contents_of(name)}{row}\n") }
 
-fn misspell(name: Str, right: Str, wrong: Str) {
-  write_file("example/{name}", contents_of(name).replace(right, wrong))
+fn replace_in(name: Str, before: Str, after: Str) {
+  write_file("example/{name}", contents_of(name).replace(before, after))
 }
 
 test "an evening duty in another building doesn't move a teacher there at midday" with scenarios {
@@ -294,7 +294,7 @@ test "a misspelled teacher is warned of, and still reported" with scenarios {
     """
 
   with_example(() => {
-    misspell("assignments.csv", "Okafor,High,2", "Okafer,High,2")
+    replace_in("assignments.csv", "Okafor,High,2", "Okafer,High,2")
     expect run_command("report example --to 2027-01-11") == warned(expected, [okafer_warning])
   })
 }
@@ -303,7 +303,7 @@ const second_period_warning = `the late start schedule at High lacks "2", and ha
 
 test "a period that one schedule spells differently is warned of" with scenarios {
   with_example(() => {
-    misspell("bells.csv", "High,late start,2,", "High,late start,2nd,")
+    replace_in("bells.csv", "High,late start,2,", "High,late start,2nd,")
     expect run_command("report example --teacher Okafor --to 2027-01-12")
       == warned("No shortfalls to list.\n", [second_period_warning])
   })
@@ -373,8 +373,8 @@ test "no misspelled teacher or period changes the example's report without a wor
 
 test "--teacher leaves out only other teachers' warnings, and dates leave out none" with scenarios {
   with_example(() => {
-    misspell("assignments.csv", "Okafor,High,4", "Okafer,High,4")
-    misspell("bells.csv", "High,late start,2,", "High,late start,2nd,")
+    replace_in("assignments.csv", "Okafor,High,4", "Okafer,High,4")
+    replace_in("bells.csv", "High,late start,2,", "High,late start,2nd,")
     add_row("duties.csv", "Okafor,2027-01-13,Middle,,9:00,9:20,duty,hall")
 
     report = "report example {each("--from 2027-02-01", "--to 2027-01-01", "--open-on 2027-01-01")}"
@@ -749,5 +749,142 @@ test "a window of calendar days stays open through a last day that has no school
     expect okafors_title("--open-on 2027-01-17") == "Okafor is owed $105.00"
     expect okafors_title("--open-on 2027-01-18") == "Okafor is owed $56.00"
     expect okafors_title("--open-on 2027-01-19") == "Okafor is owed $28.00"
+  })
+}
+
+const paying_for_covers: [Str] = [
+  "filing_window,5 school days",
+  "daily_planning,40",
+  "cover_pay,always",
+]
+
+test "cover_pay says whether a cover is paid on a day that meets its minimum" with scenarios {
+  duties: [Str] = [
+    "2027-01-11,High,cover,2,,",
+    "2027-01-12,High,cover,,08:55,09:25",
+    "2027-01-13,High,cover,,08:55,09:26",
+    "2027-01-14,High,cover,2,,",
+    "2027-01-14,High,cover,4,,",
+  ]
+
+  for_each_cover = """
+    Okafor is owed $161.00
+    Date        Claim           Contract  Actual  Payable    Pay  File by     Circumstances
+    2027-01-11  daily planning        40      50       50  35.00  2027-01-19  regular bells; cover 08:55-09:45; 50 min lost to covers
+    2027-01-12  daily planning        40      70       30  21.00  2027-01-20  regular bells; cover 08:55-09:25; 30 min lost to covers
+    2027-01-13  daily planning        40      50       50  35.00  2027-01-21  regular bells; cover 08:55-09:26; 50 min lost to covers
+    2027-01-14  daily planning        40       0      100  70.00  2027-01-22  regular bells; cover 08:55-09:45; cover 10:45-11:35; 100 min lost to covers
+
+    Total owed: $161.00
+
+    """
+
+  for_the_shortfall = """
+    Okafor is owed $28.00
+    Date        Claim           Contract  Actual  Payable    Pay  File by     Circumstances
+    2027-01-14  daily planning        40       0       40  28.00  2027-01-22  regular bells; cover 08:55-09:45; cover 10:45-11:35
+
+    Total owed: $28.00
+
+    """
+
+  with_okafor([1, 3, 5], paying_for_covers, duties, () => {
+    expect run_command("report example") == CommandResult { stdout: for_each_cover }
+    day = run_command("day example Okafor 2027-01-12").stdout
+
+    replace_in("contract.csv", "always", "Shortfall")
+    expect run_command("report example") == CommandResult { stdout: for_the_shortfall }
+    expect run_command("day example Okafor 2027-01-12") == CommandResult { stdout: day }
+
+    replace_in("contract.csv", "Shortfall", "yes")
+    expect run_command("report example")
+      == failure(`contract.csv, line 7: value must be shortfall or always, and not "yes"`)
+  })
+}
+
+test "a day is paid the larger of its shortfall and its minutes lost to covers" with scenarios {
+  terms: [Str] = ["filing_window,5 school days", "daily_planning,40", "cover_pay,ALWAYS"]
+  duties: [Str] = ["2027-01-11,High,cover,3,,", "2027-01-12,High,cover,3,,"]
+  expected = """
+    Okafor is owed $70.00
+    Date        Claim           Contract  Actual  Payable    Pay  File by     Circumstances
+    2027-01-11  daily planning        40       0       50  35.00  2027-01-19  regular bells; cover 09:50-10:40; 50 min lost to covers
+    2027-01-12  daily planning        40       0       40  28.00  2027-01-20  late start bells; cover 10:30-11:00; 30 min lost to covers
+    2027-01-13  daily planning        40      30       10   7.00  2027-01-21  late start bells
+
+    Total owed: $70.00
+
+    """
+
+  with_okafor([1, 2, 4, 5], terms, duties, () => {
+    for day in [12, 13] {
+      replace_in("calendar.csv", "{day},regular", "{day},late start")
+    }
+
+    expect run_command("report example") == CommandResult { stdout: expected }
+  })
+}
+
+test "only the planning that a one-time cover takes is lost to covers" with scenarios {
+  duties: [Str] = [
+    "2027-01-11,High,duty,2,,",
+    "2027-01-12,High,cover,Lunch,,",
+    "2027-01-13,High,cover,,13:30,14:00",
+    "2027-01-14,High,duty,,08:55,09:05",
+    "2027-01-14,High,cover,,09:35,09:45",
+  ]
+
+  expected = """
+    Okafor is owed $28.00
+    Date        Claim           Contract  Actual  Payable    Pay  File by     Circumstances
+    2027-01-12  lunch                 30       0       30  21.00  2027-01-20  regular bells; cover 11:40-12:10
+    2027-01-14  daily planning        40      80       10   7.00  2027-01-22  regular bells; duty 08:55-09:05; cover 09:35-09:45; 10 min lost to covers
+
+    Total owed: $28.00
+
+    """
+
+  with_okafor([1, 3, 5], paying_for_covers, duties, () => {
+    add_row("assignments.csv", "Okafor,High,cover,2,Fri")
+    expect run_command("report example") == CommandResult { stdout: expected }
+  })
+}
+
+test "a cover's travel is paid too, even with no daily minimum" with scenarios {
+  terms: [Str] = ["filing_window,5 school days", "cover_pay,always"]
+  expected = """
+    Okafor is owed $21.00
+    Date        Claim           Contract  Actual  Payable    Pay  File by     Circumstances
+    2027-01-12  daily planning         0      70       30  21.00  2027-01-20  regular bells; cover 09:05-09:10; travel 08:50-09:05; travel 09:10-09:25; 30 min lost to covers
+
+    Total owed: $21.00
+
+    """
+
+  with_okafor([1, 3, 5], terms, ["2027-01-12,Middle,cover,,09:05,09:10"], () => {
+    expect run_command("report example") == CommandResult { stdout: expected }
+  })
+}
+
+test "status follows the pay for covers" with scenarios {
+  duties: [Str] = ["2027-01-11,High,cover,2,,", "2027-01-12,High,cover,,08:55,09:25"]
+  expected = """
+    Okafor
+    Date        Claim            Owed   Paid  Credit  Balance  File by     Status
+    2027-01-11  daily planning  35.00  28.00    0.00     7.00  2027-01-19  filed
+    2027-01-12  daily planning  21.00   0.00    0.00    21.00  2027-01-20  to file
+
+    To file: $21.00
+    Awaiting payment: $7.00
+    Missed or dropped: $0.00
+    Overpaid: $0.00
+    Paid so far: $28.00
+
+    """
+
+  with_okafor([1, 3, 5], paying_for_covers, duties, () => {
+    add_row("filings.csv", "Okafor,2027-01-11,daily planning,filed,2027-01-12,,")
+    add_row("filings.csv", "Okafor,2027-01-11,daily planning,paid,2027-01-15,28.00,")
+    expect run_command("status example 2027-01-19") == CommandResult { stdout: expected }
   })
 }
