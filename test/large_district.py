@@ -78,6 +78,21 @@ assert run("status", "district", "2027-06-30").endswith(
     "* The calendar ends on this day, so the real deadline may be later.\n"
 )
 
+# A cover in the last 5 minutes of each regular day's planning leaves that day above its minimum.
+# Each is paid under its own day, and the weekly claim still pays 10.
+with open("district/contract.csv", "a") as contract:
+    contract.write("\ncover_pay,always")
+with open("district/duties.csv", "a") as duties:
+    duties.writelines(
+        f"\nT{teacher},{day},B{(teacher + 1) % BUILDINGS},10:35,10:40,cover"
+        for teacher in range(TEACHERS)
+        for day in days
+        if day.weekday() != 2
+    )
+report = run("report", "district")
+assert f"Total owed: ${65 * WEEKS * TEACHERS:,}.00\n" in report
+assert report.count("; 5 min lost to covers\n") == 4 * WEEKS * TEACHERS
+
 # A warning that can't be written changes neither the output nor the exit status.
 with open("district/assignments.csv", "a") as assignments:
     assignments.write("\nT7,B8,1,duty")
