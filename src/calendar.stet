@@ -77,6 +77,14 @@ pub fn Deadline.has_passed(self, today: Date) -> Bool {
   not @outlasts_calendar and @date < today
 }
 
+// Whether the contract's whole window for `event` lies before `today`.
+pub spec fn Calendar.is_past_window(self, event: Date, window: FilingWindow, today: Date) -> Bool {
+  event < today and match window {
+    :school_days(allowed) => @days.count(day => event < day and day < today) >= allowed
+    :calendar_days(allowed) => time.days_between(event, today) > allowed
+  }
+}
+
 // Nobody is told to give up on a grievance that they could still file, even on a day off.
 pub proof fn is_only_missed_after_its_window(
   calendar: Calendar,
@@ -87,10 +95,7 @@ pub proof fn is_only_missed_after_its_window(
   require calendar.days.has(event)
 
   claim if calendar.deadline(event, window).has_passed(today) {
-    match window {
-      :school_days(allowed) => calendar.days.count(day => event < day and day < today) >= allowed
-      :calendar_days(allowed) => time.days_between(event, today) > allowed
-    }
+    calendar.is_past_window(event, window, today)
   }
 }
 
@@ -101,11 +106,7 @@ pub proof fn is_missed_after_its_window(
   window: FilingWindow,
   today: Date,
 ) {
-  require calendar.days.has(event) and event < today
-  require match window {
-    :school_days(allowed) => calendar.days.count(day => event < day and day < today) >= allowed
-    :calendar_days(allowed) => time.days_between(event, today) > allowed
-  }
+  require calendar.days.has(event) and calendar.is_past_window(event, window, today)
 
   claim calendar.deadline(event, window).has_passed(today)
 }

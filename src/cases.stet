@@ -1,6 +1,6 @@
 // Sets a teacher's grievances against the record, to show what's still to file and to be paid.
 import time { Date }
-import ./calendar { Deadline }
+import ./calendar { Calendar, Deadline, is_only_missed_after_its_window }
 import ./contract { Contract, Money }
 import ./credit { net_credit, share_a_week }
 import ./filing { Entry, Filings }
@@ -43,6 +43,11 @@ pub fn find(
     }
   }
 
+  // A case's deadline is counted from its own date.
+  claim if succeeds {
+    every case in result { has_own_deadline(case, roster.district.calendar, contract) }
+  }
+
   // Each cent that's owed or paid by `day` is in exactly one case.
   claim if succeeds and grievance.find(roster, teacher, contract) returns owed {
     every case in result { is_drawn_from(case, owed, filings.entries(teacher), day) }
@@ -55,7 +60,39 @@ pub fn find(
   }
 
   grievances = grievance.find(roster, teacher, contract)
-  credit.share(among(grievances, filings.entries(teacher), teacher, day))
+  listed = among(grievances, filings.entries(teacher), teacher, day)
+  prove every case in listed { has_own_deadline(case, roster.district.calendar, contract) } by {
+    prove if grievances_for(case.key(), grievances, day).first() is some(found) {
+      grievances.has(found) and found.has_own_deadline(roster.district.calendar, contract)
+    }
+  }
+
+  credit.share(listed)
+}
+
+// A case that was filed within the contract's window is never shown as late, missed or to file.
+pub proof fn is_never_late_within_its_window(
+  roster: Roster,
+  teacher: Str,
+  contract: Contract,
+  filings: Filings,
+  day: Date,
+  case: Case,
+  filed: Entry,
+) {
+  require filed.event is :filed
+  require not roster.district.calendar.is_past_window(case.date, contract.filing_window, filed.on)
+
+  claim if find(roster, teacher, contract, filings, day) returns listed
+      and listed.has(case)
+      and entries_for(case.key(), filings.entries(teacher), day).has(filed) {
+    case.status() is not :filed_late | :missed | :to_file
+  }
+
+  calendar = roster.district.calendar
+  if calendar.days.has(case.date) {
+    is_only_missed_after_its_window(calendar, case.date, contract.filing_window, filed.on)
+  }
 }
 
 fn among(grievances: [Grievance], entries: [Entry], teacher: Str, day: Date) -> List<Case> {
@@ -168,11 +205,17 @@ pub spec fn is_drawn_from(
   sums_up(case, grievances_for(case.key(), grievances, day), entries_for(case.key(), entries, day))
 }
 
+pub spec fn has_own_deadline(case: Case, calendar: Calendar, contract: Contract) -> Bool {
+  deadline = case.deadline else return true
+  calendar.days.has(case.date) and deadline == calendar.deadline(case.date, contract.filing_window)
+}
+
 spec fn sums_up(case: Case, grievances: [Grievance], entries: [Entry]) -> Bool {
   case.owed.units == grievances.sum(found => found.pay.units)
     and case.paid.units
       == entries.sum(entry => if entry.event is :paid(amount) { amount.units } else { 0 })
     and case.deadline == grievances.first()?.deadline
+    and (if grievances.first() is some(found) { case.date == found.shortfall.date })
     and every entry in entries {
       if entry.event is :filed { case.first_filed is some(first) and first <= entry.on }
     }

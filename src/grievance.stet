@@ -2,10 +2,11 @@
 import time { Date }
 import ./calendar { Calendar, Deadline }
 import ./contract { Contract, HourlyRate, Money, PayTooLarge, pay_for }
-import ./measured_day { MeasuredDay, measure_days }
+import ./measured_day { MeasuredDay, measure_days, planning_in }
 import ./roster { Roster }
 import ./shortfall { Shortfall, Term }
-import ./workweek { settles, shortfalls_in }
+import ./workday { rebuild }
+import ./workweek { settles, settles_covers, shortfalls_in }
 
 pub data Grievance {
   teacher: Text,
@@ -36,6 +37,23 @@ pub fn find(roster: Roster, teacher: Str, contract: Contract) -> List<Grievance>
     }
   }
 
+  // No week is skipped because it couldn't be measured.
+  claim if succeeds {
+    every date in roster.district.calendar.days {
+      measure_days(dates_in_week(roster, date.monday()), roster, teacher, contract) returns _
+    }
+  }
+
+  // Unless the contract always pays for covers, a day is paid just what it falls short by.
+  claim if succeeds and contract.cover_pay != :always {
+    every found in result {
+      found.shortfall.lost_to_covers == 0
+        and if found.shortfall.term is :daily_planning {
+          0 < found.shortfall.payable == contract.daily_planning - found.shortfall.actual
+        }
+    }
+  }
+
   calendar = roster.district.calendar
   var grievances = List<Grievance>()
   weeks = calendar.days.group_by(date => date.monday())
@@ -47,6 +65,12 @@ pub fn find(roster: Roster, teacher: Str, contract: Contract) -> List<Grievance>
         if measure_days(dates_in_week(roster, other), roster, teacher, contract) returns week {
           settles(shortfalls_of_week(grievances, other), week, contract)
         }
+      }
+    }
+
+    invariant every other: Date {
+      if weeks.has(other) and not _rest.has(other) {
+        measure_days(dates_in_week(roster, other), roster, teacher, contract) returns _
       }
     }
 
@@ -63,6 +87,39 @@ pub fn find(roster: Roster, teacher: Str, contract: Contract) -> List<Grievance>
   }
 
   grievances
+}
+
+// Every minute of planning that a teacher's one-time covers cost is paid under that day's claim.
+pub proof fn pays_for_each_minute_that_covers_cost(
+  roster: Roster,
+  teacher: Str,
+  contract: Contract,
+  date: Date,
+) {
+  require contract.cover_pay is :always and roster.district.calendar.days.has(date)
+
+  claim if find(roster, teacher, contract) returns grievances
+      and rebuild(roster, teacher, date) returns some(day)
+      and day.without_covers(roster.district) returns some(spared) {
+    cost = planning_in(spared, contract) - planning_in(day, contract)
+    cost <= 0 or any found in grievances { found.shortfall.pays_daily(date, cost) }
+  }
+
+  dates = dates_in_week(roster, date.monday())
+  if find(roster, teacher, contract) returns grievances
+      and rebuild(roster, teacher, date) returns some(day) {
+    prove dates.has(date)
+    prove measure_days(dates, roster, teacher, contract) returns _
+    if measure_days(dates, roster, teacher, contract) returns week {
+      prove any measured in week { identical(measured.workday, day) }
+      if week.first_where(measured => identical(measured.workday, day)) is some(measured) {
+        prove measured.counts_its_covers(roster.district, contract)
+        settles_covers(shortfalls_of_week(grievances, date.monday()), week, contract, measured)
+        prove measured.lost_to_covers == 0
+          or any found in grievances { found.shortfall.pays_daily(date, measured.lost_to_covers) }
+      }
+    }
+  }
 }
 
 fn grievances_in(

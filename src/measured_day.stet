@@ -4,11 +4,20 @@ import ./clock { Minutes }
 import ./contract { Contract }
 import ./district { District }
 import ./roster { Roster }
-import ./workday { Workday, workdays_among }
+import ./workday { Workday, rebuild, workdays_among }
 
 pub data MeasuredDay {
   workday: Workday,
   lost_to_covers: Minutes,  // It's 0 unless the contract always pays for covers.
+}
+
+// Whether `lost_to_covers` is what the day's covers took, under a contract that pays for them.
+pub spec fn MeasuredDay.counts_its_covers(self, district: District, contract: Contract) -> Bool {
+  if contract.cover_pay is :shortfall { return @lost_to_covers == 0 }
+  if @workday.without_covers(district) returns spared {
+    @lost_to_covers
+      == max(planning_in(spared else @workday, contract) - planning_in(@workday, contract), 0)
+  }
 }
 
 // Measures those of the dates that are the teacher's workdays.
@@ -18,6 +27,25 @@ pub fn measure_days(
   teacher: Str,
   contract: Contract,
 ) -> List<MeasuredDay> {
+  claim if succeeds {
+    workdays_among(dates, roster, teacher) returns rebuilt
+      and identical(result.map(day => day.workday), rebuilt)
+  }
+
+  claim if succeeds {
+    every day in result {
+      dates.has(day.workday.date) and day.counts_its_covers(roster.district, contract)
+    }
+  }
+
+  claim if succeeds {
+    every date in dates {
+      if rebuild(roster, teacher, date) returns some(workday) {
+        any day in result { identical(day.workday, workday) }
+      }
+    }
+  }
+
   workdays = workdays_among(dates, roster, teacher)
   var days = List<MeasuredDay>()
   for workday in take workdays {

@@ -50,6 +50,11 @@ pub spec fn Shortfall.is_for_day(
     and 0 < @payable == max(@limit - @actual, lost_to_covers)
 }
 
+// Whether it's that day's planning claim, and pays at least so many minutes.
+pub spec fn Shortfall.pays_daily(self, date: Date, minutes: Int) -> Bool {
+  @term is :daily_planning and @date == date and @payable >= minutes
+}
+
 pub spec fn Shortfall.is_for_lunch(self, date: Date, unbroken: Int, contract: Contract) -> Bool {
   @term is :lunch
     and @date == date
@@ -114,7 +119,10 @@ pub fn in_planning(week: [DayPlanning], contract: Contract) -> List<Shortfall> {
   }
 
   var shortfalls = List<Shortfall>()
-  for day in week {
+  for at, day in week {
+    invariant shortfalls.sum(daily => daily.payable)
+      == week[..at].sum(done => max(contract.daily_planning - done.minutes, done.lost_to_covers))
+
     // Without this, the proof that there's one weekly claim takes a long search.
     invariant shortfalls.count(found => found.term is :weekly_planning) == 0
 

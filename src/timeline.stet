@@ -52,10 +52,12 @@ pub fn Timeline.stretches(self, use: Use) -> List<Span> {
   }
 
   claim are_apart(result)
+  claim 0 <= result.sum(span => span.end - span.start) <= minutes_per_day
 
   var found = List<Span>(), next: Minutes = 0
   while next < minutes_per_day {
     invariant every span in found { span.end <= next }
+    invariant 0 <= found.sum(span => span.end - span.start) <= next
 
     start = next
     while next < minutes_per_day and @minutes[next] == use { next += 1 }
@@ -70,6 +72,7 @@ pub fn Timeline.planning(self, shortest: Minutes) -> List<Span> {
   // Only free time counts, no scrap does, and no minute counts twice.
   claim every span in result { @is_all(span, :free) and span.end - span.start >= shortest }
   claim are_apart(result)
+  claim 0 <= result.sum(span => span.end - span.start) <= minutes_per_day
 
   // No free time that is long enough is left out.
   claim every free: Span {

@@ -88,6 +88,7 @@ pub fn rebuild(roster: Roster, teacher: Str, date: Date) -> Workday? {
   claim if succeeds and result is some(day) {
     identical(day.commitments, roster.commitments(teacher, date))
       and roster.workplace(teacher, date) is some(workplace)
+      and day.workplace == workplace
       and Itinerary(day.commitments, workplace, roster.district, date)
         == Itinerary { stays: day.visits.map(visit => visit.stay), trips: day.trips }
   }
@@ -105,6 +106,23 @@ pub fn rebuild(roster: Roster, teacher: Str, date: Date) -> Workday? {
 // Returns the day as it would have gone without its one-time covers, or none if it has none. Its
 // trips and its lunch wave may differ, so it can need a travel time that the real day doesn't.
 pub fn Workday.without_covers(self, district: District) -> Workday? {
+  spec kept = @commitments.filter(held => not (held.is_extra and held.task.activity is :cover))
+
+  claim if succeeds {
+    (result is not none) == @commitments.any(held => held.is_extra and held.task.activity is :cover)
+  }
+
+  // Just those covers are left out, and the rest is laid out as for a real day.
+  claim if succeeds and result is some(day) {
+    day.date == @date
+      and identical(day.commitments, kept)
+      and Itinerary(day.commitments, @workplace, district, @date)
+        == Itinerary { stays: day.visits.map(visit => visit.stay), trips: day.trips }
+      and every visit in day.visits {
+        follows(visit.periods, district.periods(visit.stay.building, @date))
+      }
+  }
+
   if not @commitments.any(held => held.is_one_time_cover()) { return none }
   others = @commitments.filter(held => not held.is_one_time_cover())
   from_commitments(others, @workplace, district, @date)

@@ -44,6 +44,31 @@ pub spec fn settles(shortfalls: [Shortfall], week: [MeasuredDay], contract: Cont
       == lost_planning(week, contract) + week.sum(day => lost_lunch_and_runs(day.workday, contract))
 }
 
+// A settled week pays each day's minutes lost to covers under that day's claim.
+pub proof fn settles_covers(
+  shortfalls: [Shortfall],
+  week: [MeasuredDay],
+  contract: Contract,
+  day: MeasuredDay,
+) {
+  require settles(shortfalls, week, contract) and week.has(day)
+
+  claim day.lost_to_covers == 0
+    or any found in shortfalls { found.pays_daily(day.workday.date, day.lost_to_covers) }
+
+  planning = planning_in(day.workday, contract)
+  owed = Shortfall {
+    term: :daily_planning,
+    date: day.workday.date,
+    limit: contract.daily_planning,
+    actual: planning,
+    payable: max(contract.daily_planning - planning, day.lost_to_covers),
+    lost_to_covers: day.lost_to_covers,
+  }
+
+  prove if day.lost_to_covers > 0 { is_owed(owed, week, contract) }
+}
+
 pub spec fn is_owed(owed: Shortfall, week: [MeasuredDay], contract: Contract) -> Bool {
   if owed.term != :weekly_planning { return week.any(day => is_owed_for_day(owed, day, contract)) }
 
