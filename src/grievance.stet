@@ -111,9 +111,7 @@ pub proof fn pays_for_each_minute_that_covers_cost(
     prove dates.has(date)
     prove measure_days(dates, roster, teacher, contract) returns _
     if measure_days(dates, roster, teacher, contract) returns week {
-      prove any measured in week { identical(measured.workday, day) }
       if week.first_where(measured => identical(measured.workday, day)) is some(measured) {
-        prove measured.counts_its_covers(roster.district, contract)
         settles_covers(shortfalls_of_week(grievances, date.monday()), week, contract, measured)
         prove measured.lost_to_covers == 0
           or any found in grievances { found.shortfall.pays_daily(date, measured.lost_to_covers) }
