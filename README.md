@@ -23,6 +23,8 @@ Lays a teacher's assignments over changing bell schedules, to find the short pla
 
 Contract, Actual and Payable are minutes. That week is 70 short, but daily claims pay for 50, so the weekly one pays for 20.
 
+File by is the last school day in the filing window. A window of calendar days stays open through its own last day, even if that has no school.
+
 The command exits with 1 for a mistake in a file, and with 2 for one in the command line.
 
 ## What you supply
@@ -50,10 +52,13 @@ A folder of seven CSV files, each with its column names in the first row. duties
 | daily_planning, weekly_planning, lunch | Minutes promised | None are promised |
 | short_weeks | `unreduced`, `prorated`, or the minimum for each number of workdays, as in `4=200 3=150`, none above weekly_planning | unreduced |
 | full_week | Workdays in a full week | 5 |
+| cover_pay | `shortfall`, or `always` to pay for the planning that a cover takes even on a day that meets its minimum | shortfall |
 | shortest_day_with_lunch | Minutes at work from which lunch is due | It's always due |
 | longest_run | Most minutes of teaching in a row | No limit |
 | shortest_break | Minutes without teaching that end a run | Required with longest_run |
 | lunch_hourly_rate, run_hourly_rate | Pay for those two claims | hourly_rate |
+
+With `always`, a day's minutes lost to covers are the planning that it would have had without its covers in duties.csv, less the planning that it has. So a cover's travel and the scraps that it leaves count, but duties and covers in assignments.csv don't. A day that lost any has a daily planning claim, even with no daily minimum. It pays the larger of those minutes and the day's shortfall, and its circumstances end as in `; 50 min lost to covers`. A weekly claim doesn't pay those minutes again.
 
 NOTES.md has the finer rules, and the readings of the contract to check against your own.
 
@@ -153,6 +158,8 @@ fn main() {
 }
 ```
 
+Give the `Contract` `cover_pay: :always` to pay for covers. A daily grievance then has those minutes in `shortfall.lost_to_covers`.
+
 For what's been filed and paid, make a `Filings` with `filing_sheet.parse(text, roster)`, or start from `Filings()` and call `add(roster, teacher, entry)`. `cases.find(roster, teacher, contract, filings, day)` then lists a teacher's cases. Each has `balance()` and `status()`, and `status.Totals(cases)` adds them up.
 
 A `Contract` can't list a short week that has a full week's days or more than its minutes, or set `longest_run` without `shortest_break`. Building one that does panics, so check a list from outside with `ShortWeeks.fits` first.
@@ -166,17 +173,18 @@ The proofs cover every call that returns an answer. That good input gets an answ
 | A teacher is in one place at a time. Each trip takes its route's time, and the teacher then spends at least a minute at work, lunch or listed planning in that building. A teacher who has spent a minute at a class, cover or duty stays until it ends. | Whether and when they travel otherwise, including that they're on time for all the work that they can reach, that they leave just in time for something after school, that an evening duty leaves planning alone, and that they join work that they arrive late for. Looking up the route. |
 | Each minute is teaching if a class or a cover takes it, or else a duty if a duty or an assembly does, or else travel, or else lunch. What's left is free exactly when it's in one of the teacher's periods in the building where they are. Those periods are among that day's bells, and include every assembly and every period that overlaps no other. | Looking up the day's bells, and which of the periods that overlap are the teacher's. So in a school with lunch waves, it's only tested that passing time is never planning. |
 | Only free stretches of the minimum length count as planning, every such stretch does, and no minute counts twice. | |
-| Every workday with too little planning has a claim on its own date, for what it lacks. So does every lunch that's due and whose longest unbroken part is too short, and every run over the limit. All teaching is in a run, and only a whole break ends one. | |
-| Every Monday-to-Sunday week with too little planning has a claim on its last workday. With the daily claims, it pays for the larger of the two shortfalls and never for both. Nothing else is listed, and nothing is paid twice under one kind of claim. | The order of the list, and the circumstances that are written beside each claim. |
+| Every workday with too little planning has a claim on its own date, for just what it lacks unless cover_pay is `always`. Every lunch that's due and whose longest unbroken part is too short has one for the difference, and so does every run over the limit. All teaching is in a run, and only a whole break ends one. | |
+| With `always`, every minute of planning that one-time covers cost is paid under that day's claim, which pays the larger of those minutes and its shortfall. The cost is measured against a day that's laid out with just those covers left out. | As for a real day, when the teacher would have traveled and which overlapping periods would have been theirs. That just the rows of duties.csv are marked as one-time. |
+| Every Monday-to-Sunday week with too little planning has a claim on its last workday. It pays what the week lacks beyond all that its daily claims pay. Nothing else is listed, and nothing is paid twice under one kind of claim. | The order of the list, and the circumstances that are written beside each claim. |
 | The weekly minimum changes only in a short week, only by the contract's rule, and never goes up. | |
 | Pay is the minutes times the rate for that kind of claim, to the nearest cent, and a total is the sum of its pay. | Which grievances the command adds up. |
-| A deadline is the last day in the calendar that's within the filing window, counted from the grievance's own date. It's marked exactly when the window outlasts the calendar, and is never called missed on a school day that's within the window. It's called missed once the window is over, unless that takes counting school days beyond the calendar. | That the calendar has just the days on which some building is open. |
+| A deadline is the last day in the calendar that's within the filing window, counted from the grievance's own date. It's marked exactly when the window outlasts the calendar, and is never called missed on a day that's within the window, even one with no school. It's called missed once the window is over, unless that takes counting school days beyond the calendar. | That the calendar has just the days on which some building is open. |
 | Each case that's owed something or has an event by DAY is listed once, and no other is. Its Owed is its grievances' pay, its Paid is its payments, and its deadline is that of its first grievance. | That the record keeps each row under its teacher, which of the four kinds a grievance goes under, the order of the cases, and which day of its week a weekly case shows. |
 | While a planning case has a positive balance, none in its week is overpaid. A week's planning credits add up to zero, so those balances add up to Owed minus Paid. | Which kinds count as planning, which cases give and receive first, and the five totals. |
-| A case with a filing by DAY, on a day when its deadline hadn't passed, is never `filed late`, `missed` or `to file`. | The rest of the choice of a status. |
+| A case with a filing by DAY, within the contract's window from the case's date, is never `filed late`, `missed` or `to file`. | The rest of the choice of a status. |
 
 Reading the files, warnings, filtering and printing are only tested.
 
-Tests also compare every rebuilt minute, every grievance with its pay and its deadline, and the days that get a warning against a separate model. Its generated weeks have two buildings, lunch waves, rotations, half days, closures, assigned planning, each rule for short weeks and both kinds of filing window. The model follows the same rules for travel and lunch waves as the code, so those are also tried on generated days whose right answer is known. A second model, which moves credit a cent at a time, checks every case, status and total on generated records. A script runs the built command on a year for 1,000 teachers with 108,000 rows of filings, where a report or a list of cases takes a few seconds.
+Tests also compare every rebuilt minute, every grievance with its pay and its deadline, and the days that get a warning against a separate model. Its generated weeks have two buildings, lunch waves, rotations, half days, closures, assigned planning, several one-time tasks in a day, each rule for short weeks and for covers, and both kinds of filing window. The model follows the same rules for travel and lunch waves as the code, so those are also tried on generated days whose right answer is known. A second model, which moves credit a cent at a time, checks every case, status and total on generated records. A script runs the built command on a year for 1,000 teachers with 108,000 rows of filings, and then with 144,000 covers, where a report or a list of cases takes a few seconds.
 
 Ranges, names, overflow and a `Contract`'s own rules are checked at run time.
