@@ -34,4 +34,4 @@ Each of these follows the ticket, README.md or NOTES.md, but could cost a teache
 - **A payment that's entered twice counts twice.** Repeating example/'s $40.00 row turns a case that's still owed $9.00 into `settled`.
 - **A case that's dropped and then filed again in time stays `dropped`,** so its balance isn't under Awaiting payment.
 - **A time with no am or pm is the morning if it's 7:00 or later, or has a leading zero.** An evening duty of `7:00` to `10:30` in example/ makes a $28.00 claim, and a cover from `01:10:00` is put in the night.
-- **A period that's mistyped as another real one changes the pay.** Okafor's 5 typed as 3 takes her total from $91.00 to $378.00.
+- **A period that's mistyped as another real one changes the pay.** Okafor's 5 typed as 3 takes the total from $91.00 to $378.00.
