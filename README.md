@@ -165,26 +165,57 @@ For what's been filed and paid, make a `Filings` with `filing_sheet.parse(text, 
 A `Contract` can't list a short week that has a full week's days or more than its minutes, or set `longest_run` without `shortest_break`. Building one that does panics, so check a list from outside with `ShortWeeks.fits` first.
 
 ## What's proved, and what isn't
-The proofs cover every call that returns an answer. That good input gets an answer is only tested.
+The proofs are about the answers that the library gives. It's only tested that good input gets an answer, and so are reading the files, warnings, the command's filters and printing.
 
-| Proved | Where the proof stops, and there are only tests |
-|-|-|
-| Each assignment that applies on a day, and each extra duty, is in the rebuilt day and is never counted as free, unless it's planning. A class gives way only to lunch. | Which days an assignment applies on, looking up its period's times, and which lunches a class stops for. |
-| A teacher is in one place at a time. Each trip takes its route's time, and the teacher then spends at least a minute at work, lunch or listed planning in that building. A teacher who has spent a minute at a class, cover or duty stays until it ends. | Whether and when they travel otherwise, including that they're on time for all the work that they can reach, that they leave just in time for something after school, that an evening duty leaves planning alone, and that they join work that they arrive late for. Looking up the route. |
-| Each minute is teaching if a class or a cover takes it, or else a duty if a duty or an assembly does, or else travel, or else lunch. What's left is free exactly when it's in one of the teacher's periods in the building where they are. Those periods are among that day's bells, and include every assembly and every period that overlaps no other. | Looking up the day's bells, and which of the periods that overlap are the teacher's. So in a school with lunch waves, it's only tested that passing time is never planning. |
-| Only free stretches of the minimum length count as planning, every such stretch does, and no minute counts twice. | |
-| Every workday with too little planning has a claim on its own date, for just what it lacks unless cover_pay is `always`. Every lunch that's due and whose longest unbroken part is too short has one for the difference, and so does every run over the limit. All teaching is in a run, and only a whole break ends one. | |
-| With `always`, every minute of planning that one-time covers cost is paid under that day's claim, which pays the larger of those minutes and its shortfall. The cost is measured against a day that's laid out with just those covers left out. | As for a real day, when the teacher would have traveled and which overlapping periods would have been theirs. That just the rows of duties.csv are marked as one-time. |
-| Every Monday-to-Sunday week with too little planning has a claim on its last workday. It pays what the week lacks beyond all that its daily claims pay. Nothing else is listed, and nothing is paid twice under one kind of claim. | The order of the list, and the circumstances that are written beside each claim. |
-| The weekly minimum changes only in a short week, only by the contract's rule, and never goes up. | |
-| Pay is the minutes times the rate for that kind of claim, to the nearest cent, and a total is the sum of its pay. | Which grievances the command adds up. |
-| A deadline is the last day in the calendar that's within the filing window, counted from the grievance's own date. It's marked exactly when the window outlasts the calendar, and is never called missed on a day that's within the window, even one with no school. It's called missed once the window is over, unless that takes counting school days beyond the calendar. | That the calendar has just the days on which some building is open. |
-| Each case that's owed something or has an event by DAY is listed once, and no other is. Its Owed is its grievances' pay, its Paid is its payments, and its deadline is that of its first grievance. | That the record keeps each row under its teacher, which of the four kinds a grievance goes under, the order of the cases, and which day of its week a weekly case shows. |
-| While a planning case has a positive balance, none in its week is overpaid. A week's planning credits add up to zero, so those balances add up to Owed minus Paid. | Which kinds count as planning, which cases give and receive first, and the five totals. |
-| A case with a filing by DAY, within the contract's window from the case's date, is never `filed late`, `missed` or `to file`. | The rest of the choice of a status. |
+**A teacher's day.** It's proved that:
+- Each of the day's assignments and one-time duties is in the rebuilt day, and only planning can count as free. A class gives way only to lunch.
+- A teacher is in one place at a time, and stays to the end of any class, cover or duty that they've begun.
+- Each trip takes its route's whole time, and leads to at least a minute of work, lunch or listed planning.
+- Where things overlap, teaching takes the minute first, then a duty or an assembly, then travel, then lunch. A minute that's left is free exactly when it's in one of the teacher's periods, in the building where they are.
+- A teacher's periods all come from that day's bells. They include every assembly, and every period that overlaps no other.
+- Every free stretch of the minimum length counts as planning, and nothing else does. No minute counts twice.
 
-Reading the files, warnings, filtering and printing are only tested.
+These are only tested, and everything below depends on them:
+- Which of several overlapping periods are the teacher's. So where periods overlap, it isn't proved that passing time is never planning, or that every free period is found. REVIEWS.md has cases where each goes wrong.
+- Whether and when a teacher travels, including that every change of building takes a trip, that they're on time when they can be, and that an evening duty leaves their planning alone.
+- Keeping each row's teacher, building and dates, and looking up a day's assignments, bells and travel times.
+- Which lunches a class stops for.
 
-Tests also compare every rebuilt minute, every grievance with its pay and its deadline, and the days that get a warning against a separate model. Its generated weeks have two buildings, lunch waves, rotations, half days, closures, assigned planning, several one-time tasks in a day, each rule for short weeks and for covers, and both kinds of filing window. The model follows the same rules for travel and lunch waves as the code, so those are also tried on generated days whose right answer is known. A second model, which moves credit a cent at a time, checks every case, status and total on generated records. A script runs the built command on a year for 1,000 teachers with 108,000 rows of filings, and then with 144,000 covers, where a report or a list of cases takes a few seconds.
+**Claims and pay.** It's proved that:
+- Every workday with too little planning has a claim on its own date. Without `always`, it pays just what the day lacks.
+- With `always`, a day's claim pays its shortfall or the planning that its one-time covers cost, whichever is more. The cost comes from rebuilding the day without just those covers.
+- Every lunch that's due, and whose longest unbroken part is too short, has a claim for the difference.
+- Every teaching run over the limit has a claim for the excess. All teaching is in a run, and only a whole break ends one.
+- Every Monday-to-Sunday week with too little planning has a claim on its last workday. It pays what the week still lacks after its daily claims.
+- The weekly minimum changes only in a short week, only by the contract's rule, and never goes up.
+- Nothing else is listed, and nothing is paid twice under one kind of claim.
+- Pay is the minutes times the rate for that kind of claim, to the nearest cent, and a total is the sum of its pay.
+
+These are only tested:
+- That just the covers in duties.csv count as one-time, and that the report stops if the day without them lacks a travel time.
+- The order of the claims, their circumstances, and which of them the command adds up.
+
+It isn't proved that the length of day which makes lunch due runs from first bell to last. The proof goes by the minutes that `day` lists, which can be fewer for a teacher in two buildings (see REVIEWS.md).
+
+**Deadlines.** It's proved that:
+- File by is the calendar's last school day within the filing window, counted from the grievance's own date. It's marked exactly when the window outlasts the calendar.
+- The library says that a deadline has passed exactly when its window is over, even if the window's last day has no school. A window of school days that outlasts the calendar never passes.
+
+It's only tested that `--open-on` and the status `missed` follow that answer, and that the school days are just those on which some building is open.
+
+**Cases.** It's proved that:
+- Each case that's owed something or has an event by DAY is listed once, and no other is.
+- A case's Owed is its grievances' pay, its Paid is its payments, and its deadline is that of its first grievance.
+- While a planning case has a positive balance, no planning case in its week is overpaid.
+- A week's planning credits add up to zero, so credit never makes or loses a cent.
+- A case that was filed by DAY, within the contract's window, is never `filed late`, `missed` or `to file`.
+
+These are only tested:
+- The rest of the choice of a status, such as whether an unfiled case is `to file` or `missed`.
+- That credit comes only from an overpayment, and how much each case gives or receives. So one case's Credit and Balance aren't proved, and neither are the five totals.
+- That each filing stays with its teacher, which of the four kinds a grievance goes under, and which kinds count as planning.
+- The order of the cases, and which day of its week a weekly case shows.
+
+**Other checks.** Tests compare every rebuilt minute, every grievance with its pay and its deadline, and the days that get a warning against a separate model. Its generated weeks have two buildings, lunch waves, rotations, half days, closures, assigned planning, several one-time tasks in a day, each rule for short weeks and for covers, and both kinds of filing window. The model follows the same rules for travel and lunch waves as the code, so those are also tried on generated days whose right answer is known. A second model, which moves credit a cent at a time, checks every case, status and total on generated records. A script runs the built command on a year for 1,000 teachers with 108,000 rows of filings, and then with 144,000 covers, where a report or a list of cases takes a few seconds.
 
 Ranges, names, overflow and a `Contract`'s own rules are checked at run time.
