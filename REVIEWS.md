@@ -35,3 +35,35 @@ Each of these follows the ticket, README.md or NOTES.md, but could cost a teache
 - **A case that's dropped and then filed again in time stays `dropped`,** so its balance isn't under Awaiting payment.
 - **A time with no am or pm is the morning if it's 7:00 or later, or has a leading zero.** An evening duty of `7:00` to `10:30` in example/ makes a $28.00 claim, and a cover from `01:10:00` is put in the night.
 - **A period that's mistyped as another real one changes the pay.** Okafor's 5 typed as 3 takes the total from $91.00 to $378.00.
+
+## 2027-01-08, second review, at 983e163
+Three smaller bugs, all in the parts that are only tested. The code hasn't changed since the review above, so its three are still open.
+
+I looked where that review didn't: half days, closed buildings, names, the ways that a spreadsheet saves a file (line endings, encodings, separators, repeated columns), amounts, weekdays, options used together, `status --csv` fed back in, and README.md's library sample. On 4,080 random days in three buildings, with no overlapping bells and all work within reach, nobody was late and no reachable lunch was cut. Repeating rows, splitting a cover in two, or giving periods by their times changed no planning or lunch. A year for 1,000 teachers took 9 s with 168 assignments each, and 33 s with a row for every period of every day. Nothing panicked.
+
+### Bugs
+**1. A lunch after the last bell makes lunch due on a half day, and so makes a false claim.**
+- Input: the contract of the review above, and `shortest_day_with_lunch,210`. On 2027-01-11, High has only `1 8:00-9:35` and `2 9:40-11:10`. Ann has a class in 1, and her lunch is given by the clock, 11:10-11:40. duties.csv gives her a duty at dismissal, 11:10-11:25.
+- Right: no claim, which is what she gets if her lunch names a period that the half day drops. NOTES.md says that whether lunch is due "goes by the minutes from first bell to last, plus any duties and travel outside them". That's 190 + 15 = 205.
+- Got: a lunch claim for 15 minutes, $15.00, with no warning. It stays for any threshold up to 220. A 200-minute day with no duty, and a 25-minute lunch after it, likewise claims $5.00.
+
+**2. Some kinds of apostrophe split one teacher into two.**
+- Input: in example/, rename Okafor to `O'Neil` and empty filings.csv. In just the row for period 5, write `O‘Neil` (U+2018) or `OʼNeil` (U+02BC).
+- Right: a total of $143.50, as with `O’Neil` (U+2019). NOTES.md says that names "match whatever their case, spacing and kind of apostrophe".
+- Got: two teachers and a total of $525.00, with a warning that the second has no lunch. The same happens with an ʻokina (U+02BB), `´` or a backtick, and with `Lee, J` beside `Lee,J`.
+
+**3. A teacher is printed under a bell schedule's spelling.**
+- Input: a bell schedule named `snow`, and a teacher who is `Snow` in every row, with a short day.
+- Right: `Snow is owed $50.00`, since that's the only way that the teacher's name was given.
+- Got: `snow is owed $50.00`, and `day` prints `snow` too. The pay is right.
+
+### For the owner to decide
+No written rule forbids these, but each could cost a teacher money or put a false claim on a form. I saw each one, with no warning.
+- **A schedule that's misspelled in one row of bells.csv drops that period.** `High,regualr,2` takes example/'s total from $143.50 to $514.50. It isn't among the typos that README.md says the warnings can't catch. Should a schedule that no date uses get a warning?
+- **An evening all-staff event makes an after-school duty take the afternoon's planning.** Ann's free period is High's last, 12:15-13:05, and she has a duty at 15:00 at Middle, whose bells end at 12:10. She's owed nothing. Once High's bells list an open house at 18:00, she leaves at 12:10 and is owed $50.00.
+- **A teacher leaves a free period to wait at a building that starts late.** Ann is done at High at 8:50, is free there 8:55-9:45, and teaches at Middle from its first bell, 10:10. She travels at 8:50, has no planning, and is owed $50.00.
+- **A teacher makes a 30-minute round trip for 5 minutes of lunch.** With covers at Middle until 11:35 and from 12:10, and lunch listed at High for 11:40-12:10, the claim is for 25 minutes. The whole lunch was free at Middle.
+- **A closed building takes a traveling teacher's lunch with it.** Close only High on 2027-01-13 in example/. Reyes has one class, at Middle, and is owed $31.50 for "no lunch scheduled", while Middle's lunch period counts as planning.
+- **A class stops for a listed lunch, but not for listed planning.** A class given as 8:00-14:00, with planning listed for 10:00-10:50, has none, and claims $50.00.
+- **`12:15 am` for `12:15 pm` makes a period of nearly 13 hours.** As the start of High's period 5, it takes example/'s total to $4,823.00.
+- **A filings.csv that's a broken link is read as empty.** `status example 2027-01-25` then shows Okafor's filed and settled daily cases as `missed`, and `Paid so far: $0.00`.
