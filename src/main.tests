@@ -888,3 +888,94 @@ test "status follows the pay for covers" with scenarios {
     expect run_command("status example 2027-01-19") == CommandResult { stdout: expected }
   })
 }
+
+// A school whose calendar has only January 11. It promises 50 minutes of planning and 30 of lunch,
+// at a dollar a minute.
+data OneDay {
+  bells: [Str],
+  assignments: [Str],
+  duties: [Str] = [],
+  travel: [Str] = [],
+  terms: [Str] = [],
+}
+
+fn OneDay.check(self, command: Str, stdout: Str, warnings: [Str] = []) {
+  usual_terms: [Str] = [
+    "daily_planning,50",
+    "shortest_planning,20",
+    "lunch,30",
+    "hourly_rate,60",
+    "filing_window,10 school days",
+  ]
+
+  scenarios.run(main, autostart: false, () => {
+    write_sheet("bells", "building,schedule,period,start,end,all_staff", @bells)
+    write_sheet("assignments", "teacher,building,activity,period,start,end", @assignments)
+    write_sheet("duties", "teacher,date,building,activity,period,start,end", @duties)
+    write_sheet("travel", "from,to,minutes", @travel)
+    write_sheet("calendar", "date,schedule", ["2027-01-11,regular"])
+    write_sheet("contract", "term,value", usual_terms + @terms)
+    expect run_command(command) == warned(stdout, warnings)
+  })
+}
+
+test "another grade's longer period doesn't turn passing time into planning" with scenarios {
+  school = OneDay {
+    bells: [
+      "High,regular,1,8:00,8:45,", "High,regular,2,8:50,9:35,", "High,regular,L,9:40,10:10,",
+      "High,regular,1b,8:00,8:50,", "High,regular,Lb,8:55,9:25,", "High,regular,2b,9:30,10:10,",
+    ],
+    assignments: [
+      "Ann,High,planning,1,,", "Ann,High,class,2,,", "Ann,High,lunch,L,,", "Bo,High,class,1,,",
+      "Bo,High,planning,2,,", "Bo,High,lunch,L,,",
+    ],
+  }
+
+  expected = """
+    Ann is owed $5.00
+    Date        Claim           Contract  Actual  Payable   Pay  File by      Circumstances
+    2027-01-11  daily planning        50      45        5  5.00  2027-01-11*  regular bells
+
+    Bo is owed $5.00
+    Date        Claim           Contract  Actual  Payable   Pay  File by      Circumstances
+    2027-01-11  daily planning        50      45        5  5.00  2027-01-11*  regular bells
+
+    Total owed: $10.00
+    * The calendar ends on this day, so the real deadline may be later.
+
+    """
+
+  school.check("report school", expected)
+}
+
+test "a longer period is free if it sticks out by eleven minutes, but never around planning"
+    with scenarios {
+  school = OneDay {
+    bells: [
+      "High,regular,1,8:00,8:40,", "High,regular,1b,8:00,8:50,", "High,regular,2,8:50,9:35,",
+      "High,regular,L,9:40,10:10,", "Middle,regular,1,8:00,8:39,", "Middle,regular,1b,8:00,8:50,",
+      "Middle,regular,2,8:50,9:35,", "Middle,regular,L,9:40,10:10,", "Annex,regular,1,8:00,8:30,",
+      "Annex,regular,1b,8:00,9:00,", "Annex,regular,2,9:05,9:35,", "Annex,regular,L,9:40,10:10,",
+    ],
+    assignments: [
+      "Ann,High,class,1,,", "Ann,High,lunch,L,,", "Bo,Middle,class,1,,", "Bo,Middle,lunch,L,,",
+      "Cy,Annex,planning,1,,", "Cy,Annex,class,2,,", "Cy,Annex,lunch,L,,",
+    ],
+  }
+
+  expected = """
+    Ann is owed $5.00
+    Date        Claim           Contract  Actual  Payable   Pay  File by      Circumstances
+    2027-01-11  daily planning        50      45        5  5.00  2027-01-11*  regular bells
+
+    Cy is owed $20.00
+    Date        Claim           Contract  Actual  Payable    Pay  File by      Circumstances
+    2027-01-11  daily planning        50      30       20  20.00  2027-01-11*  regular bells
+
+    Total owed: $25.00
+    * The calendar ends on this day, so the real deadline may be later.
+
+    """
+
+  school.check("report school", expected)
+}
