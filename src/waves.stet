@@ -1,7 +1,7 @@
 // Picks out the periods that a teacher follows, when periods overlap as those of lunch waves do.
 import ./clock { Span }
 import ./district { Period }
-import ./roster { Commitment }
+import ./roster { Activity, Commitment }
 
 // Whether a teacher's periods are all among the day's bells. Only one that overlaps another may be
 // left out, and never an assembly.
@@ -16,12 +16,28 @@ pub spec fn is_overlapped(span: Span, bells: [Period]) -> Bool {
   bells.any(other => other.span != span and other.span.overlaps(span))
 }
 
+// Whether a teacher has each period that's assigned to them. Apart from an assembly, any other that
+// overlaps one surrounds it, sticks out by more than ten minutes, and isn't around their planning.
+pub spec fn keeps_to(own: [Period], assigned: [Assigned]) -> Bool {
+  every held in assigned {
+    own.any(period => period.span == held.span) and every period in own {
+      period.is_all_staff
+        or assigned.any(other => other.span == period.span)
+        or not period.span.overlaps(held.span)
+        or (held.activity != :planning
+          and period.span.surrounds(held.span)
+          and (period.span.start < held.span.start - 10 or period.span.end > held.span.end + 10))
+    }
+  }
+}
+
 // Leaves out the periods that clash with the teacher's own, as those of another lunch wave do,
 // since they would cover this teacher's passing time.
 pub fn own_periods(periods: [Period], building: Str, commitments: [Commitment]) -> List<Period> {
   claim follows(result, periods)
+  claim keeps_to(result, assigned_periods(periods, building, commitments))
 
-  assigned = commitments.filter_map(commitment => assigned_period(commitment, building, periods))
+  assigned = assigned_periods(periods, building, commitments)
   var own = periods.filter(period => {
     period.is_all_staff
       or not clashes(period.span, assigned)
@@ -42,7 +58,15 @@ pub fn own_periods(periods: [Period], building: Str, commitments: [Commitment]) 
   own
 }
 
-data Assigned { span: Span, is_lunch: Bool }
+pub data Assigned { span: Span, activity: Activity }
+
+pub fn assigned_periods(
+  periods: [Period],
+  building: Str,
+  commitments: [Commitment],
+) -> List<Assigned> {
+  commitments.filter_map(commitment => assigned_period(commitment, building, periods))
+}
 
 // A commitment's own span won't do here, since a class may have been split around lunch.
 fn assigned_period(commitment: Commitment, building: Str, periods: [Period]) -> Assigned? {
@@ -53,7 +77,7 @@ fn assigned_period(commitment: Commitment, building: Str, periods: [Period]) -> 
     :clock(span) => period.span == span
   })
 
-  Assigned { span: period.span, is_lunch: task.activity is :lunch }
+  Assigned { span: period.span, activity: task.activity }
 }
 
 fn clashes(period: Span, assigned: [Assigned]) -> Bool {
@@ -74,7 +98,7 @@ fn is_long_period(long: Span, periods: [Period], assigned: [Assigned]) -> Bool {
   for span in alongside { left_over = left_over.flat_map(part => part.without(span)) }
   not periods.any(period => not period.is_all_staff and period.span.crosses(long))
     and assigned.filter(own => own.span.overlaps(long)).all(own => {
-      own.is_lunch
+      own.activity is :lunch
         and long.surrounds(own.span)
         and left_over.any(gap => not could_be_passing(gap, beside: own.span))
     })

@@ -10,15 +10,13 @@ type Wait = Int where 0 <= it <= 60
 
 fn period(name: Str, start: Int, end: Int) -> Period { Period { name, span: Span { start, end } } }
 
-// Lists the free stretches of a teacher who has nothing but this lunch.
-fn free_time(bells: [Period], take lunch: Slot) -> List<Span> {
+// Lists the free stretches of a teacher who has just this one assignment.
+fn free_time(bells: [Period], take slot: Slot, activity: Activity = :lunch) -> List<Span> {
   var district = District()
   for bell in bells { district.add_period("North", "today", bell) }
   district.open("North", january(4), SchoolDay { schedule: "today" })
   var roster = Roster(district)
-  roster.assign("Ann", Assignment {
-    task: Task { building: "North", slot: lunch, activity: :lunch },
-  })
+  roster.assign("Ann", Assignment { task: Task { building: "North", slot, activity } })
 
   day = workday.rebuild(roster, "Ann", january(4)) else panic("it's a workday")
   day.timeline.stretches(:free)
@@ -90,4 +88,33 @@ test "a teacher who eats at another time has the free time of one wave" (
   rng.shuffle(edit bells)
   free = free_time(bells, :clock(Span { start: 1200, end: 1230 }))
   expect waves.any(wave => free == wave.map(part => part.span).sorted_by(span => span.start))
+}
+
+type Overhang = Int where 0 <= it <= 10
+
+test "the passing time beside an assigned period isn't free, though another grade's covers it" (
+  length: LunchLength,
+  before: Overhang,
+  after: Overhang,
+) {
+  own = period("2", 660, 660 + length)
+  first = period("1", 600, own.span.start - 10)
+  last = period("3", own.span.end + 10, 780)
+  bells = [first, own, last, period("2b", own.span.start - before, own.span.end + after)]
+
+  slot = each(Slot.period(own.name), Slot.clock(own.span))
+  activity = each(Activity.class, Activity.cover, Activity.lunch)
+  expect free_time(bells, slot, activity) == [first.span, last.span]
+}
+
+test "listed planning is just its own period, whatever overlaps it" (
+  own: Span,
+  others: List<Span>,
+) {
+  var bells: List<Period> = [Period { name: "own", span: own }]
+  for at, span in others {
+    if span.overlaps(own) { bells.push(Period { name: "{at}", span }) }
+  }
+
+  expect free_time(bells, :period("own"), :planning) == [own]
 }

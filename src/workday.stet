@@ -68,6 +68,11 @@ pub spec fn Visit.has_period_at(self, minute: Int, is_all_staff: Bool) -> Bool {
     and @periods.any(period => period.span.covers(minute) and period.is_all_staff == is_all_staff)
 }
 
+pub spec fn Visit.has_own_periods(self, bells: [Period], commitments: [Commitment]) -> Bool {
+  follows(@periods, bells)
+    and if own_periods(bells, @stay.building, commitments) returns own { identical(@periods, own) }
+}
+
 // Returns none if the date isn't one of the teacher's workdays.
 pub fn rebuild(roster: Roster, teacher: Str, date: Date) -> Workday? {
   claim if succeeds { (result is not none) == roster.is_workday(teacher, date) }
@@ -95,7 +100,7 @@ pub fn rebuild(roster: Roster, teacher: Str, date: Date) -> Workday? {
 
   claim if succeeds and result is some(day) {
     every visit in day.visits {
-      follows(visit.periods, roster.district.periods(visit.stay.building, date))
+      visit.has_own_periods(roster.district.periods(visit.stay.building, date), day.commitments)
     }
   }
 
@@ -119,7 +124,7 @@ pub fn Workday.without_covers(self, district: District) -> Workday? {
       and Itinerary(day.commitments, @workplace, district, @date)
         == Itinerary { stays: day.visits.map(visit => visit.stay), trips: day.trips }
       and every visit in day.visits {
-        follows(visit.periods, district.periods(visit.stay.building, @date))
+        visit.has_own_periods(district.periods(visit.stay.building, @date), day.commitments)
       }
   }
 
