@@ -119,6 +119,7 @@ They can't catch these typos, so check a few days with `day`:
 ## Limits
 - **A cover takes any lunch inside it.** If it stopped for lunch, give it by its real times, with a row for each part.
 - **bells.csv doesn't mark lunch waves,** so a free period that overlaps one of the teacher's classes by even a minute is lost. List it as their planning to keep it.
+- **Ten minutes tell passing time from free time.** A longer period around an assigned class, cover, lunch or planning period isn't the teacher's if that one is planning, or if the longer one sticks out by ten minutes or less at each end. It stays theirs if it's all-staff, or is itself assigned to them as one of those four. So another grade's period that sticks out by eleven minutes at either end of a class, cover or lunch is free at both ends, passing time and all. And ten minutes that really are free at each end are lost, unless the longer period is listed as planning.
 - **A teacher who has left a building misses its assembly.** If they stayed for it, list it as their duty.
 - **Another project can't import the library.** Copy the .stet files in src/, apart from main.stet, into that project.
 
@@ -173,10 +174,11 @@ The proofs are about the answers that the library gives. It's only tested that g
 - Each trip takes its route's whole time, and leads to at least a minute of work, lunch or listed planning.
 - Where things overlap, teaching takes the minute first, then a duty or an assembly, then travel, then lunch. A minute that's left is free exactly when it's in one of the teacher's periods, in the building where they are.
 - A teacher's periods all come from that day's bells. They include every assembly, and every period that overlaps no other.
+- A teacher keeps each period that's found to be their class, cover, lunch or planning. Apart from those and assemblies, no period of theirs overlaps their listed planning, and one that overlaps any of the rest surrounds it and sticks out by more than ten minutes.
 - Every free stretch of the minimum length counts as planning, and nothing else does. No minute counts twice.
 
 These are only tested, and everything below depends on them:
-- Which of several overlapping periods are the teacher's. So where periods overlap, it isn't proved that passing time is never planning, or that every free period is found. REVIEWS.md has cases where each goes wrong.
+- Finding the period that an assignment gives, and the rest of the choice among overlapping periods. So where periods overlap, it isn't proved that passing time is never planning, or that every free period is found. REVIEWS.md has cases where each goes wrong.
 - Whether and when a teacher travels, including that every change of building takes a trip, that they're on time when they can be, and that an evening duty leaves their planning alone.
 - Keeping each row's teacher, building and dates, and looking up a day's assignments, bells and travel times.
 - Which lunches a class stops for.

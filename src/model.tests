@@ -464,6 +464,13 @@ fn World.own_bells(self, index: Int, day: Day, site: Site) -> List<Bells> {
     long = bells.times
     if bells.is_assembly or fitting.has(long) { return true }
 
+    is_another_grades = own.any(mine => {
+      padded = Times { start: mine.times.start - 10, end: mine.times.end + 10 }
+      long.surrounds(mine.times) and (mine.plan is :planning or padded.surrounds(long))
+    })
+
+    if is_another_grades { return false }
+
     met = fitting.filter(times => times.meets(long))
     spare = List.filled_by(
       day_length,

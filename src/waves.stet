@@ -3,6 +3,8 @@ import ./clock { Span }
 import ./district { Period }
 import ./roster { Activity, Commitment }
 
+const longest_passing_time = 10
+
 // Whether a teacher's periods are all among the day's bells. Only one that overlaps another may be
 // left out, and never an assembly.
 pub spec fn follows(own: [Period], bells: [Period]) -> Bool {
@@ -50,6 +52,8 @@ pub fn own_periods(periods: [Period], building: Str, commitments: [Commitment]) 
     .filter(span => straddles_passing(span, own) and not assigned.any(held => held.span == span))
     .sorted_by(span => (tasks_during(span, commitments), span.start, span.end))
   for _, span in reverse rivals {
+    invariant keeps_to(own, assigned)
+
     if straddles_passing(span, own) {
       own.retain(period => period.is_all_staff or period.span != span)
     }
@@ -65,6 +69,8 @@ pub fn assigned_periods(
   building: Str,
   commitments: [Commitment],
 ) -> List<Assigned> {
+  claim every own in result { periods.any(period => period.span == own.span) }
+
   commitments.filter_map(commitment => assigned_period(commitment, building, periods))
 }
 
@@ -84,8 +90,23 @@ fn clashes(period: Span, assigned: [Assigned]) -> Bool {
   not assigned.any(own => own.span == period) and assigned.any(own => own.span.overlaps(period))
 }
 
+// A period that barely sticks out around this one is another grade's, over the teacher's passing
+// time. Listed planning says which period is theirs, however much longer the other is.
+fn Assigned.rules_out(self, long: Span) -> Bool {
+  overhang = max(@span.start - long.start, long.end - @span.end)
+  long.surrounds(@span) and (@activity is :planning or overhang <= longest_passing_time)
+}
+
 // Whether a period is the teacher's even though it has something of theirs inside it.
 fn is_long_period(long: Span, periods: [Period], assigned: [Assigned]) -> Bool {
+  claim every own in assigned {
+    if result and own.span.overlaps(long) and periods.any(period => period.span == own.span) {
+      long.surrounds(own.span) and not own.rules_out(long)
+    }
+  }
+
+  if assigned.any(own => own.rules_out(long)) { return false }
+
   alongside = periods
     .map(period => period.span)
     .filter(span => span.overlaps(long) and not clashes(span, assigned))

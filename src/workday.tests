@@ -126,6 +126,20 @@ test "a second name for the same times changes nothing" {
     == "08:10-09:00"
 }
 
+test "a longer period is the teacher's if it sticks out by over ten minutes at either end" {
+  rest = "2=8:10-8:50 3=9:00-9:30"
+  expect planning("class North 2", "1=7:30-8:00 2b=8:00-9:00 {rest}") == "07:30-08:00 09:00-09:30"
+  expect planning("class North 2", "1=7:30-7:59 2b=7:59-9:00 {rest}") == "07:30-08:10 08:50-09:30"
+}
+
+test "a longer period stays the teacher's if it's all-staff or assigned, but not as a duty" {
+  expect planning("planning North 1, planning North 1b", "1=8:00-8:45 1b=8:00-8:50")
+    == "08:00-08:50"
+  expect planning("class North 1", "1=8:00-8:45 Rally=8:00-8:50 2=8:45-9:30") == "08:50-09:30"
+  day = day_of("class North 1, duty North 1b", "1=8:00-8:45 1b=8:00-8:50")
+  expect day.visits[0].periods.map(period => period.name) == ["1"]
+}
+
 test "a double period doesn't hide the passing time after lunch" {
   expect planning("lunch North 4", "4=11:00-11:45 5=11:50-12:35 Lab=11:00-12:35") == "11:50-12:35"
 }
