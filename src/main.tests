@@ -979,3 +979,59 @@ test "a longer period is free if it sticks out by eleven minutes, but never arou
 
   school.check("report school", expected)
 }
+
+test "a cover in a building whose day ends later is paid for the planning that it takes"
+    with scenarios {
+  school = OneDay {
+    bells: [
+      "High,regular,1,8:00,8:50,", "High,regular,L,8:55,9:25,", "High,regular,2,9:30,10:20,",
+      "Middle,regular,1,9:40,10:30,", "Middle,regular,2,10:35,11:25,",
+    ],
+    assignments: [
+      "Ann,High,class,1,,", "Ann,High,lunch,L,,", "Bo,High,class,1,,", "Bo,High,lunch,L,,",
+      "Bo,Middle,class,1,,",
+    ],
+    duties: ["Ann,2027-01-11,Middle,cover,1,,"],
+    travel: ["High,Middle,15"],
+    terms: ["cover_pay,always"],
+  }
+
+  expected = """
+    Ann is owed $50.00
+    Date        Claim           Contract  Actual  Payable    Pay  File by      Circumstances
+    2027-01-11  daily planning        50       0       50  50.00  2027-01-11*  regular bells; cover 09:40-10:30; travel 09:25-09:40; 50 min lost to covers
+
+    Total owed: $50.00
+    * The calendar ends on this day, so the real deadline may be later.
+
+    """
+
+  school.check("report school", expected)
+}
+
+test "another building's bells stop counting when the teacher's own day ends" with scenarios {
+  school = OneDay {
+    bells: [
+      "High,regular,1,8:00,8:50,", "High,regular,L,8:55,9:25,", "High,regular,2,9:30,11:00,",
+      "Middle,regular,1,9:40,10:30,", "Middle,regular,2,10:35,11:25,",
+      "Middle,regular,Rally,11:30,12:00,yes",
+    ],
+    assignments: ["Ann,High,class,1,,", "Ann,High,lunch,L,,"],
+    duties: ["Ann,2027-01-11,Middle,duty,1,,"],
+    travel: ["High,Middle,15"],
+  }
+
+  expected = """
+    Ann, 2027-01-11: 25 min of planning, 30 min of unbroken lunch
+    08:00-08:50  50  class     High (regular)
+    08:50-08:55   5  passing   High (regular)
+    08:55-09:25  30  lunch     High (regular)
+    09:25-09:40  15  travel    High to Middle
+    09:40-10:30  50  duty      Middle (regular)
+    10:30-10:35   5  passing   Middle (regular)
+    10:35-11:00  25  planning  Middle (regular)
+
+    """
+
+  school.check("day school Ann 2027-01-11", expected)
+}
