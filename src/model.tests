@@ -15,7 +15,8 @@ type Gap = Int where 0 <= it <= 3
 type Time = Int where 0 <= it <= 50
 type DaysToFile = Int where 0 <= it <= 9
 type TravelTime = Int where 0 <= it <= 8
-const day_length = 180  // Room for the bells, and for a trip after each commitment.
+type Delay = Int where 0 <= it <= 20
+const day_length = 200  // Room for the bells, and for a trip after each commitment.
 
 type Site = north | south
 type Plan = class | cover | duty | lunch | planning
@@ -39,7 +40,7 @@ type Extras = List<Extra> where it.size <= 3
 
 data Day {
   bells: [Bell; 5],
-  south_delay: Gap,
+  south_delay: Delay,
   has_assembly: Bool,
   has_second_wave: Bool,
   has_block: Bool,
@@ -518,6 +519,22 @@ fn runs_over_passing(times: Times, bells: [Bells]) -> Bool {
   }))
 }
 
+// Lists all the day's periods at the workplace, and wherever a lesson begins before the last bell.
+fn World.home_bells(self, index: Int, day: Day, workplace: Site) -> List<Times> {
+  var bells = List<Times>()
+  for site in Site.all {
+    periods = List.filled_by(period_count, at => at).filter_map(at => day.period(at, site))
+    starts = @lessons
+      .filter(lesson => lesson.site == site and lesson.is_held(index, day))
+      .filter_map(lesson => day.times(lesson.slot, site)?.start)
+    if site == workplace or starts.any(start => periods.any(times => start < times.end)) {
+      bells.append(periods)
+    }
+  }
+
+  bells
+}
+
 // Draws a workday with a letter for each minute: T for teaching, L for lunch, F for free, - for
 // any other time at work, and a space for time off.
 fn World.drawing(self, index: Int) -> Text? {
@@ -525,10 +542,18 @@ fn World.drawing(self, index: Int) -> Text? {
   day = try @days[index]
   items = @items(index, day)
   bells_by_site = Site.all.map(site => @own_bells(index, day, site))
+  home = @home_bells(index, day, workplace)
   var drawing = ""
   for minute, place in @places(day, items, workplace) {
     doing = items.filter(item => item.times.has(minute)).map(item => item.plan)
-    bells: [Bells] = if place is some(site) { bells_by_site[Int(site)] } else { [] }
+    is_school_on =
+      home.any(times => times.start <= minute) and home.any(times => minute < times.end)
+    bells: [Bells] = if is_school_on and place is some(site) {
+      bells_by_site[Int(site)]
+    } else {
+      []
+    }
+
     drawing.add(
       letter(
         is_teaching: doing.has(:class) or doing.has(:cover),

@@ -95,6 +95,41 @@ pub spec fn Roster.is_workday(self, name: Str, date: Date) -> Bool {
     and teacher.assignments.any(assignment => assignment.applies_on(date, @district))
 }
 
+// Whether the minute is between the earliest first bell and the latest last bell of the teacher's
+// own buildings.
+pub spec fn Roster.is_in_school_day(
+  self,
+  name: Str,
+  workplace: Str,
+  date: Date,
+  minute: Int,
+) -> Bool {
+  (any building: Text {
+    @is_own_building(name, workplace, date, building)
+      and @district.periods(building, date).any(period => period.span.start <= minute)
+  })
+    and any building: Text {
+      @is_own_building(name, workplace, date, building)
+        and @district.periods(building, date).any(period => minute < period.span.end)
+    }
+}
+
+pub spec fn Roster.is_own_building(
+  self,
+  name: Str,
+  workplace: Str,
+  date: Date,
+  building: Str,
+) -> Bool {
+  teacher = @teachers.get(name) else return false
+  building == workplace or teacher.assignments.any(assignment => {
+    assignment.task.building == building
+      and assignment.applies_on(date, @district)
+      and assignment.task.span_on(date, @district) is some(span)
+      and @district.periods(building, date).any(period => span.start < period.span.end)
+  })
+}
+
 // Lists the day's assignments and duties, in the order in which they start.
 pub fn Roster.commitments(self, name: Str, date: Date) -> List<Commitment> {
   // Nothing is dropped or made up, and a class only gives way to lunch.

@@ -89,6 +89,15 @@ pub fn rebuild(roster: Roster, teacher: Str, date: Date) -> Workday? {
     }
   }
 
+  // No minute outside the teacher's own school day is planning or passing time.
+  claim if succeeds and result is some(day) {
+    every minute in 0..minutes_per_day {
+      if day.timeline.minutes[minute] is :free | :passing {
+        roster.is_in_school_day(teacher, day.workplace, date, minute)
+      }
+    }
+  }
+
   // The day is laid out from the roster's commitments, and the itinerary that they give.
   claim if succeeds and result is some(day) {
     identical(day.commitments, roster.commitments(teacher, date))
