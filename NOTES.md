@@ -21,11 +21,14 @@ None.
 13. Once I've filed a case within the contract's window, it's never shown as late, missed or to file.
 14. With `cover_pay` set to `always`, every minute of planning that my one-time covers cost me is paid under that day's claim.
 15. Without `always`, a daily planning claim pays just the minutes by which my day falls short.
+16. No minute outside my own school day counts as my planning.
 
 ## Other rules
 - A workday is a day on which one of the teacher's assignments applies in an open building, even if that day's bells drop its period. An extra duty on any other day is refused.
 - One contract covers everyone in a folder, even part-time teachers. Every unassigned period of a workday is free, and nobody is absent.
-- Time before the first bell or after the last is never planning. Passing time splits two free periods in a row, so each has to reach the minimum length by itself.
+- On each date, a teacher's own buildings are their assignments' building, which is picked as below, and any other where one of their assignments begins before its last bell. A duty in assignments.csv can add one, and nothing in duties.csv does.
+- A teacher's school day runs from the earliest first bell to the latest last bell of their own buildings, counting every period in that day's schedules, even an all-staff one. Outside it they have no planning, passing time or assembly in any building, but their work, lunch and travel still count. Of a period that's partly inside, that part counts, and has to reach the minimum length.
+- Time before the first bell or after the last, in the building where the teacher is, is never planning. Passing time splits two free periods in a row, so each has to reach the minimum length by itself.
 - Where things overlap, teaching takes the minute first, then a duty or an assembly, then travel, then lunch. Free time is never turned into lunch.
 - When work or lunch in another building starts at or after that day's last bell in both buildings, a teacher leaves just in time for it, or when their own work ends if that's later.
 - With nothing earlier that day, they start in their assignments' building. If there are several, it's that of the first assignment that names a period, or else of the earliest that isn't a duty, or else of the earliest duty.

@@ -172,7 +172,8 @@ The proofs are about the answers that the library gives. It's only tested that g
 - Each of the day's assignments and one-time duties is in the rebuilt day, and only planning can count as free. A class gives way only to lunch.
 - A teacher is in one place at a time, and stays to the end of any class, cover or duty that they've begun.
 - Each trip takes its route's whole time, and leads to at least a minute of work, lunch or listed planning.
-- Where things overlap, teaching takes the minute first, then a duty or an assembly, then travel, then lunch. A minute that's left is free exactly when it's in one of the teacher's periods, in the building where they are.
+- Where things overlap, teaching takes the minute first, then a duty or an assembly, then travel, then lunch. A minute that's left is free exactly when it's in the teacher's school day and in one of their periods, in the building where they are.
+- The school day runs from the earliest first bell to the latest last bell of the teacher's own buildings, as NOTES.md gives them. No minute outside it is planning or passing time, or is taken by an assembly.
 - A teacher's periods all come from that day's bells. They include every assembly, and every period that overlaps no other.
 - A teacher keeps each period that's found to be their class, cover, lunch or planning. Apart from those and assemblies, no period of theirs overlaps their listed planning, and one that overlaps any of the rest surrounds it and sticks out by more than ten minutes.
 - Every free stretch of the minimum length counts as planning, and nothing else does. No minute counts twice.
@@ -182,6 +183,7 @@ These are only tested, and everything below depends on them:
 - Whether and when a teacher travels, including that every change of building takes a trip, that they're on time when they can be, and that an evening duty leaves their planning alone.
 - Keeping each row's teacher, building and dates, and looking up a day's assignments, bells and travel times.
 - Which lunches a class stops for.
+- Which of several buildings is the assignments' building.
 
 **Claims and pay.** It's proved that:
 - Every workday with too little planning has a claim on its own date. Without `always`, it pays just what the day lacks.

@@ -13,6 +13,18 @@ pub fn Span.between(start: Minutes, end: Minutes) -> Span? {
   if start < end { Span { start, end } } else { none }
 }
 
+// Runs from the earliest start to the latest end. Returns none if there are no spans.
+pub fn Span.around(spans: [Span]) -> Span? {
+  claim every minute: Int {
+    (result is some(whole) and whole.covers(minute))
+      == (spans.any(span => span.start <= minute) and spans.any(span => minute < span.end))
+  }
+
+  first = try spans.min_by(span => span.start)
+  last = try spans.max_by(span => span.end)
+  Span { start: first.start, end: last.end }
+}
+
 pub fn Span.length(self) -> Minutes { @end - @start }
 
 pub fn Span.covers(self, minute: Int) -> Bool { @start <= minute < @end }

@@ -49,6 +49,7 @@ fn work_at(minute: Int, day: Workday) -> List<Text> {
     }
   }
 
+  if not day.hours.covers(minute) { return work }
   for visit in day.visits.filter(visit => visit.stay.span.covers(minute)) {
     for period in visit.periods {
       if period.is_all_staff and period.span.covers(minute) { work.push(period.name) }

@@ -75,3 +75,15 @@ pub fn District.periods(self, building: Str, date: Date) -> [Period] {
 pub fn District.last_bell(self, building: Str, date: Date) -> Minutes {
   @periods(building, date).max_by(period => period.span.end)?.span.end else 0
 }
+
+// Runs from the buildings' earliest first bell to their latest last bell. Returns none if they're
+// all closed.
+pub fn District.hours(self, buildings: [Text], date: Date) -> Span? {
+  claim every minute: Int {
+    (result is some(hours) and hours.covers(minute))
+      == (buildings.any(building => @periods(building, date).any(bell => bell.span.start <= minute))
+        and buildings.any(building => @periods(building, date).any(bell => minute < bell.span.end)))
+  }
+
+  Span.around(buildings.flat_map(building => @periods(building, date).map(bell => bell.span)))
+}

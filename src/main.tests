@@ -1035,3 +1035,24 @@ test "another building's bells stop counting when the teacher's own day ends" wi
 
   school.check("day school Ann 2027-01-11", expected)
 }
+
+test "an assembly after the teacher's own day isn't shown, and doesn't cut lunch" with scenarios {
+  school = OneDay {
+    bells: ["High,regular,1,8:00,9:30,", "Middle,regular,Rally,9:00,11:00,yes"],
+    assignments: ["Ann,High,class,,8:00,9:00"],
+    duties: ["Ann,2027-01-11,Middle,duty,,9:15,10:00", "Ann,2027-01-11,Middle,lunch,,10:00,10:30"],
+    travel: ["High,Middle,15"],
+  }
+
+  expected = """
+    Ann, 2027-01-11: 0 min of planning, 30 min of unbroken lunch
+    08:00-09:00  60  class           High (regular)
+    09:00-09:15  15  travel          High to Middle
+    09:15-09:30  15  duty and Rally  Middle (regular)
+    09:30-10:00  30  duty            Middle (regular)
+    10:00-10:30  30  lunch           Middle (regular)
+
+    """
+
+  school.check("day school Ann 2027-01-11", expected)
+}

@@ -95,8 +95,41 @@ pub spec fn Roster.is_workday(self, name: Str, date: Date) -> Bool {
     and teacher.assignments.any(assignment => assignment.applies_on(date, @district))
 }
 
-// Whether the minute is between the earliest first bell and the latest last bell of the teacher's
+// Returns the teacher's school day, from the earliest first bell to the latest last bell of their
 // own buildings.
+pub fn Roster.school_hours(self, teacher: Str, workplace: Str, date: Date) -> Span {
+  claim if succeeds {
+    every minute: Int {
+      result.covers(minute) == @is_in_school_day(teacher, workplace, date, minute)
+    }
+  }
+
+  buildings = @own_buildings(teacher, workplace, date)
+  @district.hours(buildings, date) else panic("the workplace is open")
+}
+
+// Lists the workplace, and each building where an assignment begins before the last bell.
+fn Roster.own_buildings(self, teacher: Str, workplace: Str, date: Date) -> List<Text> {
+  claim if succeeds {
+    every building: Text {
+      result.has(building) == @is_own_building(teacher, workplace, date, building)
+    }
+  }
+
+  var buildings: List<Text> = [workplace]
+  for assignment in @teacher(teacher).assignments {
+    building = assignment.task.building
+    if not buildings.has(building)
+        and assignment.applies_on(date, @district)
+        and assignment.task.span_on(date, @district) is some(span)
+        and span.start < @district.last_bell(building, date) {
+      buildings.push(building)
+    }
+  }
+
+  buildings
+}
+
 pub spec fn Roster.is_in_school_day(
   self,
   name: Str,

@@ -13,54 +13,64 @@ pub data Visit { stay: Stay, schedule: Text, periods: List<Period> }
 pub type Workday {
   pub readonly date: Date,
   pub readonly workplace: Text,
+  pub readonly hours: Span,  // The teacher's school day, outside which no bells count for them.
   pub readonly visits: List<Visit>,
   pub readonly trips: List<Trip>,
   pub readonly commitments: List<Commitment>,
   pub readonly timeline: Timeline,
 }
   claim every minute in 0..minutes_per_day {
-    (@timeline.minutes[minute] == :free) == is_free(minute, @visits, @trips, @commitments)
+    (@timeline.minutes[minute] == :free) == is_free(minute, @hours, @visits, @trips, @commitments)
   }
 
   claim every minute in 0..minutes_per_day {
-    @timeline.minutes[minute] == use_at(minute, @visits, @trips, @commitments)
+    @timeline.minutes[minute] == use_at(minute, @hours, @visits, @trips, @commitments)
   }
 
-// A minute is free if it's within a bell period where the teacher is, and nothing takes it.
+// A minute of the school day is free if it's within a bell period where the teacher is, and nothing
+// takes it.
 pub spec fn is_free(
   minute: Int,
+  hours: Span,
   visits: [Visit],
   trips: [Trip],
   commitments: [Commitment],
 ) -> Bool {
-  is_in_period(minute, visits, is_all_staff: false)
-    and not is_in_period(minute, visits, is_all_staff: true)
+  is_in_period(minute, hours, visits, is_all_staff: false)
+    and not is_in_period(minute, hours, visits, is_all_staff: true)
     and not trips.any(trip => trip.span.covers(minute))
     and not commitments.any(held => held.span.covers(minute) and held.task.activity != :planning)
 }
 
 // What a minute was spent on. It doesn't read the tables of ranks and activities, so that a slip in
 // either fails the proof.
-pub spec fn use_at(minute: Int, visits: [Visit], trips: [Trip], commitments: [Commitment]) -> Use {
+pub spec fn use_at(
+  minute: Int,
+  hours: Span,
+  visits: [Visit],
+  trips: [Trip],
+  commitments: [Commitment],
+) -> Use {
   if is_due(:class, minute, commitments) or is_due(:cover, minute, commitments) { return :teaching }
-  if is_due(:duty, minute, commitments) or is_in_period(minute, visits, is_all_staff: true) {
+  if is_due(:duty, minute, commitments) or is_in_period(minute, hours, visits, is_all_staff: true) {
     return :duty
   }
 
   if trips.any(trip => trip.span.covers(minute)) { return :travel }
   if is_due(:lunch, minute, commitments) { return :lunch }
-  if is_in_period(minute, visits, is_all_staff: false) { return :free }
-  if visits.any(visit => visit.is_between_bells(minute)) { :passing } else { :off }
+  if is_in_period(minute, hours, visits, is_all_staff: false) { return :free }
+  if visits.any(visit => visit.is_between_bells(minute, hours)) { :passing } else { :off }
 }
 
-pub spec fn Visit.is_between_bells(self, minute: Int) -> Bool {
-  @stay.span.covers(minute)
+pub spec fn Visit.is_between_bells(self, minute: Int, hours: Span) -> Bool {
+  hours.covers(minute)
+    and @stay.span.covers(minute)
     and @periods.any(period => period.span.start <= minute)
     and @periods.any(period => minute < period.span.end)
 }
 
-pub spec fn is_in_period(minute: Int, visits: [Visit], is_all_staff: Bool) -> Bool {
-  visits.any(visit => visit.has_period_at(minute, is_all_staff))
+pub spec fn is_in_period(minute: Int, hours: Span, visits: [Visit], is_all_staff: Bool) -> Bool {
+  hours.covers(minute) and visits.any(visit => visit.has_period_at(minute, is_all_staff))
 }
 
 pub spec fn Visit.has_period_at(self, minute: Int, is_all_staff: Bool) -> Bool {
@@ -103,6 +113,7 @@ pub fn rebuild(roster: Roster, teacher: Str, date: Date) -> Workday? {
     identical(day.commitments, roster.commitments(teacher, date))
       and roster.workplace(teacher, date) is some(workplace)
       and day.workplace == workplace
+      and day.hours == roster.school_hours(teacher, workplace, date)
       and Itinerary(day.commitments, workplace, roster.district, date)
         == Itinerary { stays: day.visits.map(visit => visit.stay), trips: day.trips }
   }
@@ -114,7 +125,8 @@ pub fn rebuild(roster: Roster, teacher: Str, date: Date) -> Workday? {
   }
 
   workplace = try roster.workplace(teacher, date)
-  from_commitments(roster.commitments(teacher, date), workplace, roster.district, date)
+  hours = roster.school_hours(teacher, workplace, date)
+  from_commitments(roster.commitments(teacher, date), workplace, hours, roster.district, date)
 }
 
 // Returns the day as it would have gone without its one-time covers, or none if it has none. Its
@@ -129,6 +141,7 @@ pub fn Workday.without_covers(self, district: District) -> Workday? {
   // Just those covers are left out, and the rest is laid out as for a real day.
   claim if succeeds and result is some(day) {
     day.date == @date
+      and day.hours == @hours
       and identical(day.commitments, kept)
       and Itinerary(day.commitments, @workplace, district, @date)
         == Itinerary { stays: day.visits.map(visit => visit.stay), trips: day.trips }
@@ -139,12 +152,13 @@ pub fn Workday.without_covers(self, district: District) -> Workday? {
 
   if not @commitments.any(held => held.is_one_time_cover()) { return none }
   others = @commitments.filter(held => not held.is_one_time_cover())
-  from_commitments(others, @workplace, district, @date)
+  from_commitments(others, @workplace, @hours, district, @date)
 }
 
 fn from_commitments(
   take commitments: List<Commitment>,
   workplace: Str,
+  hours: Span,
   district: District,
   date: Date,
 ) -> Workday {
@@ -155,8 +169,8 @@ fn from_commitments(
     Visit { stay, schedule: day.schedule, periods }
   })
 
-  timeline = lay_out(visits, trips, commitments)
-  Workday { date, workplace, visits, trips, commitments, timeline }
+  timeline = lay_out(hours, visits, trips, commitments)
+  Workday { date, workplace, hours, visits, trips, commitments, timeline }
 }
 
 // Rebuilds those of the dates that are the teacher's workdays.
@@ -193,23 +207,23 @@ pub fn Workday.events(self) -> Text {
   events.join("; ")
 }
 
-fn lay_out(visits: [Visit], trips: [Trip], commitments: [Commitment]) -> Timeline {
+fn lay_out(hours: Span, visits: [Visit], trips: [Trip], commitments: [Commitment]) -> Timeline {
   claim every minute in 0..minutes_per_day {
-    result.minutes[minute] == use_at(minute, visits, trips, commitments)
+    result.minutes[minute] == use_at(minute, hours, visits, trips, commitments)
   }
 
   var timeline = Timeline {}
   for at, visit in visits {
     invariant every minute in 0..minutes_per_day {
-      timeline.minutes[minute] == use_at(minute, visits[..at], [], [])
+      timeline.minutes[minute] == use_at(minute, hours, visits[..at], [], [])
     }
 
-    visit.mark_bells(edit timeline)
+    visit.mark_bells(hours, edit timeline)
   }
 
   for at, trip in trips {
     invariant every minute in 0..minutes_per_day {
-      timeline.minutes[minute] == use_at(minute, visits, trips[..at], [])
+      timeline.minutes[minute] == use_at(minute, hours, visits, trips[..at], [])
     }
 
     timeline.mark(trip.span, :travel)
@@ -217,7 +231,7 @@ fn lay_out(visits: [Visit], trips: [Trip], commitments: [Commitment]) -> Timelin
 
   for at, commitment in commitments {
     invariant every minute in 0..minutes_per_day {
-      timeline.minutes[minute] == use_at(minute, visits, trips, commitments[..at])
+      timeline.minutes[minute] == use_at(minute, hours, visits, trips, commitments[..at])
     }
 
     // Only the bells make a minute free, since the teacher may not be where planning was assigned.
@@ -229,33 +243,43 @@ fn lay_out(visits: [Visit], trips: [Trip], commitments: [Commitment]) -> Timelin
   timeline
 }
 
+// Returns the part of the stay that's in the school day, and between the teacher's first and last
+// bells there.
+fn Visit.within_bells(self, hours: Span) -> Span? {
+  claim every minute: Int {
+    (result is some(span) and span.covers(minute)) == @is_between_bells(minute, hours)
+  }
+
+  bells = try Span.around(@periods.map(period => period.span))
+  bells.shared_with(try hours.shared_with(@stay.span))
+}
+
 // What the bells alone make of a minute, once the periods in `marked` have been laid out.
-spec fn Visit.use_by_bells(self, minute: Int, marked: [Period]) -> Use {
-  if not @is_between_bells(minute) { return :off }
+spec fn Visit.use_by_bells(self, minute: Int, hours: Span, marked: [Period]) -> Use {
+  if not @is_between_bells(minute, hours) { return :off }
   if marked.any(period => period.span.covers(minute) and period.is_all_staff) { return :duty }
   if marked.any(period => period.span.covers(minute)) { :free } else { :passing }
 }
 
 // Whatever lies between the first bell and the last, and isn't in a period, is passing time.
-fn Visit.mark_bells(self, edit timeline: Timeline) {
+fn Visit.mark_bells(self, hours: Span, edit timeline: Timeline) {
   claim every minute in 0..minutes_per_day {
     timeline.minutes[minute].rank
-      == max((old timeline).minutes[minute].rank, @use_by_bells(minute, @periods).rank)
+      == max((old timeline).minutes[minute].rank, @use_by_bells(minute, hours, @periods).rank)
   }
 
-  first_bell = @periods.map(period => period.span.start).min() else return
-  last_bell = @periods.map(period => period.span.end).max() else return
-  if Span.between(max(first_bell, @stay.span.start), min(last_bell, @stay.span.end)) is some(span) {
-    timeline.mark(span, :passing)
-  }
+  counted = @within_bells(hours) else return
+  timeline.mark(counted, :passing)
 
   for at, period in @periods {
     invariant every minute in 0..minutes_per_day {
-      timeline.minutes[minute].rank
-        == max((old timeline).minutes[minute].rank, @use_by_bells(minute, @periods[..at]).rank)
+      timeline.minutes[minute].rank == max(
+        (old timeline).minutes[minute].rank,
+        @use_by_bells(minute, hours, @periods[..at]).rank,
+      )
     }
 
-    span = period.span.shared_with(@stay.span) else continue
+    span = period.span.shared_with(counted) else continue
     timeline.mark(span, if period.is_all_staff { :duty } else { :free })
   }
 }

@@ -176,6 +176,13 @@ test "a duty is only after school once the last bell has rung in both buildings"
     == span_of("8:50-9:05")
 }
 
+test "an assignment adds its building to the school day if it begins before the last bell there" {
+  expect day_of("class North 1, duty South 13:04-13:30", late_bells).hours == span_of("8:00-13:05")
+  expect day_of("class North 1, duty South 7:00-7:30", late_bells).hours == span_of("8:00-13:05")
+  expect day_of("class North 1, duty South 13:05-13:30", late_bells).hours == span_of("9:20-12:45")
+  expect day_of("class South 1, class North 1", "Exam=7:00-14:00").hours == span_of("8:00-13:05")
+}
+
 // Rebuilds Ann's day on regular bells with these one-time tasks, and then without its covers.
 fn day_without_covers(tasks: Str, extras: [Str]) -> Workday? {
   var district = sample_district()
@@ -196,4 +203,18 @@ test "a day without its covers loses their trips too, and keeps all its other wo
     else panic("it has covers")
   expect day.events() == "regular bells; duty 09:50-10:00"
   expect day.timeline.planning(20) == ["8:55-9:45", "10:00-10:40", "10:45-11:35"].map(span_of)
+}
+
+test "only the part of a period that's after the teacher's own first bell counts" {
+  var district = sample_district()
+  district.open("North", january(4), SchoolDay { schedule: "late" })
+  district.open("South", january(4), SchoolDay { schedule: "regular" })
+  var roster = roster_of(district, "class North 3, class North 4, lunch North L, class North 5")
+  for extra in ["cover South 1", "duty South 9:40-10:15"] {
+    roster.add_duty("Ann", january(4), task_of(extra))
+  }
+
+  day = rebuild(roster, "Ann", january(4)) else panic("it's a workday")
+  expect day.timeline.planning(20) == [span_of("9:20-9:40")]
+  expect day.timeline.planning(21).is_empty()
 }
