@@ -535,15 +535,17 @@ fn World.home_bells(self, index: Int, day: Day, workplace: Site) -> List<Times> 
   bells
 }
 
-// Draws a workday with a letter for each minute: T for teaching, L for lunch, F for free, - for
-// any other time at work, and a space for time off.
-fn World.drawing(self, index: Int) -> Text? {
+// There's a letter for each minute: T for teaching, L for lunch, F for free, - for any other time
+// at work, and a space for time off. `length` is the minutes that count toward lunch being due.
+data Drawing { letters: Text, length: Int }
+
+fn World.drawing(self, index: Int) -> Drawing? {
   workplace = try @workplace(index)
   day = try @days[index]
   items = @items(index, day)
   bells_by_site = Site.all.map(site => @own_bells(index, day, site))
   home = @home_bells(index, day, workplace)
-  var drawing = ""
+  var letters = "", within_bells = List<Int>(), working = Set<Int>()
   for minute, place in @places(day, items, workplace) {
     doing = items.filter(item => item.times.has(minute)).map(item => item.plan)
     is_school_on =
@@ -554,7 +556,12 @@ fn World.drawing(self, index: Int) -> Text? {
       []
     }
 
-    drawing.add(
+    is_in_day =
+      bells.any(bell => bell.times.start <= minute) and bells.any(bell => minute < bell.times.end)
+    if is_in_day { within_bells.push(minute) }
+    if place is none or doing.any(plan => plan is :class | :cover | :duty) { working.add(minute) }
+
+    letters.add(
       letter(
         is_teaching: doing.has(:class) or doing.has(:cover),
         is_busy: doing.has(:duty)
@@ -562,13 +569,16 @@ fn World.drawing(self, index: Int) -> Text? {
           or bells.any(bell => bell.is_assembly and bell.times.has(minute)),
         is_lunch: doing.has(:lunch),
         is_in_period: bells.any(bell => bell.times.has(minute)),
-        is_in_day: bells.any(bell => bell.times.start <= minute)
-          and bells.any(bell => minute < bell.times.end),
+        is_in_day,
       )
     )
   }
 
-  drawing
+  if within_bells.first() is some(first) and within_bells.last() is some(last) {
+    for minute in first..=last { working.add(minute) }
+  }
+
+  Drawing { letters, length: working.size }
 }
 
 table letter(
@@ -642,14 +652,14 @@ fn World.expected(self) -> List<Owed> {
   for (monday, week_end) in [(0, 7), (7, 9)] {
     var workdays = List<Int>(), had = 0, had_or_paid = 0
     for index in monday..week_end {
-      drawing = @drawing(index) else continue
+      Drawing { letters: drawing, length } = @drawing(index) else continue
       date = 4 + index
-      is_lunch_due = drawing.size - drawing.count(" ") >= @terms.day_with_lunch
+      is_lunch_due = length >= @terms.day_with_lunch
       planning = @terms.planning_in(drawing)
       lunch = stretches_of(drawing, 'L').max() else 0
       var made_up_to = Int(@terms.daily)
       if @terms.pays_covers and spared.drawing(index) is some(otherwise) {
-        made_up_to = max(made_up_to, @terms.planning_in(otherwise))
+        made_up_to = max(made_up_to, @terms.planning_in(otherwise.letters))
       }
 
       if planning < made_up_to {
@@ -703,7 +713,23 @@ test "the library rebuilds each day as the model draws it" (world: World) {
         .join("")
     })
 
-    expect drawn == world.drawing(index)
+    expect drawn == world.drawing(index)?.letters
+  }
+}
+
+test "lunch is due from exactly the length of day that the model counts" (world: World) {
+  roster = world.roster()
+  for index in 0..world.days.size {
+    length = world.drawing(index)?.length else continue
+    for shortest_day_with_lunch in [length, length + 1] {
+      // No lunch is this long, so each one that's due has a claim.
+      contract = Contract { ..world.terms.contract(), lunch: day_length, shortest_day_with_lunch }
+      is_due = grievance.find(roster, "Ann", contract).any(found => {
+        found.shortfall.term is :lunch and found.shortfall.date == january(4 + index)
+      })
+
+      expect is_due == (shortest_day_with_lunch == length)
+    }
   }
 }
 

@@ -195,6 +195,17 @@ pub fn workdays_among(dates: [Date], roster: Roster, teacher: Str) -> List<Workd
   workdays
 }
 
+// Whether a minute counts toward the length of day that makes lunch due.
+pub spec fn Workday.is_at_work(self, minute: Int) -> Bool {
+  @timeline.minutes.get(minute) is some(:teaching | :duty | :travel)
+    or ((any first: Int { first <= minute and @is_within_bells(first) })
+      and (any last: Int { minute <= last and @is_within_bells(last) }))
+}
+
+pub spec fn Workday.is_within_bells(self, minute: Int) -> Bool {
+  @visits.any(visit => visit.is_between_bells(minute, @hours))
+}
+
 // Names the day's bell schedules, extra duties and trips.
 pub fn Workday.events(self) -> Text {
   var events = List<Text>()

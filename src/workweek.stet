@@ -1,4 +1,5 @@
 // Everything that falls short of the contract in one of a teacher's weeks.
+import ./clock { minutes_per_day }
 import ./contract { Contract }
 import ./measured_day { MeasuredDay, planning_in, planning_minutes }
 import ./shortfall { DayPlanning, Shortfall, in_lunch, in_planning, in_teaching_runs }
@@ -109,7 +110,8 @@ pub spec fn lost_by_day(week: [MeasuredDay], contract: Contract) -> Int {
 }
 
 pub spec fn is_lunch_due(day: Workday, contract: Contract) -> Bool {
-  day.timeline.minutes.count(use => use != :off) >= contract.shortest_day_with_lunch
+  range_list(0, minutes_per_day).count(minute => day.is_at_work(minute))
+    >= contract.shortest_day_with_lunch
 }
 
 pub spec fn lost_lunch_and_runs(day: Workday, contract: Contract) -> Int {
