@@ -22,6 +22,7 @@ None.
 14. With `cover_pay` set to `always`, every minute of planning that my one-time covers cost me is paid under that day's claim.
 15. Without `always`, a daily planning claim pays just the minutes by which my day falls short.
 16. No minute outside my own school day counts as my planning.
+17. Whether my lunch is due goes by my first bell to my last, plus my work and travel outside them.
 
 ## Other rules
 - A workday is a day on which one of the teacher's assignments applies in an open building, even if that day's bells drop its period. An extra duty on any other day is refused.
@@ -45,7 +46,8 @@ None.
 - With `always`, `report` and `status` need the travel times for that rebuilt day too, even for a trip that was never made.
 - All that a daily claim pays comes off the weekly claim, including minutes lost to covers on a day that met its minimum.
 - An interrupted lunch is paid for the minutes by which its longest unbroken part falls short.
-- Whether lunch is due goes by the minutes from first bell to last, plus any duties and travel outside them.
+- Whether lunch is due goes by the time from the teacher's first minute within bells to their last, including any wait between, which `day` doesn't show. Outside that, teaching, duties and travel are added, and lunch never is.
+- A teacher is within bells while they're in a building during their school day, from the start of their first period there to the end of their last, assigned or free.
 - A week runs from Monday to Sunday, and a half day is a whole workday. Extra planning on one day counts toward the week, but never makes up for another day.
 - A prorated minimum is rounded up to a minute. A length of week that the contract's list leaves out keeps the full minimum.
 - A weekly shortfall is dated on the teacher's last workday of that week, and is listed even if daily claims pay for all of it. A daily claim whose deadline was missed still isn't paid under the weekly one.

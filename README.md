@@ -53,7 +53,7 @@ A folder of seven CSV files, each with its column names in the first row. duties
 | short_weeks | `unreduced`, `prorated`, or the minimum for each number of workdays, as in `4=200 3=150`, none above weekly_planning | unreduced |
 | full_week | Workdays in a full week | 5 |
 | cover_pay | `shortfall`, or `always` to pay for the planning that a cover takes even on a day that meets its minimum | shortfall |
-| shortest_day_with_lunch | Minutes at work from which lunch is due | It's always due |
+| shortest_day_with_lunch | Minutes at work from which lunch is due. They run from the teacher's first bell to their last, plus any work and travel outside them | It's always due |
 | longest_run | Most minutes of teaching in a row | No limit |
 | shortest_break | Minutes without teaching that end a run | Required with longest_run |
 | lunch_hourly_rate, run_hourly_rate | Pay for those two claims | hourly_rate |
@@ -188,6 +188,7 @@ These are only tested, and everything below depends on them:
 **Claims and pay.** It's proved that:
 - Every workday with too little planning has a claim on its own date. Without `always`, it pays just what the day lacks.
 - With `always`, a day's claim pays its shortfall or the planning that its one-time covers cost, whichever is more. The cost comes from rebuilding the day without just those covers.
+- Whether lunch is due goes by the time from the teacher's first minute within bells to their last, plus any teaching, duties and travel outside it.
 - Every lunch that's due, and whose longest unbroken part is too short, has a claim for the difference.
 - Every teaching run over the limit has a claim for the excess. All teaching is in a run, and only a whole break ends one.
 - Every Monday-to-Sunday week with too little planning has a claim on its last workday. It pays what the week still lacks after its daily claims.
@@ -198,8 +199,6 @@ These are only tested, and everything below depends on them:
 These are only tested:
 - That just the covers in duties.csv count as one-time, and that the report stops if the day without them lacks a travel time.
 - The order of the claims, their circumstances, and which of them the command adds up.
-
-It isn't proved that the length of day which makes lunch due runs from first bell to last. The proof goes by the minutes that `day` lists, which can be fewer for a teacher in two buildings (see REVIEWS.md).
 
 **Deadlines.** It's proved that:
 - File by is the calendar's last school day within the filing window, counted from the grievance's own date. It's marked exactly when the window outlasts the calendar.

@@ -154,15 +154,20 @@ pub fn in_planning(week: [DayPlanning], contract: Contract) -> List<Shortfall> {
   shortfalls
 }
 
-pub fn in_lunch(date: Date, timeline: Timeline, contract: Contract) -> Shortfall? {
-  spec is_due = timeline.minutes.count(use => use != :off) >= contract.shortest_day_with_lunch
+pub fn in_lunch(
+  date: Date,
+  timeline: Timeline,
+  minutes_at_work: Int,
+  contract: Contract,
+) -> Shortfall? {
+  spec is_due = minutes_at_work >= contract.shortest_day_with_lunch
 
   claim (result is not none) == (is_due and timeline.unbroken_lunch() < contract.lunch)
   claim if result is some(shortfall) {
     shortfall.is_for_lunch(date, timeline.unbroken_lunch(), contract)
   }
 
-  if timeline.minutes_at_work() < contract.shortest_day_with_lunch { return none }
+  if minutes_at_work < contract.shortest_day_with_lunch { return none }
   actual = timeline.unbroken_lunch()
   if actual >= contract.lunch { return none }
   Shortfall { term: :lunch, date, limit: contract.lunch, actual, payable: contract.lunch - actual }

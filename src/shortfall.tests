@@ -37,11 +37,11 @@ test "lunch is only due on a day that's long enough" {
   contract = Contract { ..sample_contract(), shortest_day_with_lunch: 240 }
   var timeline = Timeline {}
   timeline.mark(span_of("8:00-11:59"), :teaching)
-  expect in_lunch(january(4), timeline, contract) is none
+  expect in_lunch(january(4), timeline, 239, contract) is none
   timeline.mark(span_of("11:59-12:00"), :lunch)
-  expect in_lunch(january(4), timeline, contract).map(summary) == (:lunch, 4, 30, 1, 29)
+  expect in_lunch(january(4), timeline, 240, contract).map(summary) == (:lunch, 4, 30, 1, 29)
   timeline.mark(span_of("12:00-12:29"), :lunch)
-  expect in_lunch(january(4), timeline, contract) is none
+  expect in_lunch(january(4), timeline, 269, contract) is none
 }
 
 test "each overlong run is paid for its excess" {

@@ -149,5 +149,3 @@ pub fn Timeline.teaching_runs(self, shortest_break: Minutes) -> List<Span> {
 
   runs
 }
-
-pub fn Timeline.minutes_at_work(self) -> Int { @minutes.count(use => use != :off) }

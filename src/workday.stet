@@ -195,7 +195,36 @@ pub fn workdays_among(dates: [Date], roster: Roster, teacher: Str) -> List<Workd
   workdays
 }
 
-// Whether a minute counts toward the length of day that makes lunch due.
+// Returns the length of day that makes lunch due. It's all the time from the teacher's first minute
+// within bells to their last, including any wait between, plus the work and travel outside that.
+pub fn Workday.minutes_at_work(self) -> Int {
+  claim result == range_list(0, minutes_per_day).count(minute => @is_at_work(minute))
+
+  bells = @first_to_last_bell()
+  var total = 0
+  for minute in 0..minutes_per_day {
+    invariant total == range_list(0, minute).count(done => @is_at_work(done))
+
+    is_between = bells is some(span) and span.covers(minute)
+    if is_between or @timeline.minutes[minute] is :teaching | :duty | :travel { total += 1 }
+  }
+
+  total
+}
+
+// Returns none if the teacher is never within bells.
+fn Workday.first_to_last_bell(self) -> Span? {
+  claim if result is some(span) {
+    @is_within_bells(span.start) and @is_within_bells(span.end - 1)
+  }
+
+  claim every minute: Int {
+    if @is_within_bells(minute) { result is some(span) and span.covers(minute) }
+  }
+
+  Span.around(@visits.filter_map(visit => visit.within_bells(@hours)))
+}
+
 pub spec fn Workday.is_at_work(self, minute: Int) -> Bool {
   @timeline.minutes.get(minute) is some(:teaching | :duty | :travel)
     or ((any first: Int { first <= minute and @is_within_bells(first) })

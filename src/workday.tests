@@ -70,9 +70,14 @@ test "a cover is teaching, even during lunch, an assembly or a trip" {
 }
 
 test "the day runs from first bell to last, plus the duties and travel outside them" {
-  expect day_of("class North 1").timeline.minutes_at_work() == 305
-  expect day_of("class North 1, duty North 7:30-7:45").timeline.minutes_at_work() == 320
-  expect day_of("class North 5, duty South 14:00-14:10").timeline.minutes_at_work() == 330
+  expect day_of("class North 1").minutes_at_work() == 305
+  expect day_of("class North 1, duty North 7:30-7:45").minutes_at_work() == 320
+  expect day_of("class North 5, duty South 14:00-14:10").minutes_at_work() == 330
+}
+
+test "a day that's never within bells is as long as its work and travel" {
+  tasks = "class North 12:00-13:00, duty South 13:30-14:00, lunch South 14:00-14:30"
+  expect day_of(tasks, "1=14:00-15:00").minutes_at_work() == 60 + 15 + 30
 }
 
 test "there's no day to rebuild when school is closed" {
@@ -155,7 +160,7 @@ test "a class stops for each of the lunches inside it" {
 
 test "a class that stops for lunch is still within the day's bells" {
   day = day_of("class North 2, lunch North 9:30-10:00", "1=8:00-8:50 2=8:55-10:25")
-  expect day.timeline.minutes_at_work() == 145
+  expect day.minutes_at_work() == 145
 }
 
 test "a class in place of lunch, or in another building, doesn't stop for it" {

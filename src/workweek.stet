@@ -162,5 +162,6 @@ fn lunch_and_run_shortfalls(day: MeasuredDay, contract: Contract) -> List<Shortf
 
   Workday { date, timeline, .. } = day.workday
   runs = in_teaching_runs(date, timeline, contract)
-  if in_lunch(date, timeline, contract) is some(lunch) { [lunch] + runs } else { runs }
+  lunch = in_lunch(date, timeline, day.workday.minutes_at_work(), contract) else return runs
+  [lunch] + runs
 }
