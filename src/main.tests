@@ -1105,3 +1105,27 @@ test "a lunch after the last bell doesn't count toward lunch being due" with sce
 
   school.check("report school", expected)
 }
+
+test "a drill takes only its own minutes from a free period that holds homeroom" with scenarios {
+  school = OneDay {
+    bells: [
+      "High,regular,1,8:00,9:10,", "High,regular,HR,8:00,8:10,", "High,regular,2,9:15,10:15,",
+      "High,regular,L,10:20,10:50,", "High,regular,Drill,9:00,9:10,yes",
+    ],
+    assignments: ["Ann,High,class,HR,,", "Ann,High,class,2,,", "Ann,High,lunch,L,,"],
+  }
+
+  expected = """
+    Ann, 2027-01-11: 50 min of planning, 30 min of unbroken lunch
+    08:00-08:10  10  class     High (regular)
+    08:10-09:00  50  planning  High (regular)
+    09:00-09:10  10  Drill     High (regular)
+    09:10-09:15   5  passing   High (regular)
+    09:15-10:15  60  class     High (regular)
+    10:15-10:20   5  passing   High (regular)
+    10:20-10:50  30  lunch     High (regular)
+
+    """
+
+  school.check("day school Ann 2027-01-11", expected)
+}
