@@ -62,6 +62,29 @@ pub fn own_periods(periods: [Period], building: Str, commitments: [Commitment]) 
   own
 }
 
+// All-staff periods that a teacher isn't assigned to never change which other periods are theirs.
+pub proof fn ignores_unassigned_assemblies(
+  bells: [Period],
+  changed: [Period],
+  building: Str,
+  commitments: [Commitment],
+) {
+  require identical(
+    bells.filter(period => not period.is_all_staff),
+    changed.filter(period => not period.is_all_staff),
+  )
+
+  require identical(
+    assigned_periods(bells, building, commitments),
+    assigned_periods(changed, building, commitments),
+  )
+
+  claim every period in bells.filter(bell => not bell.is_all_staff) {
+    own_periods(bells, building, commitments).has(period)
+      == own_periods(changed, building, commitments).has(period)
+  }
+}
+
 pub data Assigned { span: Span, activity: Activity }
 
 pub fn assigned_periods(

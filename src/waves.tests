@@ -119,3 +119,21 @@ test "listed planning is just its own period, whatever overlaps it" (
 
   expect free_time(bells, :period("own"), :planning) == [own]
 }
+
+type ShortLength = Int where 1 <= it <= 40
+
+test "an assembly takes only its own minutes from a free period that holds something assigned" (
+  length: ShortLength,
+  before: Wait,
+  assembly_start: Wait,
+  assembly_length: ShortLength,
+) {
+  own = period("own", 660 + before, 660 + before + length)
+  long = period("1", 660, own.span.end + 30)
+  start = 660 + assembly_start
+  assembly = Period { ..period("Drill", start, start + assembly_length), is_all_staff: true }
+
+  activity = each(Activity.class, Activity.cover, Activity.duty, Activity.lunch)
+  expect free_time([long, own, assembly], :period(own.name), activity)
+    == long.span.without(own.span).flat_map(part => part.without(assembly.span))
+}
