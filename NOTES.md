@@ -23,6 +23,7 @@ None.
 15. Without `always`, a daily planning claim pays just the minutes by which my day falls short.
 16. No minute outside my own school day counts as my planning.
 17. Whether my lunch is due goes by my first bell to my last, plus my work and travel outside them.
+18. An all-staff period that I'm not assigned to never changes which other periods are mine.
 
 ## Other rules
 - A workday is a day on which one of the teacher's assignments applies in an open building, even if that day's bells drop its period. An extra duty on any other day is refused.
@@ -36,7 +37,7 @@ None.
 - For any other trip, a teacher sets out as soon as they're done in a building, which includes any planning that's listed there. They leave lunch or assigned planning early if they'd otherwise be late for work or lunch, but never leave work early, even if it began after they were due elsewhere. Passing time serves as travel time.
 - A teacher who is booked in two buildings at once finishes the work that they're at, and then travels if a minute of the other will be left. Work that they never reach still counts as work, but they don't leave lunch or planning for it.
 - Nobody travels to a lunch or a planning period that begins while they're working in another building, or that they couldn't spend a minute of and still be on time for work or lunch elsewhere. They have that lunch wherever they are. Nobody travels back for work that they stayed to finish. Getting to the day's first building isn't travel.
-- A period that overlaps a teacher's assigned class, cover, lunch or planning period belongs to another lunch wave, and isn't free, unless it only surrounds that one period. A long period that holds the teacher's lunch and other lunches is theirs too, if those leave a gap in it of more than half a lunch. README.md's rule for a longer period around an assigned one comes before both, and nothing in duties.csv counts as assigned.
+- A period that overlaps a teacher's assigned class, cover, lunch or planning period belongs to another lunch wave, and isn't free, unless it only surrounds that one period. A long period that holds the teacher's lunch and other lunches is theirs too, if those leave a gap in it of more than half a lunch. README.md's rule for a longer period around an assigned one comes before both, and neither a duty nor a row of duties.csv makes a period assigned.
 - Three lunches that fill a long period look like three periods with passing time between them, so they split an unlisted planning period. A long period with nothing of the teacher's in it is free throughout, even if it's a double period.
 - An assignment whose start and end are a period's is the same as one that names it. A teacher whose assignments don't pick a lunch wave follows the one that has the least of their day in its way, or else the one that starts first.
 - A class stops for each of the teacher's lunches that lies inside it, in the same building, unless that lunch is the whole class. Either may be a one-time one.

@@ -176,6 +176,7 @@ The proofs are about the answers that the library gives. It's only tested that g
 - The school day runs from the earliest first bell to the latest last bell of the teacher's own buildings, as NOTES.md gives them. No minute outside it is planning or passing time, or is taken by an assembly.
 - A teacher's periods all come from that day's bells. They include every assembly, and every period that overlaps no other.
 - A teacher keeps each period that's found to be their class, cover, lunch or planning. Apart from those and assemblies, no period of theirs overlaps their listed planning, and one that overlaps any of the rest surrounds it and sticks out by more than ten minutes.
+- Adding or removing an all-staff period doesn't change which other periods are the teacher's, so long as the same ones are found to be assigned to them.
 - Every free stretch of the minimum length counts as planning, and nothing else does. No minute counts twice.
 
 These are only tested, and everything below depends on them:

@@ -456,9 +456,8 @@ fn World.own_bells(self, index: Int, day: Day, site: Site) -> List<Bells> {
   for at in 0..period_count {
     times = day.period(at, site) else continue
     all.push(Bells { times, is_assembly: day.is_assembly(at) })
-    if own.any(mine => mine.times == times) or not own.any(mine => mine.times.meets(times)) {
-      fitting.push(times)
-    }
+    is_clear = not day.is_assembly(at) and not own.any(mine => mine.times.meets(times))
+    if is_clear or own.any(mine => mine.times == times) { fitting.push(times) }
   }
 
   var kept = all.filter(bells => {

@@ -40,23 +40,32 @@ pub fn own_periods(periods: [Period], building: Str, commitments: [Commitment]) 
   claim keeps_to(result, assigned_periods(periods, building, commitments))
 
   assigned = assigned_periods(periods, building, commitments)
-  var own = periods.filter(period => {
-    period.is_all_staff
-      or not clashes(period.span, assigned)
-      or is_long_period(period.span, periods, assigned)
-  })
+  ordinary = periods.filter(period => not period.is_all_staff).map(period => period.span)
+  own = own_spans(ordinary, assigned, commitments)
+  periods.filter(period => period.is_all_staff or own.has(period.span))
+}
+
+// It isn't given the all-staff periods, since those belong to no wave and mustn't sway the choice.
+fn own_spans(periods: [Span], assigned: [Assigned], commitments: [Commitment]) -> List<Span> {
+  claim every span in result {
+    not clashes(span, assigned) or is_long_period(span, periods, assigned)
+  }
+
+  claim every span in periods {
+    result.has(span)
+      or clashes(span, assigned)
+      or (not assigned.any(held => held.span == span) and periods.any(other => span.crosses(other)))
+  }
+
+  var own =
+    periods.filter(span => not clashes(span, assigned) or is_long_period(span, periods, assigned))
 
   // If several waves are left, keep the one that best fits the teacher's day, or else the earliest.
   rivals = own
-    .map(period => period.span)
     .filter(span => straddles_passing(span, own) and not assigned.any(held => held.span == span))
     .sorted_by(span => (tasks_during(span, commitments), span.start, span.end))
   for _, span in reverse rivals {
-    invariant keeps_to(own, assigned)
-
-    if straddles_passing(span, own) {
-      own.retain(period => period.is_all_staff or period.span != span)
-    }
+    if straddles_passing(span, own) { own.retain(other => other != span) }
   }
 
   own
@@ -121,18 +130,17 @@ fn Assigned.rules_out(self, long: Span) -> Bool {
 }
 
 // Whether a period is the teacher's even though it has something of theirs inside it.
-fn is_long_period(long: Span, periods: [Period], assigned: [Assigned]) -> Bool {
+fn is_long_period(long: Span, periods: [Span], assigned: [Assigned]) -> Bool {
   claim every own in assigned {
-    if result and own.span.overlaps(long) and periods.any(period => period.span == own.span) {
-      long.surrounds(own.span) and not own.rules_out(long)
-    }
+    if result and own.span.overlaps(long) { long.surrounds(own.span) and not own.rules_out(long) }
   }
 
   if assigned.any(own => own.rules_out(long)) { return false }
 
-  alongside = periods
-    .map(period => period.span)
-    .filter(span => span.overlaps(long) and not clashes(span, assigned))
+  // An all-staff period counts here only if it's assigned.
+  alongside = (periods + assigned.map(own => own.span)).filter(
+    span => span.overlaps(long) and not clashes(span, assigned)
+  )
 
   // Around just one period, it has no gap between two to cover.
   if alongside.all(span => span == alongside[0] and long.surrounds(span)) { return true }
@@ -140,7 +148,7 @@ fn is_long_period(long: Span, periods: [Period], assigned: [Assigned]) -> Bool {
   // Lunch waves take turns in it. A double period differs in having only passing time left over.
   var left_over: List<Span> = [long]
   for span in alongside { left_over = left_over.flat_map(part => part.without(span)) }
-  not periods.any(period => not period.is_all_staff and period.span.crosses(long))
+  not periods.any(period => period.crosses(long))
     and assigned.filter(own => own.span.overlaps(long)).all(own => {
       own.activity is :lunch
         and long.surrounds(own.span)
@@ -149,15 +157,13 @@ fn is_long_period(long: Span, periods: [Period], assigned: [Assigned]) -> Bool {
 }
 
 // Whether a period runs into or out of another, across the passing time beside it.
-fn straddles_passing(span: Span, periods: [Period]) -> Bool {
+fn straddles_passing(span: Span, periods: [Span]) -> Bool {
   periods.any(first => {
-    first.span.overlaps(span) and periods.any(second => {
-      Span.between(first.span.end, second.span.start) is some(gap)
-        and second.span.overlaps(span)
-        and (span.crosses(first.span) or span.crosses(second.span))
-        and [first, second].all(
-          period => not period.is_all_staff and could_be_passing(gap, beside: period.span)
-        )
+    first.overlaps(span) and periods.any(second => {
+      Span.between(first.end, second.start) is some(gap)
+        and second.overlaps(span)
+        and (span.crosses(first) or span.crosses(second))
+        and [first, second].all(period => could_be_passing(gap, beside: period))
     })
   })
 }

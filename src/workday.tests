@@ -42,6 +42,12 @@ test "an assembly that overlaps a teacher's class isn't taken for another lunch 
   expect planning("class North 1", "1=8:00-8:50 Rally=8:30-9:15 2=8:55-9:45") == "09:15-09:45"
 }
 
+test "an all-staff period counts like any other once it's assigned, unless as a duty" {
+  bells = "1=8:00-9:10 HR=8:00-8:10 Rally=9:00-9:10"
+  expect planning("class North HR, class North Rally", bells) == ""
+  expect planning("class North HR, duty North Rally", bells) == "08:10-09:00"
+}
+
 test "travel isn't planning, and afterward the other building's bells count" {
   tasks = "class North 1, class South 4, lunch South L, class South 5"
   expect planning(tasks) == "09:05-09:45 09:50-10:40"
