@@ -1129,3 +1129,24 @@ test "a drill takes only its own minutes from a free period that holds homeroom"
 
   school.check("day school Ann 2027-01-11", expected)
 }
+
+test "a schedule that's misspelled in one row of the bells is warned of" with scenarios {
+  school = OneDay {
+    bells: ["High,regular,1,8:00,8:50,", "High,regualr,2,8:55,9:45,", "High,regular,L,9:50,10:20,"],
+    assignments: ["Ann,High,class,1,,", "Ann,High,lunch,L,,"],
+  }
+
+  expected = """
+    Ann is owed $50.00
+    Date        Claim           Contract  Actual  Payable    Pay  File by      Circumstances
+    2027-01-11  daily planning        50       0       50  50.00  2027-01-11*  regular bells
+
+    Total owed: $50.00
+    * The calendar ends on this day, so the real deadline may be later.
+
+    """
+
+  school.check("report school", expected, [
+    `no date uses the schedule "regualr" at High, and a schedule in use there has none of its periods. Check its spelling in bells.csv.`,
+  ])
+}
