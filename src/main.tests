@@ -355,12 +355,13 @@ test "work in two buildings at once is warned of" with scenarios {
   })
 }
 
-test "no misspelled teacher or period changes the example's report without a word" with scenarios {
-  (name, column) =
-    each(("assignments.csv", 0), ("assignments.csv", 2), ("bells.csv", 2), ("duties.csv", 0))
+test "no misspelled name changes the example's report without a word" with scenarios {
+  name = each("assignments.csv", "bells.csv", "calendar.csv", "duties.csv", "travel.csv")
+  heading = each("teacher", "building", "schedule", "period", "from", "to")
   with_example(() => {
-    right = run_command("report example")
     original = contents_of(name)
+    column = original.lines()[0].split(',').list().find(heading) else return
+    right = run_command("report example")
     for row in original.lines()[1..] {
       var cells: List<Text> = row.split(',').map(cell => "{cell}")
       cells[column].add("x")
