@@ -56,7 +56,7 @@ None.
 - A filing window starts on the day after the grievance's date, and a school day is one on which any building is open. If it outlasts the calendar, the calendar's last day is shown with a mark, and `--open-on` treats the grievance as still open, unless its window is of calendar days and those have run out.
 - A window of calendar days stays open through its last day, even if that day has no school and File by is earlier. A window of school days closes with its last school day.
 - Names in the files match whatever their case, spacing and kind of apostrophe. An unknown name, column or term, a calendar rotation of several words, or a missing travel time, stops the whole report.
-- A likely typo is never refused or corrected. A misspelled teacher in assignments.csv is a new teacher, a misspelled rotation in the calendar is a day with no rotating classes, and a period that one bell schedule spells differently is dropped on those days.
+- A likely typo is never refused or corrected. A misspelled teacher in assignments.csv is a new teacher, a misspelled rotation in the calendar is a day with no rotating classes, a row of bells.csv with a misspelled schedule or building is left out of the real one, and a period that one bell schedule spells differently is dropped on those days.
 - A teacher's day gets at most one warning, for its first double booking or else its first unreached work. A class that stops for lunch is reached if any part of it is. An assembly isn't work for these warnings unless it's listed as a duty.
 - Warnings follow the report or the list of cases, and one that's refused has none. They give a rotation in lower case.
 - `status` counts a row of filings.csv if its `on` is DAY or earlier, but a mistake in any row stops it. A row that's repeated counts twice, so two equal payments add up.

@@ -104,6 +104,7 @@ A typo can change the pay, so `report` and `status` write a line to standard err
 - teacher with no lunch in assignments.csv, who may be another teacher misspelled;
 - rotation of an open day that no assignment names, if any assignment names one;
 - bell schedule in use that lacks a period which an assignment in its building names, and has one that isn't all-staff and that no assignment or other schedule there has;
+- bell schedule that no date uses in its building, if some schedule in use there has none of its periods' names;
 - teacher and date with work that they never reach, or that overlaps work in another building.
 
 Any of these could be meant, so a warning never changes the output or the exit status. `--teacher` leaves out the warnings about other teachers, and dates and `--only` leave out none.
@@ -113,6 +114,8 @@ They can't catch these typos, so check a few days with `day`:
 - a misspelled teacher, if both spellings have a lunch;
 - a misspelled rotation that some assignment spells the same way;
 - a misspelled period in bells.csv that's all-staff, or that an assignment or another schedule in that building spells the same way;
+- a misspelled schedule in bells.csv, if each schedule in use in that building still has a period named as one of the misspelled rows, or if a date there spells it the same way;
+- a misspelled building in bells.csv, which is a new building, unless the calendar gives it a schedule that it lacks;
 - a wrong building, date or time, unless it makes work clash or puts it out of reach;
 - a wrong weekday, activity, travel time or contract value, or a missing row, unless it has one of the effects that are warned of.
 

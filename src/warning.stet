@@ -8,6 +8,7 @@ pub type Warning =
   | no_lunch(teacher: Text)
   | stray_rotation(rotation: Text, first_date: Date)
   | stray_periods(building: Text, schedule: Text, lacking: List<Text>, stray: List<Text>)
+  | stray_schedule(building: Text, schedule: Text)
   | unreached_work(teacher: Text, date: Date, work: Commitment)
   | double_booked(teacher: Text, date: Date, first: Commitment, second: Commitment)
 
@@ -23,6 +24,9 @@ pub Warning is Shown {
         "the {schedule} schedule at {building} lacks {quoted(lacking)}, and has {quoted(stray)}, "
           + "which no assignment or other schedule there has. "
           + "Check the names of its periods in bells.csv."
+      :stray_schedule(building, schedule) =>
+        "no date uses the schedule \"{schedule}\" at {building}, and a schedule in use there has "
+          + "none of its periods. Check its spelling in bells.csv."
       :unreached_work(teacher, date, work) =>
         "on {date}, {teacher} never reaches {described(work)}. Check its building, date and time."
       :double_booked(teacher, date, first, second) =>
@@ -43,6 +47,7 @@ pub fn find(roster: Roster, teachers: [Text]) -> List<Warning> {
   var warnings = stray_rotations(roster, assignments)
   for name, building in roster.district.buildings {
     warnings.append(stray_periods(name, building, assignments))
+    warnings.append(stray_schedules(name, building))
   }
 
   for teacher in teachers {
@@ -99,6 +104,19 @@ fn stray_periods(name: Str, building: Building, assignments: [Assignment]) -> Li
   }
 
   warnings
+}
+
+// A row with a misspelled schedule makes one that no date uses, and takes its period out of the
+// real one.
+fn stray_schedules(name: Str, building: Building) -> List<Warning> {
+  in_use = Set.of(building.days.map((_, day) => day.schedule))
+  building.schedules.filter_map((schedule, periods) => {
+    if in_use.has(schedule) { return none }
+
+    names = Set.of(periods.map(period => period.name))
+    is_spare = in_use.all(used => building.schedules[used].any(period => names.has(period.name)))
+    if is_spare { none } else { Warning.stray_schedule(name, schedule) }
+  })
 }
 
 // A day gets one warning, however much is wrong with it.

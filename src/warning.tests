@@ -61,6 +61,41 @@ test "a period isn't stray if it's all-staff, assigned there or in another sched
   expect bell_warnings("2=8:00-8:50").is_empty()
 }
 
+// North has a schedule named spare with these bells, and uses each of `used` on a day of its own.
+fn spare_warnings(bells: Str, used: [Str]) -> List<Warning> {
+  var district = sample_district()
+  add_bells(edit district, "North", "half", "1=8:00-8:50 L=11:40-12:10")
+  for building in ["North", "South"] { add_bells(edit district, building, "spare", bells) }
+  for at, schedule in used {
+    district.open("North", january(4 + at), SchoolDay { schedule })
+  }
+
+  find(roster_of(district, "lunch North L"), [])
+}
+
+test "an unused schedule is warned of once, if any in use there has none of its periods' names" {
+  warned: List<Warning> = [:stray_schedule("North", "spare")]
+  expect spare_warnings("6=13:10-14:00 7=14:05-15:00", ["regular", "late", "regular"]) == warned
+  expect spare_warnings("Rally=13:10-14:00", ["regular"]) == warned
+  expect spare_warnings("2=8:55-9:45", ["regular", "half"]) == warned
+
+  expect spare_warnings("2=8:55-9:45", ["regular", "late"]).is_empty()
+  expect spare_warnings("1=8:00-8:50 6=13:10-14:00", ["regular", "half"]).is_empty()
+  expect spare_warnings("6=13:10-14:00", []).is_empty()
+}
+
+test "a schedule that only another building uses is unused, and one in use is never stray" {
+  var district = sample_district()
+  for building in ["North", "South"] {
+    add_bells(edit district, building, "exam", "Exam=8:00-9:00")
+  }
+
+  open_all(edit district, [4], "regular")
+  district.open("South", january(5), SchoolDay { schedule: "exam" })
+  district.open("South", january(6), SchoolDay { schedule: "late" })
+  expect warnings_of(roster_of(district, "lunch North L")) == [:stray_schedule("North", "exam")]
+}
+
 fn clashes(tasks: Str) -> List<Warning> { warnings_of(one_day("lunch North L, {tasks}")) }
 
 test "a day with clashing or unreached work gets one warning" {
