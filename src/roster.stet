@@ -295,9 +295,9 @@ fn Assignment.is_in_term(self, date: Date) -> Bool {
 }
 
 fn Assignment.applies_on(self, date: Date, district: District) -> Bool {
+  if not @is_in_term(date) { return false }
   day = district.school_day(@task.building, date) else return false
-  @is_in_term(date)
-    and (@weekdays.is_empty() or @weekdays.has(date.weekday()))
+  (@weekdays.is_empty() or @weekdays.has(date.weekday()))
     and (@rotations.is_empty() or (day.rotation is some(rotation) and @rotations.has(rotation)))
 }
 
