@@ -1,7 +1,7 @@
 # Notes
 
 ## Open questions
-None.
+- Should an all-staff event outside the usual hours, such as an evening open house, lengthen the school day? It does now, since it's the building's last bell. On that date, a teacher who covers in a building whose classes end later gets its later periods as planning.
 
 ## Rules that must always hold
 1. Passing time, travel, lunch and work never count as my planning time.

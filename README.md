@@ -60,6 +60,8 @@ A folder of seven CSV files, each with its column names in the first row. duties
 
 With `always`, a day's minutes lost to covers are the planning that it would have had without its covers in duties.csv, less the planning that it has. So a cover's travel and the scraps that it leaves count, but duties and covers in assignments.csv don't. A day that lost any has a daily planning claim, even with no daily minimum. It pays the larger of those minutes and the day's shortfall, and its circumstances end as in `; 50 min lost to covers`. A weekly claim doesn't pay those minutes again.
 
+Only time in a teacher's own school day can be planning. It runs from first bell to last in the buildings where assignments.csv puts them, so a one-time cover or duty in a building with a longer day doesn't lengthen it.
+
 NOTES.md has the finer rules, and the readings of the contract to check against your own.
 
 ## What's been filed and paid
@@ -124,6 +126,7 @@ They can't catch these typos, so check a few days with `day`:
 - **bells.csv doesn't mark lunch waves,** so a free period that overlaps one of the teacher's classes by even a minute is lost. List it as their planning to keep it.
 - **Ten minutes tell passing time from free time.** A longer period around an assigned class, cover, lunch or planning period isn't the teacher's if that one is planning, or if the longer one sticks out by ten minutes or less at each end. It stays theirs if it's all-staff, or is itself assigned to them as one of those four. So another grade's period that sticks out by eleven minutes at either end of a class, cover or lunch is free at both ends, passing time and all. And ten minutes that really are free at each end are lost, unless the longer period is listed as planning.
 - **A teacher who has left a building misses its assembly.** If they stayed for it, list it as their duty.
+- **An evening event in bells.csv lengthens the school day,** since it's then the last bell. List it in duties.csv instead.
 - **Another project can't import the library.** Copy the .stet files in src/, apart from main.stet, into that project.
 
 ## The library
@@ -183,7 +186,7 @@ The proofs are about the answers that the library gives. It's only tested that g
 - Every free stretch of the minimum length counts as planning, and nothing else does. No minute counts twice.
 
 These are only tested, and everything below depends on them:
-- Finding the period that an assignment gives, and the rest of the choice among overlapping periods. So where periods overlap, it isn't proved that passing time is never planning, or that every free period is found. REVIEWS.md has cases where each goes wrong.
+- Finding the period that an assignment gives, and the rest of the choice among overlapping periods. So where periods overlap, it isn't proved that passing time is never planning, or that every free period is found. Limits, above, has cases where each goes wrong.
 - Whether and when a teacher travels, including that every change of building takes a trip, that they're on time when they can be, and that an evening duty leaves their planning alone.
 - Keeping each row's teacher, building and dates, and looking up a day's assignments, bells and travel times.
 - Which lunches a class stops for.
