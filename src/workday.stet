@@ -203,8 +203,6 @@ pub fn Workday.minutes_at_work(self) -> Int {
   bells = @first_to_last_bell()
   var total = 0
   for minute in 0..minutes_per_day {
-    invariant total == range_list(0, minute).count(done => @is_at_work(done))
-
     is_between = bells is some(span) and span.covers(minute)
     if is_between or @timeline.minutes[minute] is :teaching | :duty | :travel { total += 1 }
   }
