@@ -60,7 +60,7 @@ A folder of seven CSV files, each with its column names in the first row. duties
 
 With `always`, a day's minutes lost to covers are the planning that it would have had without its covers in duties.csv, less the planning that it has. So a cover's travel and the scraps that it leaves count, but duties and covers in assignments.csv don't. A day that lost any has a daily planning claim, even with no daily minimum. It pays the larger of those minutes and the day's shortfall, and its circumstances end as in `; 50 min lost to covers`. A weekly claim doesn't pay those minutes again.
 
-Only time in a teacher's own school day can be planning. It runs from first bell to last in the buildings where assignments.csv puts them, so a one-time cover or duty in a building with a longer day doesn't lengthen it.
+Only time in a teacher's own school day can be planning. It runs from first bell to last in the buildings where assignments.csv puts them before the last bell, so a one-time cover or duty in a building with a longer day doesn't lengthen it.
 
 NOTES.md has the finer rules, and the readings of the contract to check against your own.
 
