@@ -1,8 +1,5 @@
 # Notes
 
-## Open questions
-- Should an all-staff event outside the usual hours, such as an evening open house, lengthen the school day? It does now, since it's the building's last bell. On that date, a teacher who covers in a building whose classes end later gets its later periods as planning.
-
 ## Rules that must always hold
 1. Passing time, travel, lunch and work never count as my planning time.
 2. A scrap below the minimum length never counts as planning, and every free stretch that is long enough does.
@@ -55,7 +52,7 @@
 - Each grievance is rounded by itself, and half a cent rounds up.
 - A filing window starts on the day after the grievance's date, and a school day is one on which any building is open. If it outlasts the calendar, the calendar's last day is shown with a mark, and `--open-on` treats the grievance as still open, unless its window is of calendar days and those have run out.
 - A window of calendar days stays open through its last day, even if that day has no school and File by is earlier. A window of school days closes with its last school day.
-- Names in the files match whatever their case, spacing and kind of apostrophe. An unknown name, column or term, a calendar rotation of several words, or a missing travel time, stops the whole report.
+- Names in the files match whatever their case and however many spaces part their words, and ' matches ’. An unknown name, column or term, a calendar rotation of several words, or a missing travel time, stops the whole report.
 - A likely typo is never refused or corrected. A misspelled teacher in assignments.csv is a new teacher, a misspelled rotation in the calendar is a day with no rotating classes, a row of bells.csv with a misspelled schedule or building is left out of the real one, and a period that one bell schedule spells differently is dropped on those days.
 - A teacher's day gets at most one warning, for its first double booking or else its first unreached work. A class that stops for lunch is reached if any part of it is. An assembly isn't work for these warnings unless it's listed as a duty.
 - Warnings follow the report or the list of cases, and one that's refused has none. They give a rotation in lower case.
