@@ -1,17 +1,9 @@
-// These tests run the real main on a simulated machine, which has a copy of example/.
-import server/scenarios { CommandResult, read_file, run_command, write_file }
-
-const example = embed "../example/"
-
-fn with_example(scene: fn()) {
-  scenarios.run(main, autostart: false, () => {
-    for (name, contents) in example { write_file("example/{name}", contents) }
-    scene()
-  })
-}
-
-fn failure(message: Str) -> CommandResult {
-  CommandResult { exit_code: 1, stderr: "planning-time: {message}\n" }
+// These tests run the real main on a simulated machine.
+import server/scenarios { CommandResult, run_command, write_file }
+import ./end_to_end/harness {
+  School, add_row, contents_of, example, failure, hall_duty, hall_duty_warning, lunds_school,
+  okafors_school, okafors_title, replace_in, usual_terms, warned, with_example, with_school,
+  write_filings, write_sheet,
 }
 
 test "the example's report" with scenarios {
@@ -41,7 +33,7 @@ test "the example's report" with scenarios {
     """
 
   with_example(() => {
-    expect run_command("report example") == CommandResult { stdout: expected }
+    expect run_command("report school") == CommandResult { stdout: expected }
   })
 }
 
@@ -50,11 +42,11 @@ test "bad input gets a message, and no part of a report" with scenarios {
     expect run_command("report").exit_code == 2
     expect run_command("report nowhere")
       == failure(`"nowhere/contract.csv": no such file or folder`)
-    write_file("example/travel.csv", "from,to,minutes\nHigh,Middle,soon")
-    expect run_command("report example")
+    write_file("school/travel.csv", "from,to,minutes\nHigh,Middle,soon")
+    expect run_command("report school")
       == failure(`travel.csv, line 2: minutes must be 0 to 1440 minutes, and not "soon"`)
-    write_file("example/travel.csv", "")
-    expect run_command("report example")
+    write_file("school/travel.csv", "")
+    expect run_command("report school")
       == failure("no travel time is given between High and Middle")
   })
 }
@@ -67,8 +59,8 @@ test "a damaged sheet never crashes the command" (file: u8, position: u16, byte:
   if byte is some(replacement) { damaged[at] = replacement } else { damaged.truncate(at) }
 
   with_example(() => {
-    write_file("example/{name}", damaged)
-    for command in ["report example", "status example 2027-01-26"] {
+    write_file("school/{name}", damaged)
+    for command in ["report school", "status school 2027-01-26"] {
       outcome = run_command(command)
       expect outcome.exit_code == if outcome.stdout.is_empty() { 1 } else { 0 }
     }
@@ -85,22 +77,18 @@ test "one teacher's grievances as CSV" with scenarios {
     """
 
   with_example(() => {
-    expect run_command("report example --csv --teacher reyes --from 2027-01-22 --to 2027-01-26")
+    expect run_command("report school --csv --teacher reyes --from 2027-01-22 --to 2027-01-26")
       == CommandResult { stdout: expected }
-    expect run_command("report example --teacher Chen")
+    expect run_command("report school --teacher Chen")
       == failure("no assignment is for a teacher named Chen")
   })
-}
-
-fn okafors_title(options: Str) -> Text {
-  run_command("report example --teacher Okafor {options}").stdout.lines()[0]
 }
 
 test "splitting a week between two reports doesn't change what's owed" with scenarios {
   with_example(() => {
     expect okafors_title("--to 2027-01-14") == "Okafor is owed $66.50"
     expect okafors_title("--from 2027-01-15") == "Okafor is owed $24.50"
-    expect run_command("report example --from 2027-01-15 --to 2027-01-14").exit_code == 2
+    expect run_command("report school --from 2027-01-15 --to 2027-01-14").exit_code == 2
   })
 }
 
@@ -116,7 +104,7 @@ test "a grievance is open from its own day through its deadline" with scenarios 
 test "a window of calendar days runs out, even after the calendar has ended" with scenarios {
   with_example(() => {
     write_file(
-      "example/contract.csv",
+      "school/contract.csv",
       "term,value\ndaily_planning,40\nshortest_planning,20\nhourly_rate,42\nfiling_window,30 calendar days",
     )
     expect okafors_title("--open-on 2027-02-21") == "Okafor is owed $3.50"
@@ -144,22 +132,11 @@ test "a day shows where each minute went" with scenarios {
     """
 
   with_example(() => {
-    expect run_command("day example Reyes 2027-01-26") == CommandResult { stdout: expected }
-    expect run_command("day example okafor 2027-01-22").stdout
-      .contains("10:40-11:35  55  Pep rally")
-    expect run_command("day example Reyes 2027-01-18")
+    expect run_command("day school Reyes 2027-01-26") == CommandResult { stdout: expected }
+    expect run_command("day school okafor 2027-01-22").stdout.contains("10:40-11:35  55  Pep rally")
+    expect run_command("day school Reyes 2027-01-18")
       == failure("2027-01-18 isn't a workday for Reyes")
   })
-}
-
-fn contents_of(name: Str) -> Text {
-  read_file("example/{name}") else panic("it's in the example")
-}
-
-fn add_row(name: Str, row: Str) { write_file("example/{name}", "{contents_of(name)}{row}\n") }
-
-fn replace_in(name: Str, before: Str, after: Str) {
-  write_file("example/{name}", contents_of(name).replace(before, after))
 }
 
 test "an evening duty in another building doesn't move a teacher there at midday" with scenarios {
@@ -178,49 +155,25 @@ test "an evening duty in another building doesn't move a teacher there at midday
   with_example(() => {
     add_row("bells.csv", "Middle,regular,6,13:20,14:10,")
     add_row("duties.csv", "Okafor,2027-01-14,Middle,,19:00,20:00,duty,concert")
-    expect run_command("report example --teacher Okafor --to 2027-01-15")
+    expect run_command("report school --teacher Okafor --to 2027-01-15")
       == CommandResult { stdout: expected }
   })
 }
 
-// Writes school/, where Lund works for a week at High, 15 minutes from Annex, at a dollar a minute.
-fn with_school(bells: [Str], assignments: [Str], duties: [Str], scene: fn()) {
-  scenarios.run(main, autostart: false, () => {
-    write_sheet("bells", "building,schedule,period,start,end", bells)
-    write_sheet("assignments", "teacher,building,period,activity,rotations", assignments)
-    write_sheet("duties", "teacher,date,building,start,end,activity", duties)
-    write_sheet("travel", "from,to,minutes", ["High,Annex,15"])
-    write_sheet("calendar", "date,schedule", [
-      "2027-01-11,regular", "2027-01-12,regular", "2027-01-13,regular", "2027-01-14,regular",
-      "2027-01-15,regular",
-    ])
-
-    write_sheet("contract", "term,value", [
-      "daily_planning,50",
-      "shortest_planning,20",
-      "hourly_rate,60.00",
-      "filing_window,1 school days",
-    ])
-
-    scene()
-  })
-}
-
-fn write_sheet(name: Str, header: Str, rows: [Str]) {
-  write_file("school/{name}.csv", "{header}\n{rows.join("\n")}\n")
-}
-
 test "a teacher leaves just in time for work that starts at or after the last bell" with scenarios {
-  bells: [Str] = [
-    "High,regular,1,10:45,11:35", "High,regular,Lunch,11:40,12:10", "High,regular,2,12:15,13:05",
-    "Annex,regular,1,10:45,11:35",
-  ]
-
-  duties: [Str] = [
-    "Lund,2027-01-11,Annex,19:00,20:00,duty", "Lund,2027-01-12,Annex,13:05,13:30,duty",
-    "Lund,2027-01-13,Annex,13:04,13:30,duty", "Lund,2027-01-14,High,12:55,13:10,duty",
-    "Lund,2027-01-14,Annex,13:15,14:00,duty",
-  ]
+  school = School {
+    ..lunds_school(),
+    bells: [
+      "High,regular,1,10:45,11:35,", "High,regular,Lunch,11:40,12:10,",
+      "High,regular,2,12:15,13:05,", "Annex,regular,1,10:45,11:35,",
+    ],
+    assignments: ["Lund,High,class,1,,", "Lund,High,lunch,Lunch,,"],
+    duties: [
+      "Lund,2027-01-11,Annex,duty,,19:00,20:00", "Lund,2027-01-12,Annex,duty,,13:05,13:30",
+      "Lund,2027-01-13,Annex,duty,,13:04,13:30", "Lund,2027-01-14,High,duty,,12:55,13:10",
+      "Lund,2027-01-14,Annex,duty,,13:15,14:00",
+    ],
+  }
 
   expected = """
     Lund is owed $75.00
@@ -233,30 +186,21 @@ test "a teacher leaves just in time for work that starts at or after the last be
 
     """
 
-  with_school(bells, ["Lund,High,1,class,", "Lund,High,Lunch,lunch,"], duties, () => {
-    expect run_command("report school") == CommandResult { stdout: expected }
-  })
+  school.check("report school", expected)
 }
-
-const hall_duty_warning = "on 2027-01-13, Okafor has both class (Algebra) 08:55-09:45 at High and duty (hall) 09:00-09:20 at Middle. Check their buildings, dates and times."
 
 test "nobody is paid for driving to a duty that's already over" with scenarios {
   with_example(() => {
-    add_row("duties.csv", "Okafor,2027-01-13,Middle,,9:00,9:20,duty,hall")
-    expect run_command("report example --teacher Okafor --from 2027-01-13 --to 2027-01-13")
+    add_row("duties.csv", hall_duty)
+    expect run_command("report school --teacher Okafor --from 2027-01-13 --to 2027-01-13")
       == warned("No shortfalls to list.\n", [hall_duty_warning])
   })
 }
 
-const morning_bells: [Str] = [
-  "High,regular,1,8:00,8:50", "High,regular,2,8:55,9:45", "High,regular,3,9:50,10:40",
-  "High,regular,Lunch,10:45,11:15", "Annex,regular,1,8:00,8:50", "Annex,regular,2,8:55,9:45",
-]
-
-const free_in_2: [Str] = ["Lund,High,1,class,", "Lund,High,3,class,", "Lund,High,Lunch,lunch,"]
-
 test "a teacher travels for a minute of work, and work that they miss still counts" with scenarios {
-  duties: [Str] = ["Lund,2027-01-11,Annex,8:55,9:05,duty", "Lund,2027-01-12,Annex,8:55,9:06,duty"]
+  school = lunds_school(duties: [
+    "Lund,2027-01-11,Annex,duty,,8:55,9:05", "Lund,2027-01-12,Annex,duty,,8:55,9:06",
+  ])
   expected = """
     Lund is owed $36.00
     Date        Claim           Contract  Actual  Payable    Pay  File by     Circumstances
@@ -267,18 +211,9 @@ test "a teacher travels for a minute of work, and work that they miss still coun
 
     """
 
-  with_school(morning_bells, free_in_2, duties, () => {
-    expect run_command("report school") == warned(expected, [
-      "on 2027-01-11, Lund never reaches duty 08:55-09:05 at Annex. Check its building, date and time.",
-    ])
-  })
-}
-
-fn warned(stdout: Str, warnings: [Str]) -> CommandResult {
-  CommandResult {
-    stdout,
-    stderr: warnings.map(line => "planning-time: warning: {line}\n").join(""),
-  }
+  school.check("report school", expected, [
+    "on 2027-01-11, Lund never reaches duty 08:55-09:05 at Annex. Check its building, date and time.",
+  ])
 }
 
 const okafer_warning = "Okafer has no lunch in assignments.csv. Check the spelling of the name, and that their lunch is listed."
@@ -295,7 +230,7 @@ test "a misspelled teacher is warned of, and still reported" with scenarios {
 
   with_example(() => {
     replace_in("assignments.csv", "Okafor,High,2", "Okafer,High,2")
-    expect run_command("report example --to 2027-01-11") == warned(expected, [okafer_warning])
+    expect run_command("report school --to 2027-01-11") == warned(expected, [okafer_warning])
   })
 }
 
@@ -304,19 +239,12 @@ const second_period_warning = `the late start schedule at High lacks "2", and ha
 test "a period that one schedule spells differently is warned of" with scenarios {
   with_example(() => {
     replace_in("bells.csv", "High,late start,2,", "High,late start,2nd,")
-    expect run_command("report example --teacher Okafor --to 2027-01-12")
+    expect run_command("report school --teacher Okafor --to 2027-01-12")
       == warned("No shortfalls to list.\n", [second_period_warning])
   })
 }
 
 test "a misspelled rotation in the calendar is warned of" with scenarios {
-  assignments: [Str] = [
-    "Lund,High,1,class,",
-    "Lund,High,2,class,blue",
-    "Lund,High,3,class,blue gold",
-    "Lund,High,Lunch,lunch,",
-  ]
-
   expected = """
     Lund is owed $50.00
     Date        Claim           Contract  Actual  Payable    Pay  File by     Circumstances
@@ -326,8 +254,15 @@ test "a misspelled rotation in the calendar is warned of" with scenarios {
 
     """
 
-  with_school(morning_bells, assignments, [], () => {
-    write_sheet("calendar", "date,schedule,rotation", [
+  with_school(lunds_school(), () => {
+    write_sheet("assignments.csv", "teacher,building,activity,period,rotations", [
+      "Lund,High,class,1,",
+      "Lund,High,class,2,blue",
+      "Lund,High,class,3,blue gold",
+      "Lund,High,lunch,Lunch,",
+    ])
+
+    write_sheet("calendar.csv", "date,schedule,rotation", [
       "2027-01-11,regular,blue", "2027-01-12,regular,gold", "2027-01-13,regular,bleu",
       "2027-01-14,regular,gold",
     ])
@@ -339,6 +274,7 @@ test "a misspelled rotation in the calendar is warned of" with scenarios {
 }
 
 test "work in two buildings at once is warned of" with scenarios {
+  school = lunds_school(duties: ["Lund,2027-01-13,Annex,duty,,8:30,9:15"])
   expected = """
     Lund is owed $50.00
     Date        Claim           Contract  Actual  Payable    Pay  File by     Circumstances
@@ -348,11 +284,9 @@ test "work in two buildings at once is warned of" with scenarios {
 
     """
 
-  with_school(morning_bells, free_in_2, ["Lund,2027-01-13,Annex,8:30,9:15,duty"], () => {
-    expect run_command("report school") == warned(expected, [
-      "on 2027-01-13, Lund has both class 08:00-08:50 at High and duty 08:30-09:15 at Annex. Check their buildings, dates and times.",
-    ])
-  })
+  school.check("report school", expected, [
+    "on 2027-01-13, Lund has both class 08:00-08:50 at High and duty 08:30-09:15 at Annex. Check their buildings, dates and times.",
+  ])
 }
 
 test "no misspelled name changes the example's report without a word" with scenarios {
@@ -361,12 +295,12 @@ test "no misspelled name changes the example's report without a word" with scena
   with_example(() => {
     original = contents_of(name)
     column = original.lines()[0].split(',').list().find(heading) else return
-    right = run_command("report example")
+    right = run_command("report school")
     for row in original.lines()[1..] {
       var cells: List<Text> = row.split(',').map(cell => "{cell}")
       cells[column].add("x")
-      write_file("example/{name}", original.replace(row, cells.join(",")))
-      outcome = run_command("report example")
+      write_file("school/{name}", original.replace(row, cells.join(",")))
+      outcome = run_command("report school")
       expect outcome.stdout == right.stdout or not outcome.stderr.is_empty()
     }
   })
@@ -376,9 +310,9 @@ test "--teacher leaves out only other teachers' warnings, and dates leave out no
   with_example(() => {
     replace_in("assignments.csv", "Okafor,High,4", "Okafer,High,4")
     replace_in("bells.csv", "High,late start,2,", "High,late start,2nd,")
-    add_row("duties.csv", "Okafor,2027-01-13,Middle,,9:00,9:20,duty,hall")
+    add_row("duties.csv", hall_duty)
 
-    report = "report example {each("--from 2027-02-01", "--to 2027-01-01", "--open-on 2027-01-01")}"
+    report = "report school {each("--from 2027-02-01", "--to 2027-01-01", "--open-on 2027-01-01")}"
     nothing = "No shortfalls to list.\n"
     expect run_command(report)
       == warned(nothing, [second_period_warning, okafer_warning, hall_duty_warning])
@@ -391,21 +325,17 @@ test "--teacher leaves out only other teachers' warnings, and dates leave out no
 
 test "looking for warnings doesn't stop a report over another teacher's route" with scenarios {
   with_example(() => {
-    expected = run_command("report example --teacher Okafor").stdout
-    write_file("example/travel.csv", "")
-    expect run_command("report example --teacher Okafor") == CommandResult { stdout: expected }
+    expected = run_command("report school --teacher Okafor").stdout
+    write_file("school/travel.csv", "")
+    expect run_command("report school --teacher Okafor") == CommandResult { stdout: expected }
   })
 }
 
 test "a warning is one line, whatever is in a name" with scenarios {
   with_example(() => {
     add_row("assignments.csv", "\"Oka\nfor\",High,3,class,")
-    expect run_command("report example").stderr.count("\n") == 1
+    expect run_command("report school").stderr.count("\n") == 1
   })
-}
-
-fn write_filings(rows: Str) {
-  write_file("example/filings.csv", "teacher,date,claim,event,on,amount,note\n{rows}\n")
 }
 
 test "with a missing or empty record, each case is missed or to file" with scenarios {
@@ -435,14 +365,10 @@ test "with a missing or empty record, each case is missed or to file" with scena
 
     """
 
-  scenarios.run(main, autostart: false, () => {
-    for (name, contents) in example {
-      if name != "filings.csv" { write_file("example/{name}", contents) }
-    }
-
-    expect run_command("status example 2027-01-22") == CommandResult { stdout: expected }
-    write_file("example/filings.csv", "")
-    expect run_command("status example 2027-01-22") == CommandResult { stdout: expected }
+  with_example(without: "filings.csv", () => {
+    expect run_command("status school 2027-01-22") == CommandResult { stdout: expected }
+    write_file("school/filings.csv", "")
+    expect run_command("status school 2027-01-22") == CommandResult { stdout: expected }
   })
 }
 
@@ -494,7 +420,7 @@ test "filings, payments and denials in any order set each case's status" with sc
 
   with_example(() => {
     write_filings(filings)
-    expect run_command("status example 2027-01-26") == CommandResult { stdout: expected }
+    expect run_command("status school 2027-01-26") == CommandResult { stdout: expected }
   })
 }
 
@@ -526,7 +452,7 @@ test "in the example, one sum for a week goes toward its days" with scenarios {
     """
 
   with_example(() => {
-    expect run_command("status example 2027-01-25") == CommandResult { stdout: expected }
+    expect run_command("status school 2027-01-25") == CommandResult { stdout: expected }
   })
 }
 
@@ -559,7 +485,7 @@ test "pay under a wrong date is credit for planning, but not for a run" with sce
 
   with_example(() => {
     write_filings(filings)
-    expect run_command("status example 2027-01-21 --teacher Okafor")
+    expect run_command("status school 2027-01-21 --teacher Okafor")
       == CommandResult { stdout: expected }
   })
 }
@@ -581,25 +507,22 @@ test "a snow day keeps a weekly filing, and one day's runs are one case" with sc
     """
 
   with_example(() => {
-    write_file(
-      "example/calendar.csv",
-      contents_of("calendar.csv").replace("15,regular,,", "15,closed,,snow"),
-    )
+    replace_in("calendar.csv", "15,regular,,", "15,closed,,snow")
     add_row("duties.csv", "Okafor,2027-01-13,High,,06:45,07:55,cover,zero hour")
     add_row("duties.csv", "Okafor,2027-01-13,High,,13:10,15:30,cover,credit recovery")
     write_filings(filings)
-    expect run_command("status example 2027-02-15 --only filed --csv")
+    expect run_command("status school 2027-02-15 --only filed --csv")
       == CommandResult { stdout: expected }
   })
 }
 
 test "the report's warnings follow, even with no cases" with scenarios {
   with_example(() => {
-    add_row("duties.csv", "Okafor,2027-01-13,Middle,,9:00,9:20,duty,hall")
+    add_row("duties.csv", hall_duty)
     write_filings("Okafor,2027-01-12,daily planning,filed,2027-01-13,,")
-    expect run_command("status example 2027-01-11")
+    expect run_command("status school 2027-01-11")
       == warned("No cases to list.\n", [hall_duty_warning])
-    expect run_command("status example 2027-01-11 --teacher Reyes")
+    expect run_command("status school 2027-01-11 --teacher Reyes")
       == CommandResult { stdout: "No cases to list.\n" }
   })
 }
@@ -611,10 +534,10 @@ test "a mistake in the record stops only status, whatever its options" with scen
     """
 
   with_example(() => {
-    others: [Str] = ["report example", "day example Reyes 2027-01-22"]
+    others: [Str] = ["report school", "day school Reyes 2027-01-22"]
     before = others.map(command => run_command(command))
     write_filings(filings)
-    expect run_command("status example 2027-01-15 --teacher Okafor") == failure(
+    expect run_command("status school 2027-01-15 --teacher Okafor") == failure(
       `filings.csv, line 3: amount must be positive and in whole cents, such as 42.50, and not "3.505"`
     )
     expect others.map(command => run_command(command)) == before
@@ -624,7 +547,7 @@ test "a mistake in the record stops only status, whatever its options" with scen
 test "an unknown status is a mistake in the command line" with scenarios {
   with_example(() => {
     write_filings("")
-    outcome = run_command("status example 2027-01-22 --only pending")
+    outcome = run_command("status school 2027-01-22 --only pending")
     expect outcome.exit_code == 2 and outcome.stdout.is_empty()
     expect outcome.stderr.contains("pending")
     expect run_command("status nowhere 2027-01-22 --only pending") == outcome
@@ -632,7 +555,7 @@ test "an unknown status is a mistake in the command line" with scenarios {
 }
 
 fn status_rows(options: Str) -> List<Text> {
-  stdout = run_command("status example 2027-01-25 --csv {options}").stdout
+  stdout = run_command("status school 2027-01-25 --csv {options}").stdout
   stdout.lines()[1..].map(line => line.replace("\"", ""))
 }
 
@@ -667,15 +590,15 @@ test "the totals and the footnote are for the rows shown" with scenarios {
 
   with_example(() => {
     add_row("filings.csv", "Reyes,2027-01-17,weekly planning,paid,2027-01-26,1000,")
-    expect run_command("status example 9999-12-31 --only overpaid")
+    expect run_command("status school 9999-12-31 --only overpaid")
       == CommandResult { stdout: expected }
   })
 }
 
 test "a record that can't be read isn't taken for a missing one" with scenarios {
   with_example(() => {
-    write_file("example/filings.csv", [u8(0xff)])
-    outcome = run_command("status example 2027-01-25")
+    write_file("school/filings.csv", [u8(0xff)])
+    outcome = run_command("status school 2027-01-25")
     expect outcome.exit_code == 1 and outcome.stdout.is_empty()
     expect outcome.stderr.contains("filings.csv")
   })
@@ -685,36 +608,9 @@ test "a total of payments that's too large gets a message" with scenarios {
   with_example(() => {
     write_filings("Okafor,2027-01-11,lunch,paid,2027-01-11,92233720368547758.07,")
     add_row("filings.csv", "Reyes,2027-01-11,lunch,paid,2027-01-11,0.01,")
-    expect run_command("status example 2027-01-11") == failure(
+    expect run_command("status school 2027-01-11") == failure(
       "the amounts are too large to add up, so check the payments and the contract's rates"
     )
-  })
-}
-
-// Keeps the example's bells and travel. Okafor teaches these periods at High, on regular bells from
-// January 11 to 26, for $42 an hour.
-fn with_okafor(periods: [Int], terms: [Str], duties: [Str], scene: fn()) {
-  with_example(() => {
-    write_file("example/calendar.csv", "date,schedule\n")
-    for day in [11, 12, 13, 14, 15, 19, 20, 21, 22, 25, 26] {
-      add_row("calendar.csv", "2027-01-{day},regular")
-    }
-
-    write_file("example/assignments.csv", "teacher,building,activity,period,weekdays\n")
-    for period in periods { add_row("assignments.csv", "Okafor,High,class,{period},") }
-    add_row("assignments.csv", "Okafor,High,lunch,Lunch,")
-
-    write_file(
-      "example/contract.csv",
-      "term,value\nshortest_planning,20\nhourly_rate,42.00\nlunch,30\n",
-    )
-    for term in terms { add_row("contract.csv", term) }
-
-    write_file("example/duties.csv", "teacher,date,building,activity,period,start,end\n")
-    for duty in duties { add_row("duties.csv", "Okafor,{duty}") }
-
-    write_filings("")
-    scene()
   })
 }
 
@@ -741,16 +637,19 @@ test "a window of calendar days stays open through a last day that has no school
 
     """
 
-  with_okafor([1, 2, 4, 5], ["filing_window,5 calendar days", "daily_planning,40"], duties, () => {
-    add_row("filings.csv", "Okafor,2027-01-11,daily planning,filed,2027-01-17,,")
-    add_row("filings.csv", "Okafor,2027-01-12,daily planning,filed,2027-01-17,,")
-    expect run_command("status example 2027-01-18") == CommandResult { stdout: expected }
+  with_school(
+    okafors_school([1, 2, 4, 5], ["filing_window,5 calendar days", "daily_planning,40"], duties),
+    () => {
+      write_filings("Okafor,2027-01-11,daily planning,filed,2027-01-17,,")
+      add_row("filings.csv", "Okafor,2027-01-12,daily planning,filed,2027-01-17,,")
+      expect run_command("status school 2027-01-18") == CommandResult { stdout: expected }
 
-    expect okafors_title("--open-on 2027-01-16") == "Okafor is owed $133.00"
-    expect okafors_title("--open-on 2027-01-17") == "Okafor is owed $105.00"
-    expect okafors_title("--open-on 2027-01-18") == "Okafor is owed $56.00"
-    expect okafors_title("--open-on 2027-01-19") == "Okafor is owed $28.00"
-  })
+      expect okafors_title("--open-on 2027-01-16") == "Okafor is owed $133.00"
+      expect okafors_title("--open-on 2027-01-17") == "Okafor is owed $105.00"
+      expect okafors_title("--open-on 2027-01-18") == "Okafor is owed $56.00"
+      expect okafors_title("--open-on 2027-01-19") == "Okafor is owed $28.00"
+    },
+  )
 }
 
 const paying_for_covers: [Str] = [
@@ -789,16 +688,16 @@ test "cover_pay says whether a cover is paid on a day that meets its minimum" wi
 
     """
 
-  with_okafor([1, 3, 5], paying_for_covers, duties, () => {
-    expect run_command("report example") == CommandResult { stdout: for_each_cover }
-    day = run_command("day example Okafor 2027-01-12").stdout
+  with_school(okafors_school([1, 3, 5], paying_for_covers, duties), () => {
+    expect run_command("report school") == CommandResult { stdout: for_each_cover }
+    day = run_command("day school Okafor 2027-01-12").stdout
 
     replace_in("contract.csv", "always", "Shortfall")
-    expect run_command("report example") == CommandResult { stdout: for_the_shortfall }
-    expect run_command("day example Okafor 2027-01-12") == CommandResult { stdout: day }
+    expect run_command("report school") == CommandResult { stdout: for_the_shortfall }
+    expect run_command("day school Okafor 2027-01-12") == CommandResult { stdout: day }
 
     replace_in("contract.csv", "Shortfall", "yes")
-    expect run_command("report example")
+    expect run_command("report school")
       == failure(`contract.csv, line 7: value must be shortfall or always, and not "yes"`)
   })
 }
@@ -817,12 +716,12 @@ test "a day is paid the larger of its shortfall and its minutes lost to covers" 
 
     """
 
-  with_okafor([1, 2, 4, 5], terms, duties, () => {
+  with_school(okafors_school([1, 2, 4, 5], terms, duties), () => {
     for day in [12, 13] {
       replace_in("calendar.csv", "{day},regular", "{day},late start")
     }
 
-    expect run_command("report example") == CommandResult { stdout: expected }
+    expect run_command("report school") == CommandResult { stdout: expected }
   })
 }
 
@@ -845,9 +744,13 @@ test "only the planning that a one-time cover takes is lost to covers" with scen
 
     """
 
-  with_okafor([1, 3, 5], paying_for_covers, duties, () => {
-    add_row("assignments.csv", "Okafor,High,cover,2,Fri")
-    expect run_command("report example") == CommandResult { stdout: expected }
+  with_school(okafors_school([1, 3, 5], paying_for_covers, duties), () => {
+    write_sheet("assignments.csv", "teacher,building,activity,period,weekdays", [
+      "Okafor,High,class,1,", "Okafor,High,class,3,", "Okafor,High,class,5,",
+      "Okafor,High,lunch,Lunch,", "Okafor,High,cover,2,Fri",
+    ])
+
+    expect run_command("report school") == CommandResult { stdout: expected }
   })
 }
 
@@ -862,8 +765,8 @@ test "a cover's travel is paid too, even with no daily minimum" with scenarios {
 
     """
 
-  with_okafor([1, 3, 5], terms, ["2027-01-12,Middle,cover,,09:05,09:10"], () => {
-    expect run_command("report example") == CommandResult { stdout: expected }
+  with_school(okafors_school([1, 3, 5], terms, ["2027-01-12,Middle,cover,,09:05,09:10"]), () => {
+    expect run_command("report school") == CommandResult { stdout: expected }
   })
 }
 
@@ -883,45 +786,15 @@ test "status follows the pay for covers" with scenarios {
 
     """
 
-  with_okafor([1, 3, 5], paying_for_covers, duties, () => {
-    add_row("filings.csv", "Okafor,2027-01-11,daily planning,filed,2027-01-12,,")
+  with_school(okafors_school([1, 3, 5], paying_for_covers, duties), () => {
+    write_filings("Okafor,2027-01-11,daily planning,filed,2027-01-12,,")
     add_row("filings.csv", "Okafor,2027-01-11,daily planning,paid,2027-01-15,28.00,")
-    expect run_command("status example 2027-01-19") == CommandResult { stdout: expected }
-  })
-}
-
-// A school whose calendar has only January 11. It promises 50 minutes of planning and 30 of lunch,
-// at a dollar a minute.
-data OneDay {
-  bells: [Str],
-  assignments: [Str],
-  duties: [Str] = [],
-  travel: [Str] = [],
-  terms: [Str] = [],
-}
-
-fn OneDay.check(self, command: Str, stdout: Str, warnings: [Str] = []) {
-  usual_terms: [Str] = [
-    "daily_planning,50",
-    "shortest_planning,20",
-    "lunch,30",
-    "hourly_rate,60",
-    "filing_window,10 school days",
-  ]
-
-  scenarios.run(main, autostart: false, () => {
-    write_sheet("bells", "building,schedule,period,start,end,all_staff", @bells)
-    write_sheet("assignments", "teacher,building,activity,period,start,end", @assignments)
-    write_sheet("duties", "teacher,date,building,activity,period,start,end", @duties)
-    write_sheet("travel", "from,to,minutes", @travel)
-    write_sheet("calendar", "date,schedule", ["2027-01-11,regular"])
-    write_sheet("contract", "term,value", usual_terms + @terms)
-    expect run_command(command) == warned(stdout, warnings)
+    expect run_command("status school 2027-01-19") == CommandResult { stdout: expected }
   })
 }
 
 test "another grade's longer period doesn't turn passing time into planning" with scenarios {
-  school = OneDay {
+  school = School {
     bells: [
       "High,regular,1,8:00,8:45,", "High,regular,2,8:50,9:35,", "High,regular,L,9:40,10:10,",
       "High,regular,1b,8:00,8:50,", "High,regular,Lb,8:55,9:25,", "High,regular,2b,9:30,10:10,",
@@ -951,7 +824,7 @@ test "another grade's longer period doesn't turn passing time into planning" wit
 
 test "a longer period is free if it sticks out by eleven minutes, but never around planning"
     with scenarios {
-  school = OneDay {
+  school = School {
     bells: [
       "High,regular,1,8:00,8:40,", "High,regular,1b,8:00,8:50,", "High,regular,2,8:50,9:35,",
       "High,regular,L,9:40,10:10,", "Middle,regular,1,8:00,8:39,", "Middle,regular,1b,8:00,8:50,",
@@ -983,7 +856,7 @@ test "a longer period is free if it sticks out by eleven minutes, but never arou
 
 test "a cover in a building whose day ends later is paid for the planning that it takes"
     with scenarios {
-  school = OneDay {
+  school = School {
     bells: [
       "High,regular,1,8:00,8:50,", "High,regular,L,8:55,9:25,", "High,regular,2,9:30,10:20,",
       "Middle,regular,1,9:40,10:30,", "Middle,regular,2,10:35,11:25,",
@@ -994,7 +867,7 @@ test "a cover in a building whose day ends later is paid for the planning that i
     ],
     duties: ["Ann,2027-01-11,Middle,cover,1,,"],
     travel: ["High,Middle,15"],
-    terms: ["cover_pay,always"],
+    contract: usual_terms + ["cover_pay,always"],
   }
 
   expected = """
@@ -1011,7 +884,7 @@ test "a cover in a building whose day ends later is paid for the planning that i
 }
 
 test "another building's bells stop counting when the teacher's own day ends" with scenarios {
-  school = OneDay {
+  school = School {
     bells: [
       "High,regular,1,8:00,8:50,", "High,regular,L,8:55,9:25,", "High,regular,2,9:30,11:00,",
       "Middle,regular,1,9:40,10:30,", "Middle,regular,2,10:35,11:25,",
@@ -1038,7 +911,7 @@ test "another building's bells stop counting when the teacher's own day ends" wi
 }
 
 test "an assembly after the teacher's own day isn't shown, and doesn't cut lunch" with scenarios {
-  school = OneDay {
+  school = School {
     bells: ["High,regular,1,8:00,9:30,", "Middle,regular,Rally,9:00,11:00,yes"],
     assignments: ["Ann,High,class,,8:00,9:00"],
     duties: ["Ann,2027-01-11,Middle,duty,,9:15,10:00", "Ann,2027-01-11,Middle,lunch,,10:00,10:30"],
@@ -1059,7 +932,7 @@ test "an assembly after the teacher's own day isn't shown, and doesn't cut lunch
 }
 
 test "a wait for a second building's first bell counts toward lunch being due" with scenarios {
-  school = OneDay {
+  school = School {
     bells: [
       "High,regular,1,8:00,8:50,", "High,regular,L,11:40,12:10,", "Middle,regular,1,10:10,11:45,",
       "Middle,regular,L,11:50,12:20,", "Middle,regular,2,12:25,13:15,",
@@ -1067,7 +940,7 @@ test "a wait for a second building's first bell counts toward lunch being due" w
     assignments: ["Ann,High,class,1,,", "Ann,Middle,class,1,,", "Ann,Middle,lunch,L,,"],
     duties: ["Ann,2027-01-11,Middle,duty,L,,"],
     travel: ["High,Middle,15"],
-    terms: ["shortest_day_with_lunch,315"],
+    contract: usual_terms + ["shortest_day_with_lunch,315"],
   }
 
   expected = """
@@ -1084,14 +957,14 @@ test "a wait for a second building's first bell counts toward lunch being due" w
 }
 
 test "a lunch after the last bell doesn't count toward lunch being due" with scenarios {
-  school = OneDay {
+  school = School {
     bells: ["High,regular,1,8:00,9:35,", "High,regular,2,9:40,11:10,"],
     assignments: [
       "Ann,High,class,1,,", "Ann,High,lunch,,11:10,11:40", "Bo,High,class,1,,",
       "Bo,High,lunch,,11:10,11:40",
     ],
     duties: ["Ann,2027-01-11,High,duty,,11:10,11:25", "Bo,2027-01-11,High,duty,,11:10,11:30"],
-    terms: ["shortest_day_with_lunch,210"],
+    contract: usual_terms + ["shortest_day_with_lunch,210"],
   }
 
   expected = """
@@ -1108,7 +981,7 @@ test "a lunch after the last bell doesn't count toward lunch being due" with sce
 }
 
 test "a drill takes only its own minutes from a free period that holds homeroom" with scenarios {
-  school = OneDay {
+  school = School {
     bells: [
       "High,regular,1,8:00,9:10,", "High,regular,HR,8:00,8:10,", "High,regular,2,9:15,10:15,",
       "High,regular,L,10:20,10:50,", "High,regular,Drill,9:00,9:10,yes",
@@ -1132,7 +1005,7 @@ test "a drill takes only its own minutes from a free period that holds homeroom"
 }
 
 test "a schedule that's misspelled in one row of the bells is warned of" with scenarios {
-  school = OneDay {
+  school = School {
     bells: ["High,regular,1,8:00,8:50,", "High,regualr,2,8:55,9:45,", "High,regular,L,9:50,10:20,"],
     assignments: ["Ann,High,class,1,,", "Ann,High,lunch,L,,"],
   }
