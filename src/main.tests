@@ -1,6 +1,9 @@
 // How the command refuses bad input. Its other tests are in end_to_end/, a file for each subject.
 import server/scenarios { run_command, write_file }
-import ./end_to_end/harness { add_row, example, failure, with_example, write_filings }
+import ./end_to_end/harness {
+  School, add_row, anns_school, example, failure, replace_in, with_example, with_school,
+  write_filings,
+}
 
 test "bad input gets a message, and no part of a report" with scenarios {
   with_example(() => {
@@ -75,5 +78,24 @@ test "a total of payments that's too large gets a message" with scenarios {
     expect run_command("status school 2027-01-11") == failure(
       "the amounts are too large to add up, so check the payments and the contract's rates"
     )
+  })
+}
+
+test "one case's payments that are too large to add up get the same message" with scenarios {
+  payment = "Ann,2027-01-11,lunch,paid,2027-01-11,90000000000000000.00,"
+  with_school(anns_school(), () => {
+    write_filings("{payment}\n{payment}")
+    expect run_command("status school 2027-01-11") == failure(
+      "the amounts are too large to add up, so check the payments and the contract's rates"
+    )
+  })
+}
+
+test "a total of pay that's too large gets a message of its own" with scenarios {
+  with_school(School { ..anns_school(), days: [11, 12] }, () => {
+    add_row("assignments.csv", "Ann,High,class,2,,")
+    replace_in("contract.csv", "hourly_rate,60", "hourly_rate,90000000000000000.00")
+    expect run_command("report school")
+      == failure("the pay is too large to work out, so check the contract's rates")
   })
 }

@@ -1,7 +1,8 @@
 // When a grievance can still be filed.
 import server/scenarios { CommandResult, run_command, write_file }
 import ./harness {
-  add_row, okafors_school, okafors_title, with_example, with_school, write_filings,
+  add_row, anns_school, okafors_school, okafors_title, replace_in, with_example, with_school,
+  write_filings, write_sheet,
 }
 
 test "a grievance is open from its own day through its deadline" with scenarios {
@@ -60,4 +61,24 @@ test "a window of calendar days stays open through a last day that has no school
       expect okafors_title("--open-on 2027-01-19") == "Okafor is owed $28.00"
     },
   )
+}
+
+test "grievances that share a File by date can close on different days" with scenarios {
+  expected = """
+    \u{feff}Teacher,Date,Claim,Contract,Actual,Payable,Pay,File by,Circumstances,Deadline may be later
+    Ann,2027-01-12,daily planning,50,30,20,20.00,2027-01-15,late bells,no
+    Ann,2027-01-13,daily planning,50,30,20,20.00,2027-01-15,late bells,no
+
+    """
+
+  with_school(anns_school(), () => {
+    replace_in("contract.csv", "10 school days", "5 calendar days")
+    write_sheet("calendar.csv", "date,schedule", [
+      "2027-01-11,late", "2027-01-12,late", "2027-01-13,late", "2027-01-14,regular",
+      "2027-01-15,regular", "2027-01-19,late", "2027-01-20,regular",
+    ])
+
+    expect run_command("report school --open-on 2027-01-17 --csv")
+      == CommandResult { stdout: expected }
+  })
 }

@@ -52,6 +52,18 @@ pub fn School.check(self, command: Str, stdout: Str, warnings: [Str] = []) {
   with_school(self, () => { expect run_command(command) == warned(stdout, warnings) })
 }
 
+// Ann has just the usual 50 minutes of planning on regular bells, and 30 on the schedule named
+// late.
+pub fn anns_school() -> School {
+  School {
+    bells: [
+      "High,regular,1,8:00,8:50,", "High,regular,2,8:55,9:45,", "High,regular,L,9:50,10:20,",
+      "High,late,1,8:40,9:10,", "High,late,2,9:15,9:45,", "High,late,L,9:50,10:20,",
+    ],
+    assignments: ["Ann,High,class,1,,", "Ann,High,lunch,L,,"],
+  }
+}
+
 // Lund is free in period 2 at High, which is 15 minutes from Annex, from January 11 to 15.
 pub fn lunds_school(take duties: List<Text> = []) -> School {
   School {

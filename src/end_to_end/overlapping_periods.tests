@@ -86,3 +86,52 @@ test "a drill takes only its own minutes from a free period that holds homeroom"
 
   school.check("day school Ann 2027-01-11", expected)
 }
+
+test "a long period is free around lunch waves, but not as a double period or a class"
+    with scenarios {
+  school = School {
+    bells: [
+      "High,regular,4,11:00,12:30,", "High,regular,LA,11:00,11:30,", "High,regular,LB,12:00,12:30,",
+      "Middle,regular,4,11:00,11:45,", "Middle,regular,5,11:50,12:35,",
+      "Middle,regular,Lab,11:00,12:35,", "Annex,regular,4,11:00,12:30,",
+      "Annex,regular,L,11:30,12:00,", "West,regular,LA,11:00,11:30,",
+      "West,regular,4A,11:35,12:25,", "West,regular,4B,11:00,11:50,",
+      "West,regular,LB,11:55,12:25,",
+    ],
+    assignments: [
+      "Ann,High,lunch,LA,,", "Bo,Middle,lunch,,11:00,11:45", "Cy,Annex,class,4,,",
+      "Cy,Annex,lunch,L,,", "Di,West,lunch,,13:00,13:30",
+    ],
+    contract: [
+      "daily_planning,90",
+      "shortest_planning,20",
+      "lunch,30",
+      "hourly_rate,60",
+      "filing_window,10 school days",
+    ],
+  }
+
+  expected = """
+    Ann is owed $30.00
+    Date        Claim           Contract  Actual  Payable    Pay  File by      Circumstances
+    2027-01-11  daily planning        90      60       30  30.00  2027-01-11*  regular bells
+
+    Bo is owed $45.00
+    Date        Claim           Contract  Actual  Payable    Pay  File by      Circumstances
+    2027-01-11  daily planning        90      45       45  45.00  2027-01-11*  regular bells
+
+    Cy is owed $90.00
+    Date        Claim           Contract  Actual  Payable    Pay  File by      Circumstances
+    2027-01-11  daily planning        90       0       90  90.00  2027-01-11*  regular bells
+
+    Di is owed $10.00
+    Date        Claim           Contract  Actual  Payable    Pay  File by      Circumstances
+    2027-01-11  daily planning        90      80       10  10.00  2027-01-11*  regular bells
+
+    Total owed: $175.00
+    * The calendar ends on this day, so the real deadline may be later.
+
+    """
+
+  school.check("report school", expected)
+}

@@ -1,6 +1,6 @@
 // What `report` prints, and its options.
 import server/scenarios { CommandResult, run_command }
-import ./harness { failure, okafors_title, with_example }
+import ./harness { School, anns_school, failure, okafors_title, with_example }
 
 test "the example's report" with scenarios {
   expected = """
@@ -56,4 +56,45 @@ test "splitting a week between two reports doesn't change what's owed" with scen
     expect okafors_title("--from 2027-01-15") == "Okafor is owed $24.50"
     expect run_command("report school --from 2027-01-15 --to 2027-01-14").exit_code == 2
   })
+}
+
+test "a day lists its planning, then its lunch, then its runs in order, and then its week"
+    with scenarios {
+  school = School {
+    ..anns_school(),
+    duties: [
+      "Ann,2027-01-14,High,cover,,10:30,12:01", "Ann,2027-01-14,High,duty,,9:50,9:55",
+      "Ann,2027-01-14,High,cover,2,,",
+    ],
+    days: [11, 12, 13, 14, 19, 20, 21],
+    contract: [
+      "daily_planning,50",
+      "shortest_planning,20",
+      "lunch,30",
+      "hourly_rate,60",
+      "filing_window,2 school days",
+      "weekly_planning,250",
+      "short_weeks,4=190",
+      "longest_run,90",
+      "shortest_break,10",
+      "run_hourly_rate,37.50",
+    ],
+  }
+
+  expected = """
+    Ann is owed $165.01
+    Date        Claim            Contract  Actual  Payable     Pay  File by      Circumstances
+    2027-01-14  daily planning         50       0       50   50.00  2027-01-20   regular bells; cover 08:55-09:45; duty 09:50-09:55; cover 10:30-12:01
+    2027-01-14  lunch                  30      25        5    5.00  2027-01-20   regular bells; cover 08:55-09:45; duty 09:50-09:55; cover 10:30-12:01
+    2027-01-14  teaching run           90     105       15    9.38  2027-01-20   08:00-09:45; regular bells; cover 08:55-09:45; duty 09:50-09:55; cover 10:30-12:01
+    2027-01-14  teaching run           90      91        1    0.63  2027-01-20   10:30-12:01; regular bells; cover 08:55-09:45; duty 09:50-09:55; cover 10:30-12:01
+    2027-01-14  weekly planning       190     150        0    0.00  2027-01-20   4-day week; 40 min paid daily
+    2027-01-21  weekly planning       250     150      100  100.00  2027-01-21*  3-day week
+
+    Total owed: $165.01
+    * The calendar ends on this day, so the real deadline may be later.
+
+    """
+
+  school.check("report school", expected)
 }

@@ -1,7 +1,9 @@
 // What `status` prints, and its options.
 import server/scenarios { CommandResult, run_command, write_file }
 import ../status { Status }
-import ./harness { add_row, replace_in, with_example, write_filings }
+import ./harness {
+  School, add_row, anns_school, replace_in, with_example, with_school, write_filings, write_sheet,
+}
 
 fn status_rows(options: Str) -> List<Text> {
   stdout = run_command("status school 2027-01-25 --csv {options}").stdout
@@ -218,6 +220,36 @@ test "the totals and the footnote are for the rows shown" with scenarios {
   with_example(() => {
     add_row("filings.csv", "Reyes,2027-01-17,weekly planning,paid,2027-01-26,1000,")
     expect run_command("status school 9999-12-31 --only overpaid")
+      == CommandResult { stdout: expected }
+  })
+}
+
+test "a teacher, a claim, an event and a status match however they're typed" with scenarios {
+  school = School {
+    ..anns_school(),
+    assignments: ["Jo O'Neil,High,class,1,,", "jo  o’neil,HIGH,lunch,l,,"],
+  }
+
+  expected = """
+    Jo O'Neil
+    Date        Claim            Owed  Paid  Credit  Balance  File by     Status
+    2027-01-11  daily planning  20.00  0.00    0.00    20.00  2027-01-12  filed late
+
+    To file: $0.00
+    Awaiting payment: $20.00
+    Missed or dropped: $0.00
+    Overpaid: $0.00
+    Paid so far: $0.00
+
+    """
+
+  with_school(school, () => {
+    replace_in("contract.csv", "10 school days", "1 school days")
+    write_sheet("calendar.csv", "date,schedule", [
+      "2027-01-11,late", "2027-01-12,late", "2027-01-13,regular",
+    ])
+    write_filings("JO  O’Neil,2027-01-11,Daily  Planning,FILED,2027-01-13,,")
+    expect run_command("status school 2027-01-13 --teacher 'JO O’NEIL' --only 'Filed  Late'")
       == CommandResult { stdout: expected }
   })
 }

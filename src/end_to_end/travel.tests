@@ -80,3 +80,57 @@ test "a teacher travels for a minute of work, and work that they miss still coun
     "on 2027-01-11, Lund never reaches duty 08:55-09:05 at Annex. Check its building, date and time.",
   ])
 }
+
+test "planning far from an after-school duty is kept, if the day ends nearby" with scenarios {
+  school = School {
+    bells: [
+      "High,regular,1,8:00,8:50,", "High,regular,2,8:55,9:45,", "High,regular,3,9:50,10:40,",
+      "Middle,regular,1,8:00,8:50,", "Middle,regular,2,8:55,9:45,", "Middle,regular,3,9:50,10:40,",
+      "Annex,regular,1,8:00,8:50,",
+    ],
+    assignments: ["Ann,High,class,1,,", "Ann,Middle,planning,3,,", "Ann,High,class,,10:30,10:40"],
+    duties: ["Ann,2027-01-11,Annex,duty,,10:50,11:30"],
+    travel: ["High,Middle,15", "High,Annex,10", "Middle,Annex,90"],
+  }
+
+  expected = """
+    Ann, 2027-01-11: 65 min of planning, 0 min of unbroken lunch
+    08:00-08:50  50  class     High (regular)
+    08:50-09:05  15  travel    High to Middle
+    09:05-09:45  40  planning  Middle (regular)
+    09:45-09:50   5  passing   Middle (regular)
+    09:50-10:15  25  planning  Middle (regular)
+    10:15-10:30  15  travel    Middle to High
+    10:30-10:40  10  class     High (regular)
+    10:40-10:50  10  travel    High to Annex
+    10:50-11:30  40  duty      Annex (regular)
+
+    """
+
+  school.check("day school Ann 2027-01-11", expected)
+}
+
+test "work that a teacher never reaches doesn't keep them from lunch where they are"
+    with scenarios {
+  school = School {
+    bells: [
+      "High,regular,1,8:00,8:50,", "High,regular,L,8:55,9:25,", "Middle,regular,1,8:00,8:50,",
+      "Middle,regular,2,9:40,10:30,",
+    ],
+    assignments: ["Ann,High,class,1,,", "Ann,High,lunch,L,,", "Ann,Middle,class,2,,"],
+    duties: ["Ann,2027-01-11,Middle,duty,,8:50,9:00"],
+    travel: ["High,Middle,15"],
+  }
+
+  expected = """
+    Ann, 2027-01-11: 0 min of planning, 25 min of unbroken lunch
+    08:00-08:50  50  class   High (regular)
+    08:50-09:00  10  duty    High (regular)
+    09:00-09:25  25  lunch   High (regular)
+    09:25-09:40  15  travel  High to Middle
+    09:40-10:30  50  class   Middle (regular)
+
+    """
+
+  school.check("day school Ann 2027-01-11", expected)
+}
