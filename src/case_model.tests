@@ -6,7 +6,9 @@ import ./contract { Contract, Money }
 import ./filing { Entry, Event, Filings }
 import ./grievance { Grievance }
 import ./roster { Roster }
-import ./samples { january, open_all, roster_of, sample_contract, sample_district, task_of }
+import ./samples {
+  january, open_all, roster_of, sample_contract, sample_district, task_of, usual_day,
+}
 import ./shortfall { Kind }
 import ./status { Totals }
 
@@ -39,8 +41,7 @@ fn World.roster(self) -> Roster {
     }
   }
 
-  var roster =
-    roster_of(district, "class North 1, class North 2, class North 4, lunch North L, class North 5")
+  var roster = roster_of(district, usual_day)
   for at, day in @days {
     for duty in duties_on(day) { roster.add_duty("Ann", january(8 + at), task_of(duty)) }
   }

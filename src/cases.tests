@@ -1,23 +1,16 @@
 import ./filing { Event }
-import ./samples { january, open_all, roster_of, sample_contract, sample_district, task_of }
+import ./samples { january, roster_on, sample_contract }
 import ./status { TotalTooLarge }
 import ./shortfall { Kind }
-
-// Ann is owed $10 for a late start on the 5th, to file by the 7th, and $10 more for that week,
-// which is dated the 8th, to file by the 12th.
-fn school() -> Roster {
-  var district = sample_district()
-  open_all(edit district, [4, 6, 7, 8, 11, 12, 13, 14, 15], "regular")
-  open_all(edit district, [5], "late")
-  roster_of(district, "class North 1, class North 2, class North 4, lunch North L, class North 5")
-}
 
 fn entry_of(date: Int, kind: Kind, event: Event, on: Int) -> Entry {
   Entry { date: january(date), kind, event, on: january(on) }
 }
 
+// Ann is owed $10 for a late start on the 5th, to file by the 7th, and $10 more for that week,
+// which is dated the 8th, to file by the 12th.
 fn summaries(day: Int, entries: [Entry], contract: Contract = sample_contract()) -> List<Text> {
-  roster = school()
+  roster = roster_on([4, 6, 7, 8, 11, 12, 13, 14, 15], late: [5])
   var filings = Filings()
   for entry in entries { filings.add(roster, "Ann", entry) }
   find(roster, "Ann", contract, filings, january(day)).map(case => {

@@ -2,17 +2,8 @@ import time { Date }
 import ./district { SchoolDay }
 import ./roster { Assignment }
 import ./samples {
-  add_bells, january, open_all, regular_bells, roster_of, sample_contract, sample_district, task_of,
-}
-
-// On regular bells this is exactly what the sample contract promises: 50 minutes of planning a day.
-const usual_day = "class North 1, class North 2, class North 4, lunch North L, class North 5"
-
-fn school(regular: [Int], late: [Int] = []) -> Roster {
-  var district = sample_district()
-  open_all(edit district, regular, "regular")
-  open_all(edit district, late, "late")
-  roster_of(district, usual_day)
+  add_bells, january, open_all, regular_bells, roster_of, roster_on, sample_contract,
+  sample_district, task_of, usual_day,
 }
 
 fn summaries(roster: Roster, contract: Contract, teacher: Str = "Ann") -> List<Text> {
@@ -22,16 +13,16 @@ fn summaries(roster: Roster, contract: Contract, teacher: Str = "Ann") -> List<T
 }
 
 test "an ordinary week has no grievances" {
-  expect summaries(school([4, 5, 6, 7, 8]), sample_contract()).is_empty()
+  expect summaries(roster_on([4, 5, 6, 7, 8]), sample_contract()).is_empty()
 }
 
 test "a late start is paid once, and each claim has its own deadline" {
-  expect summaries(school([4, 6, 7, 8, 11, 12, 13, 14, 15], late: [5]), sample_contract())
+  expect summaries(roster_on([4, 6, 7, 8, 11, 12, 13, 14, 15], late: [5]), sample_contract())
     == ["5: 10.00 by 7, late bells", "8: 10.00 by 12, 5-day week; 10 min paid daily"]
 }
 
 test "each kind of grievance is paid at its own rate" {
-  var roster = school([4, 5, 6, 7, 8])
+  var roster = roster_on([4, 5, 6, 7, 8])
   roster.add_duty("Ann", january(4), task_of("cover North 3"))
   roster.add_duty("Ann", january(5), task_of("duty North 12:05-12:10"))
   contract = Contract {
@@ -50,7 +41,7 @@ test "each kind of grievance is paid at its own rate" {
 }
 
 test "a holiday week is owed in full unless the contract reduces it" {
-  roster = school([19, 20, 21, 22, 25, 26, 27, 28, 29])
+  roster = roster_on([19, 20, 21, 22, 25, 26, 27, 28, 29])
   expect summaries(roster, sample_contract()) == ["22: 50.00 by 26, 4-day week"]
   expect summaries(roster, Contract { ..sample_contract(), short_weeks: :prorated }).is_empty()
 }
@@ -65,7 +56,7 @@ test "a week goes on across the new year, and takes in a make-up Sunday" {
 }
 
 test "nothing is owed for the days before a teacher starts" {
-  var roster = school([4, 5, 6, 7, 8, 11, 12, 13, 14, 15])
+  var roster = roster_on([4, 5, 6, 7, 8, 11, 12, 13, 14, 15])
   roster.assign("Bo", Assignment { task: task_of("class North 1"), first_day: january(15) })
   expect summaries(roster, sample_contract(), "Bo")
     == ["15: 30.00 by 15, no lunch scheduled; regular bells", "15: 20.00 by 15, 1-day week"]
@@ -73,7 +64,7 @@ test "nothing is owed for the days before a teacher starts" {
 
 test "a total that's too large is refused" {
   contract = Contract { ..sample_contract(), hourly_rate: Money.units(Int.max_value()) }
-  grievances = find(school([4, 5, 6, 7, 11, 12, 13, 14]), "Ann", contract)
+  grievances = find(roster_on([4, 5, 6, 7, 11, 12, 13, 14]), "Ann", contract)
   expect total_pay(grievances) fails PayTooLarge {}
 }
 
@@ -81,19 +72,11 @@ fn paying_for_covers(weekly_planning: Int) -> Contract {
   Contract { ..sample_contract(), cover_pay: :always, weekly_planning }
 }
 
-// With periods 2 and 4 free, Ann has 100 minutes of planning on each day of a full week.
-const two_free = "class North 1, class North 3, lunch North L, class North 5"
-
-fn covering_on_monday(cover: Str, tasks: Str = two_free) -> Roster {
-  var district = sample_district()
-  open_all(edit district, [4, 5, 6, 7, 8], "regular")
-  var roster = roster_of(district, tasks)
-  roster.add_duty("Ann", january(4), task_of(cover))
-  roster
-}
-
 test "minutes lost to covers aren't paid again under the weekly claim" {
-  roster = covering_on_monday("cover North 2")
+  // With periods 2 and 4 free, Ann has 100 minutes of planning on each day of a full week.
+  var roster =
+    roster_on([4, 5, 6, 7, 8], "class North 1, class North 3, lunch North L, class North 5")
+  roster.add_duty("Ann", january(4), task_of("cover North 2"))
   daily = "4: 50.00 by 6, regular bells; cover 08:55-09:45; 50 min lost to covers"
   expect summaries(roster, paying_for_covers(weekly_planning: 450)) == [daily]
   expect summaries(roster, paying_for_covers(weekly_planning: 480))
@@ -104,8 +87,8 @@ test "minutes lost to covers aren't paid again under the weekly claim" {
 
 test "a cover that leaves a teacher with more planning loses none" {
   // Ann stays for the cover, and so travels during lunch instead of her free period.
-  roster =
-    covering_on_monday("cover North 11:35-11:40", "class North 1, lunch South L, class South 5")
+  var roster = roster_on([4, 5, 6, 7, 8], "class North 1, lunch South L, class South 5")
+  roster.add_duty("Ann", january(4), task_of("cover North 11:35-11:40"))
   expect summaries(roster, Contract { ..paying_for_covers(weekly_planning: 720), lunch: 0 })
     == ["8: 10.00 by 8, 5-day week"]
 }

@@ -79,3 +79,14 @@ pub fn roster_of(take district: District, tasks: Str) -> Roster {
   for task in tasks.split(',') { roster.assign("Ann", Assignment { task: task_of(task) }) }
   roster
 }
+
+// Makes Ann's roster in the sample district, which is open on these days of January.
+pub fn roster_on(regular: [Int], tasks: Str = usual_day, late: [Int] = []) -> Roster {
+  var district = sample_district()
+  open_all(edit district, regular, "regular")
+  open_all(edit district, late, "late")
+  roster_of(district, tasks)
+}
+
+// On regular bells this is exactly what the sample contract promises: 50 minutes of planning a day.
+pub const usual_day = "class North 1, class North 2, class North 4, lunch North L, class North 5"

@@ -1,16 +1,10 @@
 import ./district { SchoolDay }
-import ./samples { add_bells, january, open_all, roster_of, sample_district, task_of }
+import ./samples { add_bells, january, open_all, roster_of, roster_on, sample_district, task_of }
 
 fn warnings_of(roster: Roster) -> List<Warning> { find(roster, roster.teacher_names()) }
 
-fn one_day(tasks: Str) -> Roster {
-  var district = sample_district()
-  open_all(edit district, [4], "regular")
-  roster_of(district, tasks)
-}
-
 test "only a regular lunch counts as having one" {
-  var roster = one_day("class North 1")
+  var roster = roster_on([4], "class North 1")
   roster.add_duty("Ann", january(4), task_of("lunch North L"))
   expect warnings_of(roster) == [:no_lunch("Ann")]
   expect find(roster, []).is_empty()
@@ -96,7 +90,7 @@ test "a schedule that only another building uses is unused, and one in use is ne
   expect warnings_of(roster_of(district, "lunch North L")) == [:stray_schedule("North", "exam")]
 }
 
-fn clashes(tasks: Str) -> List<Warning> { warnings_of(one_day("lunch North L, {tasks}")) }
+fn clashes(tasks: Str) -> List<Warning> { warnings_of(roster_on([4], "lunch North L, {tasks}")) }
 
 test "a day with clashing or unreached work gets one warning" {
   expect clashes("class North 1, duty South 8:49-10:00") is [:double_booked("Ann", _, _, _)]

@@ -1,6 +1,6 @@
 import ./district { SchoolDay }
 import ./samples {
-  add_bells, january, late_bells, open_all, regular_bells, roster_of, sample_district, span_of,
+  add_bells, january, late_bells, regular_bells, roster_of, roster_on, sample_district, span_of,
   task_of,
 }
 
@@ -196,9 +196,7 @@ test "an assignment adds its building to the school day if it begins before the 
 
 // Rebuilds Ann's day on regular bells with these one-time tasks, and then without its covers.
 fn day_without_covers(tasks: Str, extras: [Str]) -> Workday? {
-  var district = sample_district()
-  open_all(edit district, [4], "regular")
-  var roster = roster_of(district, tasks)
+  var roster = roster_on([4], tasks)
   for extra in extras { roster.add_duty("Ann", january(4), task_of(extra)) }
   day = rebuild(roster, "Ann", january(4)) else panic("it's a workday")
   day.without_covers(roster.district)

@@ -48,19 +48,18 @@ test "a window of calendar days stays open through a last day that has no school
 
     """
 
-  with_school(
-    okafors_school([1, 2, 4, 5], ["filing_window,5 calendar days", "daily_planning,40"], duties),
-    () => {
-      write_filings("Okafor,2027-01-11,daily planning,filed,2027-01-17,,")
-      add_row("filings.csv", "Okafor,2027-01-12,daily planning,filed,2027-01-17,,")
-      expect run_command("status school 2027-01-18") == CommandResult { stdout: expected }
+  school =
+    okafors_school([1, 2, 4, 5], ["filing_window,5 calendar days", "daily_planning,40"], duties)
+  with_school(school, () => {
+    write_filings("Okafor,2027-01-11,daily planning,filed,2027-01-17,,")
+    add_row("filings.csv", "Okafor,2027-01-12,daily planning,filed,2027-01-17,,")
+    expect run_command("status school 2027-01-18") == CommandResult { stdout: expected }
 
-      expect okafors_title("--open-on 2027-01-16") == "Okafor is owed $133.00"
-      expect okafors_title("--open-on 2027-01-17") == "Okafor is owed $105.00"
-      expect okafors_title("--open-on 2027-01-18") == "Okafor is owed $56.00"
-      expect okafors_title("--open-on 2027-01-19") == "Okafor is owed $28.00"
-    },
-  )
+    expect okafors_title("--open-on 2027-01-16") == "Okafor is owed $133.00"
+    expect okafors_title("--open-on 2027-01-17") == "Okafor is owed $105.00"
+    expect okafors_title("--open-on 2027-01-18") == "Okafor is owed $56.00"
+    expect okafors_title("--open-on 2027-01-19") == "Okafor is owed $28.00"
+  })
 }
 
 test "grievances that share a File by date can close on different days" with scenarios {
