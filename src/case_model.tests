@@ -26,7 +26,7 @@ type Rows = List<Row> where it.size <= 16
 
 data World { days: [Day; 5], rows: Rows, days_to_file: Delay, counts_days_off: Bool }
 
-table duties_on(day: Day) -> [Str] {
+table one_time_tasks_on(day: Day) -> [Str] {
   :closed or :regular or :late => []
   :cover                       => ["cover North 3"]
   :cut_lunch                   => ["duty North 10:35-10:40", "duty North 12:00-12:10"]
@@ -43,7 +43,9 @@ fn World.roster(self) -> Roster {
 
   var roster = roster_of(district, usual_day)
   for at, day in @days {
-    for duty in duties_on(day) { roster.add_duty("Ann", january(8 + at), task_of(duty)) }
+    for task in one_time_tasks_on(day) {
+      roster.add_one_time_task("Ann", january(8 + at), task_of(task))
+    }
   }
 
   roster

@@ -23,8 +23,8 @@ test "a late start is paid once, and each claim has its own deadline" {
 
 test "each kind of grievance is paid at its own rate" {
   var roster = roster_on([4, 5, 6, 7, 8])
-  roster.add_duty("Ann", january(4), task_of("cover North 3"))
-  roster.add_duty("Ann", january(5), task_of("duty North 12:05-12:10"))
+  roster.add_one_time_task("Ann", january(4), task_of("cover North 3"))
+  roster.add_one_time_task("Ann", january(5), task_of("duty North 12:05-12:10"))
   contract = Contract {
     ..sample_contract(),
     weekly_planning: 0,
@@ -76,7 +76,7 @@ test "minutes lost to covers aren't paid again under the weekly claim" {
   // With periods 2 and 4 free, Ann has 100 minutes of planning on each day of a full week.
   var roster =
     roster_on([4, 5, 6, 7, 8], "class North 1, class North 3, lunch North L, class North 5")
-  roster.add_duty("Ann", january(4), task_of("cover North 2"))
+  roster.add_one_time_task("Ann", january(4), task_of("cover North 2"))
   daily = "4: 50.00 by 6, regular bells; cover 08:55-09:45; 50 min lost to covers"
   expect summaries(roster, paying_for_covers(weekly_planning: 450)) == [daily]
   expect summaries(roster, paying_for_covers(weekly_planning: 480))
@@ -88,7 +88,7 @@ test "minutes lost to covers aren't paid again under the weekly claim" {
 test "a cover that leaves a teacher with more planning loses none" {
   // Ann stays for the cover, and so travels during lunch instead of her free period.
   var roster = roster_on([4, 5, 6, 7, 8], "class North 1, lunch South L, class South 5")
-  roster.add_duty("Ann", january(4), task_of("cover North 11:35-11:40"))
+  roster.add_one_time_task("Ann", january(4), task_of("cover North 11:35-11:40"))
   expect summaries(roster, Contract { ..paying_for_covers(weekly_planning: 720), lunch: 0 })
     == ["8: 10.00 by 8, 5-day week"]
 }
@@ -99,7 +99,7 @@ test "only a contract that always pays for covers needs the route that a cover a
   district.add_route("South", "West", 5)
   open_all(edit district, [4], "regular")
   var roster = roster_of(district, "class North 1, class West 4, lunch West L")
-  roster.add_duty("Ann", january(4), task_of("cover South 2"))
+  roster.add_one_time_task("Ann", january(4), task_of("cover South 2"))
 
   contract = paying_for_covers(weekly_planning: 0)
   expect find(roster, "Ann", Contract { ..contract, cover_pay: :shortfall }).is_empty()

@@ -124,7 +124,7 @@ type Site = north | south
 
 fn commitment_at(site: Site, span: Span, activity: Activity) -> Commitment {
   building = if site is :north { "North" } else { "South" }
-  Commitment { task: Task { building, slot: :clock(span), activity }, span, is_extra: false }
+  Commitment { task: Task { building, slot: :clock(span), activity }, span, is_one_time: false }
 }
 
 fn itinerary_of(day: [Commitment]) -> Itinerary {

@@ -35,8 +35,8 @@ type Slot = period(PeriodIndex) | clock(Time, Length)
 data Bell { gap_before: Gap, length: Length }
 data Lesson { plan: Plan, site: Site, slot: Slot, when: When }
 type Lessons = List<Lesson> where it.size <= 7
-data Extra { site: Site, slot: Slot, plan: Plan }
-type Extras = List<Extra> where it.size <= 3
+data OneTimeTask { site: Site, slot: Slot, plan: Plan }
+type OneTimeTasks = List<OneTimeTask> where it.size <= 3
 
 data Day {
   bells: [Bell; 5],
@@ -47,7 +47,7 @@ data Day {
   is_half: Bool,  // A half day drops period 4, and the second wave.
   closed: Site?,
   rotation: Rotation,
-  extras: Extras,
+  one_time_tasks: OneTimeTasks,
 }
 
 type Reduction = unreduced | prorated | listed([u8?; 6])  // The cut for a week of 1 to 6 days.
@@ -149,14 +149,14 @@ fn World.workplace(self, index: Int) -> Site? {
   )?.site
 }
 
-// The library refuses a duty in a closed building, on a day off, or in a period that isn't held.
-fn World.extras(self, index: Int) -> List<Extra> {
+// The library refuses one in a closed building, on a day off, or in a period that isn't held.
+fn World.one_time_tasks(self, index: Int) -> List<OneTimeTask> {
   day = @days[index] else return []
   if @workplace(index) is none { return [] }
-  day.extras.filter(extra => {
-    day.times(extra.slot, extra.site) is not none
-      and not is_refused(extra.plan, extra.slot)
-      and day.closed != extra.site
+  day.one_time_tasks.filter(task => {
+    day.times(task.slot, task.site) is not none
+      and not is_refused(task.plan, task.slot)
+      and day.closed != task.site
   })
 }
 
@@ -165,7 +165,7 @@ fn World.without_covers(self) -> World {
   var world = self
   for edit school_day in world.days {
     if edit school_day is some(day) {
-      day.extras = day.extras.filter(extra => extra.plan != :cover)
+      day.one_time_tasks = day.one_time_tasks.filter(task => task.plan != :cover)
     }
   }
 
@@ -282,8 +282,8 @@ fn World.roster(self) -> Roster {
   }
 
   for index in 0..@days.size {
-    for extra in @extras(index) {
-      roster.add_duty("Ann", january(4 + index), task_at(extra.site, extra.slot, extra.plan))
+    for task in @one_time_tasks(index) {
+      roster.add_one_time_task("Ann", january(4 + index), task_at(task.site, task.slot, task.plan))
     }
   }
 
@@ -326,9 +326,9 @@ fn World.assigned(self, index: Int, day: Day) -> List<Item> {
     Item { times: try day.times(lesson.slot, lesson.site), plan: lesson.plan, site: lesson.site }
   })
 
-  for extra in @extras(index) {
-    times = day.times(extra.slot, extra.site) else panic("its period is held")
-    assigned.push(Item { times, plan: extra.plan, site: extra.site })
+  for task in @one_time_tasks(index) {
+    times = day.times(task.slot, task.site) else panic("its period is held")
+    assigned.push(Item { times, plan: task.plan, site: task.site })
   }
 
   assigned

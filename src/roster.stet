@@ -35,12 +35,16 @@ pub data Assignment {
   last_day: Date? = none,
 }
 
-// A task at the time when it really took place.
-pub data Commitment { task: Task, span: Span, is_extra: Bool }
+// A task at the time when it really took place. It comes from an assignment, or else is a one-time
+// task, which is a row of duties.csv and may have any activity.
+pub data Commitment { task: Task, span: Span, is_one_time: Bool }
 
-pub fn Commitment.is_one_time_cover(self) -> Bool { @is_extra and @task.activity is :cover }
+pub fn Commitment.is_one_time_cover(self) -> Bool { @is_one_time and @task.activity is :cover }
 
-type Teacher { assignments: List<Assignment> = [], duties: Map<Date, List<Commitment>> = Map() }
+type Teacher {
+  assignments: List<Assignment> = [],
+  one_time_tasks: Map<Date, List<Commitment>> = Map(),
+}
 
 // A roster owns its district, so the bells can't change once tasks have been checked against them.
 pub type Roster { pub readonly district: District, teachers: Map<Text, Teacher> }
@@ -53,14 +57,15 @@ pub fn Roster.assign(edit self, teacher: Str, take assignment: Assignment) {
   @teachers.get_or_insert(teacher, Teacher {}).assignments.push(assignment)
 }
 
-// Adds a one-time duty, on a day when the teacher already has an assignment.
-pub fn Roster.add_duty(edit self, teacher: Str, date: Date, take task: Task) {
+// The teacher has to have an assignment on that day already.
+pub fn Roster.add_one_time_task(edit self, teacher: Str, date: Date, take task: Task) {
   task.check(@district)
   if @district.school_day(task.building, date) is none { fail Problem.closed(task.building, date) }
   if @workplace(teacher, date) is none { fail Problem.not_a_workday(teacher, date) }
   span = task.span_on(date, @district) else fail Problem.period_not_held(task.building, date)
 
-  @teachers[teacher].duties.get_or_insert(date, []).push(Commitment { task, span, is_extra: true })
+  @teachers[teacher].one_time_tasks.get_or_insert(date, [])
+    .push(Commitment { task, span, is_one_time: true })
 }
 
 pub fn Roster.teacher_names(self) -> List<Text> { @teachers.keys().sorted() }
@@ -163,7 +168,7 @@ pub spec fn Roster.is_own_building(
   })
 }
 
-// Lists the day's assignments and duties, in the order in which they start.
+// Lists the day's assignments and one-time tasks, in the order in which they start.
 pub fn Roster.commitments(self, name: Str, date: Date) -> List<Commitment> {
   // Nothing is dropped or made up, and a class only gives way to lunch.
   claim if succeeds {
@@ -190,17 +195,17 @@ pub fn Roster.commitments(self, name: Str, date: Date) -> List<Commitment> {
 
     if assignment.applies_on(date, @district)
         and assignment.task.span_on(date, @district) is some(span) {
-      commitments.push(Commitment { task: assignment.task, span, is_extra: false })
+      commitments.push(Commitment { task: assignment.task, span, is_one_time: false })
     }
   }
 
-  if teacher.duties.get(date) is some(duties) { commitments.extend(duties) }
+  if teacher.one_time_tasks.get(date) is some(one_time) { commitments.extend(one_time) }
   break_for_lunch(edit commitments)
   commitments.sort_by(commitment => (commitment.span.start, commitment.span.end))
   commitments
 }
 
-// Whether an assignment or a one-time duty gives the teacher this activity at that minute.
+// Whether an assignment or a one-time task gives the teacher this activity at that minute.
 pub spec fn Roster.is_assigned(
   self,
   name: Str,
@@ -210,7 +215,7 @@ pub spec fn Roster.is_assigned(
 ) -> Bool {
   teacher = @teachers.get(name) else return false
   assigns(teacher.assignments, date, @district, activity, minute)
-    or (teacher.duties.get(date) is some(duties) and is_due(activity, minute, duties))
+    or (teacher.one_time_tasks.get(date) is some(one_time) and is_due(activity, minute, one_time))
 }
 
 spec fn assigns(

@@ -47,20 +47,20 @@ test "an assignment can be limited by weekday, rotation and term" {
   expect days_worked(Assignment { task, last_day: january(5) }) == [4, 5]
 }
 
-test "a duty falls on its own day only" {
+test "a one-time task falls on its own day only" {
   var roster = sample_roster()
-  roster.add_duty("Ann", january(5), task_of("cover North 2"))
+  roster.add_one_time_task("Ann", january(5), task_of("cover North 2"))
   expect roster.times("Ann", 4) == "08:00-08:50"
   expect roster.times("Ann", 5) == "09:20-09:50 09:55-10:25"
 }
 
 test "a one-time class or lunch stops for lunch, or stops a class, as a regular one does" {
   var roster = sample_roster()
-  roster.add_duty("Ann", january(4), task_of("lunch North 8:10-8:40"))
+  roster.add_one_time_task("Ann", january(4), task_of("lunch North 8:10-8:40"))
   expect roster.times("Ann", 4) == "08:00-08:10 08:10-08:40 08:40-08:50"
 
   roster.assign("Ann", Assignment { task: task_of("lunch North 9:00-9:30") })
-  roster.add_duty("Ann", january(6), task_of("class North 2"))
+  roster.add_one_time_task("Ann", january(6), task_of("class North 2"))
   expect roster.times("Ann", 6) == "08:00-09:00 09:00-09:30 09:30-10:00"
 }
 
@@ -89,12 +89,25 @@ test "a rotating assignment needs a rotation on each day of its term" {
   roster.assign("Bo", Assignment { ..rotating, last_day: january(7) })
 }
 
-test "a duty that can't have happened is refused" {
+test "a one-time task that can't have happened is refused" {
   var roster = sample_roster()
-  expect roster.add_duty("Anne", january(4), task_of("cover North 2")) fails :unknown_teacher(_)
-  expect roster.add_duty("Ann", january(4), task_of("cover South 2")) fails :closed("South", _)
-  expect roster.add_duty("Ann", january(6), task_of("cover North 3")) fails :period_not_held(_, _)
-  expect roster.add_duty("Ann", january(7), task_of("cover South 2")) fails :not_a_workday(_, _)
+  expect roster.add_one_time_task(
+    "Anne",
+    january(4),
+    task_of("cover North 2"),
+  ) fails :unknown_teacher(_)
+  expect roster.add_one_time_task("Ann", january(4), task_of("cover South 2")) fails :closed(
+    "South",
+    _,
+  )
+  expect roster.add_one_time_task(
+    "Ann",
+    january(6),
+    task_of("cover North 3"),
+  ) fails :period_not_held(_, _)
+  expect roster.add_one_time_task("Ann", january(7), task_of("cover South 2")) fails :not_a_workday(
+    _, _,
+  )
 }
 
 data Entry { span: Span, activity: Activity, is_one_time: Bool }
@@ -107,7 +120,7 @@ test "a day is the same whether its tasks are regular or one-time" (entries: Lis
     task = Task { building: "North", slot: :clock(span), activity }
     regular.assign("Ann", Assignment { task })
     if is_one_time {
-      mixed.add_duty("Ann", january(4), task)
+      mixed.add_one_time_task("Ann", january(4), task)
     } else {
       mixed.assign("Ann", Assignment { task })
     }

@@ -10,7 +10,7 @@ pub data Sheets {
   bells: Text,
   calendar: Text,
   assignments: Text,
-  duties: Text = "",
+  duties: Text = "",  // The one-time tasks.
   travel: Text = "",
 }
 
@@ -24,7 +24,7 @@ pub fn parse(sheets: Sheets) -> Roster {
   var roster = Roster(district)
   read_assignments(sheets.assignments, edit names, edit roster)
   if roster.teacher_names().is_empty() { fail lists_no("assignments.csv", "teachers") }
-  read_duties(sheets.duties, edit names, edit roster)
+  read_one_time_tasks(sheets.duties, edit names, edit roster)
   roster
 }
 
@@ -122,12 +122,12 @@ fn read_assignments(text: Str, edit names: Names, edit roster: Roster) {
   }
 }
 
-fn read_duties(text: Str, edit names: Names, edit roster: Roster) {
+fn read_one_time_tasks(text: Str, edit names: Names, edit roster: Roster) {
   for row in sheet.rows("duties.csv", text, task_columns + ["date"]) {
     teacher = names.cell(row, "teacher")
     date = row.date("date")
     task = read_task(row, edit names)
-    roster.add_duty(teacher, date, task) catch problem { fail row.error("{problem}") }
+    roster.add_one_time_task(teacher, date, task) catch problem { fail row.error("{problem}") }
   }
 }
 

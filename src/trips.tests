@@ -69,7 +69,7 @@ fn Day.rebuilt(self, first: Task? = none, one_time: Task? = none) -> Workday {
   var roster = Roster(@district())
   if first is some(task) { roster.assign("Ann", Assignment { task }) }
   for job in @jobs { roster.assign("Ann", Assignment { task: job.task() }) }
-  if one_time is some(task) { roster.add_duty("Ann", january(4), task) }
+  if one_time is some(task) { roster.add_one_time_task("Ann", january(4), task) }
   workday.rebuild(roster, "Ann", january(4)) else panic("it's a workday")
 }
 

@@ -5,7 +5,7 @@ fn warnings_of(roster: Roster) -> List<Warning> { find(roster, roster.teacher_na
 
 test "only a regular lunch counts as having one" {
   var roster = roster_on([4], "class North 1")
-  roster.add_duty("Ann", january(4), task_of("lunch North L"))
+  roster.add_one_time_task("Ann", january(4), task_of("lunch North L"))
   expect warnings_of(roster) == [:no_lunch("Ann")]
   expect find(roster, []).is_empty()
 

@@ -109,7 +109,7 @@ pub fn assigned_periods(
 // A commitment's own span won't do here, since a class may have been split around lunch.
 fn assigned_period(commitment: Commitment, building: Str, periods: [Period]) -> Assigned? {
   task = commitment.task
-  if commitment.is_extra or task.activity is :duty or task.building != building { return none }
+  if commitment.is_one_time or task.activity is :duty or task.building != building { return none }
   period = try periods.first_where(period => match task.slot {
     :period(name) => period.name == name
     :clock(span) => period.span == span

@@ -132,10 +132,11 @@ pub fn rebuild(roster: Roster, teacher: Str, date: Date) -> Workday? {
 // Returns the day as it would have gone without its one-time covers, or none if it has none. Its
 // trips and its lunch wave may differ, so it can need a travel time that the real day doesn't.
 pub fn Workday.without_covers(self, district: District) -> Workday? {
-  spec kept = @commitments.filter(held => not (held.is_extra and held.task.activity is :cover))
+  spec kept = @commitments.filter(held => not (held.is_one_time and held.task.activity is :cover))
 
   claim if succeeds {
-    (result is not none) == @commitments.any(held => held.is_extra and held.task.activity is :cover)
+    (result is not none)
+      == @commitments.any(held => held.is_one_time and held.task.activity is :cover)
   }
 
   // Just those covers are left out, and the rest is laid out as for a real day.
@@ -233,12 +234,12 @@ pub spec fn Workday.is_within_bells(self, minute: Int) -> Bool {
   @visits.any(visit => visit.is_between_bells(minute, @hours))
 }
 
-// Names the day's bell schedules, extra duties and trips.
+// Names the day's bell schedules, one-time tasks and trips.
 pub fn Workday.events(self) -> Text {
   var events = List<Text>()
   for visit in @visits { events.push_unique("{visit.schedule} bells") }
   for commitment in @commitments {
-    if commitment.is_extra { events.push("{commitment.task.title()} {commitment.span}") }
+    if commitment.is_one_time { events.push("{commitment.task.title()} {commitment.span}") }
   }
 
   for trip in @trips { events.push("travel {trip.span}") }

@@ -195,9 +195,9 @@ test "an assignment adds its building to the school day if it begins before the 
 }
 
 // Rebuilds Ann's day on regular bells with these one-time tasks, and then without its covers.
-fn day_without_covers(tasks: Str, extras: [Str]) -> Workday? {
+fn day_without_covers(tasks: Str, one_time: [Str]) -> Workday? {
   var roster = roster_on([4], tasks)
-  for extra in extras { roster.add_duty("Ann", january(4), task_of(extra)) }
+  for task in one_time { roster.add_one_time_task("Ann", january(4), task_of(task)) }
   day = rebuild(roster, "Ann", january(4)) else panic("it's a workday")
   day.without_covers(roster.district)
 }
@@ -207,8 +207,8 @@ test "neither a duty nor an assigned cover is a one-time cover" {
 }
 
 test "a day without its covers loses their trips too, and keeps all its other work" {
-  extras: [Str] = ["cover South 2", "duty North 9:50-10:00", "cover North 4"]
-  day = day_without_covers("class North 1, lunch North L, cover North 5", extras)
+  one_time: [Str] = ["cover South 2", "duty North 9:50-10:00", "cover North 4"]
+  day = day_without_covers("class North 1, lunch North L, cover North 5", one_time)
     else panic("it has covers")
   expect day.events() == "regular bells; duty 09:50-10:00"
   expect day.timeline.planning(20) == ["8:55-9:45", "10:00-10:40", "10:45-11:35"].map(span_of)
@@ -219,8 +219,8 @@ test "only the part of a period that's after the teacher's own first bell counts
   district.open("North", january(4), SchoolDay { schedule: "late" })
   district.open("South", january(4), SchoolDay { schedule: "regular" })
   var roster = roster_of(district, "class North 3, class North 4, lunch North L, class North 5")
-  for extra in ["cover South 1", "duty South 9:40-10:15"] {
-    roster.add_duty("Ann", january(4), task_of(extra))
+  for task in ["cover South 1", "duty South 9:40-10:15"] {
+    roster.add_one_time_task("Ann", january(4), task_of(task))
   }
 
   day = rebuild(roster, "Ann", january(4)) else panic("it's a workday")
