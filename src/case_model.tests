@@ -105,8 +105,6 @@ fn is_same_case(kind: Kind, date: Int, other: Int) -> Bool {
   date == other or (kind is :weekly_planning and week_of(date) == week_of(other))
 }
 
-fn is_of_kind(found: Grievance, kind: Kind) -> Bool { "{found.shortfall.term}".contains(kind.name) }
-
 fn World.counted_rows(self, kind: Kind, date: Int, today: Int) -> List<Row> {
   @rows.filter(row => row.on() <= today and row.kind == kind and is_same_case(kind, date, row.date))
 }
@@ -115,7 +113,7 @@ fn World.counted_rows(self, kind: Kind, date: Int, today: Int) -> List<Row> {
 fn World.line(self, kind: Kind, date: Int, grievances: [Grievance], today: Int) -> Line? {
   own = grievances.filter(found => {
     dated = found.shortfall.date.day
-    dated <= today and is_same_case(kind, date, dated) and is_of_kind(found, kind)
+    dated <= today and is_same_case(kind, date, dated) and found.shortfall.kind == kind
   })
 
   rows = @counted_rows(kind, date, today)

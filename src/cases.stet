@@ -108,7 +108,7 @@ fn among(grievances: [Grievance], entries: [Entry], teacher: Str, day: Date) -> 
 
   grieved = grievances
     .filter(found => found.shortfall.date <= day)
-    .group_by(found => CaseKey(found.shortfall.date, found.shortfall.term.kind()))
+    .group_by(found => CaseKey(found.shortfall.date, found.shortfall.kind))
   recorded =
     entries.filter(entry => entry.on <= day).group_by(entry => CaseKey(entry.date, entry.kind))
   prove every key: CaseKey {
@@ -155,7 +155,7 @@ fn case_of(
   day: Date,
 ) -> Case {
   proved require every found in grievances {
-    CaseKey(found.shortfall.date, found.shortfall.term.kind()) == key
+    CaseKey(found.shortfall.date, found.shortfall.kind) == key
   }
 
   proved require every entry in entries { CaseKey(entry.date, entry.kind) == key }
@@ -182,7 +182,7 @@ fn case_of(
 pub spec fn grievances_for(key: CaseKey, grievances: [Grievance], day: Date) -> [Grievance] {
   grievances
     .filter(found => found.shortfall.date <= day)
-    .filter(found => CaseKey(found.shortfall.date, found.shortfall.term.kind()) == key)
+    .filter(found => CaseKey(found.shortfall.date, found.shortfall.kind) == key)
 }
 
 pub spec fn entries_for(key: CaseKey, entries: [Entry], day: Date) -> [Entry] {

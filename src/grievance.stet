@@ -4,7 +4,7 @@ import ./calendar { Calendar, Deadline }
 import ./contract { Contract, HourlyRate, Money, PayTooLarge, pay_for }
 import ./measured_day { MeasuredDay, measure_days, planning_in }
 import ./roster { Roster }
-import ./shortfall { Shortfall, Term }
+import ./shortfall { Kind, Shortfall }
 import ./workday { rebuild }
 import ./workweek { settles, settles_covers, shortfalls_in }
 
@@ -48,7 +48,7 @@ pub fn find(roster: Roster, teacher: Str, contract: Contract) -> List<Grievance>
   claim if succeeds and contract.cover_pay != :always {
     every found in result {
       found.shortfall.lost_to_covers == 0
-        and if found.shortfall.term is :daily_planning {
+        and if found.shortfall.kind is :daily_planning {
           0 < found.shortfall.payable == contract.daily_planning - found.shortfall.actual
         }
     }
@@ -144,7 +144,7 @@ fn grievances_in(
   shortfalls_in(week, contract).map(found => Grievance {
     teacher,
     shortfall: found,
-    pay: pay_for(found.payable, rate_for(found.term, contract)),
+    pay: pay_for(found.payable, rate_for(found.kind, contract)),
     deadline: calendar.deadline(found.date, contract.filing_window),
     circumstances: circumstances(found, week),
   })
@@ -175,8 +175,8 @@ pub spec fn shortfalls_of_week(grievances: [Grievance], monday: Date) -> [Shortf
 // Whether the pay is the contract's rate for the payable minutes, to the nearest cent.
 pub spec fn Grievance.is_paid_in_full(self, contract: Contract) -> Bool {
   var rate = contract.hourly_rate
-  if @shortfall.term is :lunch and contract.lunch_hourly_rate is some(own) { rate = own }
-  if @shortfall.term is :teaching_run(_) and contract.run_hourly_rate is some(own) { rate = own }
+  if @shortfall.kind is :lunch and contract.lunch_hourly_rate is some(own) { rate = own }
+  if @shortfall.kind is :teaching_run and contract.run_hourly_rate is some(own) { rate = own }
   -30 < @pay.units * 60 - rate.units * @shortfall.payable <= 30
 }
 
@@ -196,18 +196,18 @@ pub fn total_pay(grievances: [Grievance]) -> Money {
   total
 }
 
-fn rate_for(term: Term, contract: Contract) -> HourlyRate {
-  match term {
+fn rate_for(kind: Kind, contract: Contract) -> HourlyRate {
+  match kind {
     :daily_planning | :weekly_planning => contract.hourly_rate
     :lunch => contract.lunch_hourly_rate else contract.hourly_rate
-    :teaching_run(_) => contract.run_hourly_rate else contract.hourly_rate
+    :teaching_run => contract.run_hourly_rate else contract.hourly_rate
   }
 }
 
 fn circumstances(found: Shortfall, week: [MeasuredDay]) -> Text {
   day = week.first_where(day => day.workday.date == found.date)?.workday
     else panic("a shortfall is on a workday")
-  match found.term {
+  match found.kind {
     :daily_planning => {
       lost = found.lost_to_covers
       day.events() + if lost > 0 { "; {lost} min lost to covers" } else { "" }
@@ -220,6 +220,9 @@ fn circumstances(found: Shortfall, week: [MeasuredDay]) -> Text {
       has_lunch = day.commitments.any(commitment => commitment.task.activity is :lunch)
       if has_lunch { day.events() } else { "no lunch scheduled; {day.events()}" }
     }
-    :teaching_run(run) => "{run}; {day.events()}"
+    :teaching_run => {
+      run = found.run else panic("a claim for a teaching run says which")
+      "{run}; {day.events()}"
+    }
   }
 }

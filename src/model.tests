@@ -273,8 +273,8 @@ fn World.roster(self) -> Roster {
   var roster = Roster(@district())
 
   // This ended before the first day. It puts the teacher on the roster, even with no lessons.
-  last_term = task_at(:north, :period(0), :class)
-  roster.assign("Ann", Assignment { task: last_term, last_day: january(3) })
+  ended = task_at(:north, :period(0), :class)
+  roster.assign("Ann", Assignment { task: ended, last_day: january(3) })
 
   for lesson in @lessons.filter(lesson => not is_refused(lesson.plan, lesson.slot)) {
     // The library refuses a rotation that no day has, and the model never holds such a lesson.
@@ -293,11 +293,11 @@ fn World.roster(self) -> Roster {
 // What the library finds.
 fn World.found(self) -> List<Owed> {
   grievance.find(@roster(), "Ann", @terms.contract()).map(found => {
-    kind: Text = match found.shortfall.term {
+    kind: Text = match found.shortfall.kind {
       :daily_planning => "daily"
       :weekly_planning => "weekly"
       :lunch => "lunch"
-      :teaching_run(_) => "run"
+      :teaching_run => "run"
     }
 
     Owed {
@@ -724,7 +724,7 @@ test "lunch is due from exactly the length of day that the model counts" (world:
       // No lunch is this long, so each one that's due has a claim.
       contract = Contract { ..world.terms.contract(), lunch: day_length, shortest_day_with_lunch }
       is_due = grievance.find(roster, "Ann", contract).any(found => {
-        found.shortfall.term is :lunch and found.shortfall.date == january(4 + index)
+        found.shortfall.kind is :lunch and found.shortfall.date == january(4 + index)
       })
 
       expect is_due == (shortest_day_with_lunch == length)

@@ -58,7 +58,7 @@ pub fn csv_text<T>(columns: [Text], items: [T], row_for: fn(T) -> List<Text>) ->
 fn cells(found: Grievance, deadline_mark: Str = "") -> List<Text> {
   [
     "{found.shortfall.date}",
-    found.shortfall.term.kind().title,
+    found.shortfall.kind.title,
     "{found.shortfall.limit}",
     "{found.shortfall.actual}",
     "{found.shortfall.payable}",

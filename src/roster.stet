@@ -295,12 +295,12 @@ fn Roster.teacher(self, name: Str) -> read Teacher {
   @teachers.get(name) else fail Problem.unknown_teacher(name)
 }
 
-fn Assignment.is_in_term(self, date: Date) -> Bool {
+fn Assignment.is_within_dates(self, date: Date) -> Bool {
   (@first_day else date) <= date and date <= (@last_day else date)
 }
 
 fn Assignment.applies_on(self, date: Date, district: District) -> Bool {
-  if not @is_in_term(date) { return false }
+  if not @is_within_dates(date) { return false }
   day = district.school_day(@task.building, date) else return false
   (@weekdays.is_empty() or @weekdays.has(date.weekday()))
     and (@rotations.is_empty() or (day.rotation is some(rotation) and @rotations.has(rotation)))
@@ -329,7 +329,7 @@ fn Task.check(self, district: District) {
 
 fn Assignment.check(self, district: District) {
   @task.check(district)
-  if @first_day is some(first) and not @is_in_term(first) { fail Problem.ends_before_start }
+  if @first_day is some(first) and not @is_within_dates(first) { fail Problem.ends_before_start }
   if @rotations.is_empty() { return }
 
   days = district.buildings[@task.building].days
@@ -340,7 +340,7 @@ fn Assignment.check(self, district: District) {
   }
 
   for date, day in days {
-    if day.rotation is none and @is_in_term(date) {
+    if day.rotation is none and @is_within_dates(date) {
       fail Problem.missing_rotation(@task.building, date)
     }
   }

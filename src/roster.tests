@@ -37,7 +37,7 @@ fn days_worked(take assignment: Assignment) -> List<Int> {
   [4, 5, 6, 7].filter(day => roster.times("Bo", day) != "")
 }
 
-test "an assignment can be limited by weekday, rotation and term" {
+test "an assignment can be limited by weekday, rotation and dates" {
   task = task_of("class North 2")
   expect days_worked(Assignment { task }) == [4, 5, 6]
   expect days_worked(Assignment { task, weekdays: [2, 3] }) == [5, 6]
@@ -80,7 +80,7 @@ test "an assignment that would silently never take place is refused" {
   }) fails :ends_before_start
 }
 
-test "a rotating assignment needs a rotation on each day of its term" {
+test "a rotating assignment needs a rotation on each day within its dates" {
   var district = copy sample_roster().district
   district.open("North", january(8), SchoolDay { schedule: "late" })
   var roster = Roster(district)

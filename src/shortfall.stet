@@ -4,8 +4,6 @@ import ./clock { Minutes, Span }
 import ./contract { Contract, WeekMinutes }
 import ./timeline { Timeline }
 
-pub type Term = daily_planning | weekly_planning | lunch | teaching_run(Span)
-
 // The kinds of claim, in the order in which one day's are listed.
 pub table Kind    | title: Str        | is_planning: Bool {
   daily_planning  | "daily planning"  | true
@@ -14,26 +12,18 @@ pub table Kind    | title: Str        | is_planning: Bool {
   weekly_planning | "weekly planning" | true
 }
 
-pub fn Term.kind(self) -> Kind {
-  match self {
-    :daily_planning => :daily_planning
-    :weekly_planning => :weekly_planning
-    :lunch => :lunch
-    :teaching_run(_) => :teaching_run
-  }
-}
-
 // `limit` is what the contract promises or allows, and `actual` is what happened. `payable` is the
 // gap between them, less what daily claims already pay for if this is a weekly one. A daily one
 // pays `lost_to_covers` instead, if that's more.
 pub data Shortfall {
-  term: Term,
+  kind: Kind,
   date: Date,
   limit: WeekMinutes,
   actual: WeekMinutes,
   payable: WeekMinutes,
   lost_to_covers: Minutes = 0,
-}
+  run: Span? = none,  // Which teaching run it's for, since a day can have several.
+} where (run is not none) == (kind is :teaching_run)
 
 pub spec fn Shortfall.is_for_day(
   self,
@@ -42,7 +32,7 @@ pub spec fn Shortfall.is_for_day(
   lost_to_covers: Int,
   contract: Contract,
 ) -> Bool {
-  @term is :daily_planning
+  @kind is :daily_planning
     and @date == date
     and @limit == contract.daily_planning
     and @actual == planning
@@ -52,11 +42,11 @@ pub spec fn Shortfall.is_for_day(
 
 // Whether it's that day's planning claim, and pays at least so many minutes.
 pub spec fn Shortfall.pays_daily(self, date: Date, minutes: Int) -> Bool {
-  @term is :daily_planning and @date == date and @payable >= minutes
+  @kind is :daily_planning and @date == date and @payable >= minutes
 }
 
 pub spec fn Shortfall.is_for_lunch(self, date: Date, unbroken: Int, contract: Contract) -> Bool {
-  @term is :lunch
+  @kind is :lunch
     and @date == date
     and @limit == contract.lunch
     and @actual == unbroken
@@ -65,7 +55,8 @@ pub spec fn Shortfall.is_for_lunch(self, date: Date, unbroken: Int, contract: Co
 }
 
 pub spec fn Shortfall.is_for_run(self, date: Date, run: Span, contract: Contract) -> Bool {
-  @term == :teaching_run(run)
+  @kind is :teaching_run
+    and @run == run
     and @date == date
     and @limit == contract.longest_run
     and @actual == run.end - run.start
@@ -84,7 +75,7 @@ pub fn in_planning(week: [DayPlanning], contract: Contract) -> List<Shortfall> {
 
   // The two measures count the same lost minutes, so the week pays the larger and never their sum.
   claim result.sum(shortfall => shortfall.payable) == max(lost_by_day, lost_by_week)
-  claim result.sum(shortfall => if shortfall.term is :daily_planning {
+  claim result.sum(shortfall => if shortfall.kind is :daily_planning {
     shortfall.payable
   } else {
     0
@@ -101,11 +92,11 @@ pub fn in_planning(week: [DayPlanning], contract: Contract) -> List<Shortfall> {
   }
 
   // A short week has one claim, on its last workday, and there are no others.
-  claim result.count(found => found.term is :weekly_planning)
+  claim result.count(found => found.kind is :weekly_planning)
     == if lost_by_week > 0 { 1 } else { 0 }
-  claim if lost_by_week > 0 { result.any(found => found.term is :weekly_planning) }
+  claim if lost_by_week > 0 { result.any(found => found.kind is :weekly_planning) }
   claim every found in result {
-    if found.term is :weekly_planning {
+    if found.kind is :weekly_planning {
       found.date == week[week.size - 1].date
         and found.limit == contract.weekly_minimum(week.size)
         and found.limit - found.actual == lost_by_week
@@ -124,12 +115,12 @@ pub fn in_planning(week: [DayPlanning], contract: Contract) -> List<Shortfall> {
       == week[..at].sum(done => max(contract.daily_planning - done.minutes, done.lost_to_covers))
 
     // Without this, the proof that there's one weekly claim takes a long search.
-    invariant shortfalls.count(found => found.term is :weekly_planning) == 0
+    invariant shortfalls.count(found => found.kind is :weekly_planning) == 0
 
     payable = max(contract.daily_shortfall(day.minutes), day.lost_to_covers)
     if payable == 0 { continue }
     shortfalls.push(Shortfall {
-      term: :daily_planning,
+      kind: :daily_planning,
       date: day.date,
       limit: contract.daily_planning,
       actual: day.minutes,
@@ -143,7 +134,7 @@ pub fn in_planning(week: [DayPlanning], contract: Contract) -> List<Shortfall> {
   if planning.sum() < limit {
     paid_daily = shortfalls.sum(daily => daily.payable)
     shortfalls.push(Shortfall {
-      term: :weekly_planning,
+      kind: :weekly_planning,
       date: week[week.size - 1].date,
       limit,
       actual: planning.sum(),
@@ -170,7 +161,7 @@ pub fn in_lunch(
   if minutes_at_work < contract.shortest_day_with_lunch { return none }
   actual = timeline.unbroken_lunch()
   if actual >= contract.lunch { return none }
-  Shortfall { term: :lunch, date, limit: contract.lunch, actual, payable: contract.lunch - actual }
+  Shortfall { kind: :lunch, date, limit: contract.lunch, actual, payable: contract.lunch - actual }
 }
 
 pub fn in_teaching_runs(date: Date, timeline: Timeline, contract: Contract) -> List<Shortfall> {
@@ -194,10 +185,11 @@ pub fn in_teaching_runs(date: Date, timeline: Timeline, contract: Contract) -> L
   overlong =
     timeline.teaching_runs(contract.shortest_break else 0).filter(run => run.length() > limit)
   overlong.map(run => Shortfall {
-    term: :teaching_run(run),
+    kind: :teaching_run,
     date,
     limit,
     actual: run.length(),
     payable: run.length() - limit,
+    run,
   })
 }

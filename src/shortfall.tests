@@ -1,10 +1,10 @@
 import ./samples { january, sample_contract, span_of }
 
-fn summary(shortfall: Shortfall) -> (Term, Int, Int, Int, Int) {
-  (shortfall.term, shortfall.date.day, shortfall.limit, shortfall.actual, shortfall.payable)
+fn summary(shortfall: Shortfall) -> (Kind, Int, Int, Int, Int) {
+  (shortfall.kind, shortfall.date.day, shortfall.limit, shortfall.actual, shortfall.payable)
 }
 
-fn week_of(planning: [Minutes]) -> List<(Term, Int, Int, Int, Int)> {
+fn week_of(planning: [Minutes]) -> List<(Kind, Int, Int, Int, Int)> {
   week = List.filled_by(planning.size, at => DayPlanning {
     date: january(4 + at),
     minutes: planning[at],
@@ -47,8 +47,8 @@ test "lunch is only due on a day that's long enough" {
 test "each overlong run is paid for its excess" {
   var timeline = Timeline {}
   for run in ["7:00-9:51", "10:10-13:00", "13:10-16:10"] { timeline.mark(span_of(run), :teaching) }
-  expect in_teaching_runs(january(4), timeline, sample_contract()).map(summary) == [
-    (:teaching_run(span_of("7:00-9:51")), 4, 170, 171, 1),
-    (:teaching_run(span_of("13:10-16:10")), 4, 170, 180, 10),
-  ]
+  overlong = in_teaching_runs(january(4), timeline, sample_contract())
+  expect overlong.map(summary)
+    == [(:teaching_run, 4, 170, 171, 1), (:teaching_run, 4, 170, 180, 10)]
+  expect overlong.map(found => found.run) == [span_of("7:00-9:51"), span_of("13:10-16:10")]
 }

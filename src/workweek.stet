@@ -5,7 +5,7 @@ import ./measured_day { MeasuredDay, planning_in, planning_minutes }
 import ./shortfall { DayPlanning, Shortfall, in_lunch, in_planning, in_teaching_runs }
 import ./workday { Workday }
 
-// Takes one week's workdays in order, and lists their shortfalls by date.
+// Takes one week's workdays in order, and lists their shortfalls by date and then by kind.
 pub fn shortfalls_in(week: [MeasuredDay], contract: Contract) -> List<Shortfall> {
   require 1 <= week.size <= 7
 
@@ -31,7 +31,8 @@ pub fn shortfalls_in(week: [MeasuredDay], contract: Contract) -> List<Shortfall>
     shortfalls.append(lunch_and_run_shortfalls(day, contract))
   }
 
-  shortfalls.sort_by(found => (found.date, found.term is :weekly_planning))
+  // The sort is stable, so a day's teaching runs stay in the order in which they happened.
+  shortfalls.sort_by(found => (found.date, Int(found.kind)))
   shortfalls
 }
 
@@ -59,7 +60,7 @@ pub proof fn settles_covers(
 
   planning = planning_in(day.workday, contract)
   owed = Shortfall {
-    term: :daily_planning,
+    kind: :daily_planning,
     date: day.workday.date,
     limit: contract.daily_planning,
     actual: planning,
@@ -71,7 +72,7 @@ pub proof fn settles_covers(
 }
 
 pub spec fn is_owed(owed: Shortfall, week: [MeasuredDay], contract: Contract) -> Bool {
-  if owed.term != :weekly_planning { return week.any(day => is_owed_for_day(owed, day, contract)) }
+  if owed.kind != :weekly_planning { return week.any(day => is_owed_for_day(owed, day, contract)) }
 
   1 <= week.size <= 7
     and owed.date == week[week.size - 1].workday.date
@@ -84,13 +85,14 @@ pub spec fn is_owed(owed: Shortfall, week: [MeasuredDay], contract: Contract) ->
 
 pub spec fn is_owed_for_day(owed: Shortfall, measured: MeasuredDay, contract: Contract) -> Bool {
   day = measured.workday
-  match owed.term {
+  match owed.kind {
     :daily_planning =>
       owed.is_for_day(day.date, planning_in(day, contract), measured.lost_to_covers, contract)
     :weekly_planning => false
     :lunch => is_lunch_due(day, contract)
       and owed.is_for_lunch(day.date, day.timeline.unbroken_lunch(), contract)
-    :teaching_run(run) => day.timeline.teaching_runs(contract.shortest_break else 0).has(run)
+    :teaching_run => owed.run is some(run)
+      and day.timeline.teaching_runs(contract.shortest_break else 0).has(run)
       and owed.is_for_run(day.date, run, contract)
   }
 }
@@ -126,7 +128,7 @@ pub spec fn lost_lunch_and_runs(day: Workday, contract: Contract) -> Int {
 }
 
 spec fn is_planning(shortfall: Shortfall) -> Bool {
-  shortfall.term is :daily_planning | :weekly_planning
+  shortfall.kind is :daily_planning | :weekly_planning
 }
 
 fn planning_shortfalls(week: [MeasuredDay], contract: Contract) -> List<Shortfall> {
