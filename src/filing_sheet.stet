@@ -1,18 +1,18 @@
 // Reads filings.csv, which has a row for each time that a claim was filed, paid or dropped.
 import ./filing { Entry, Event, Filings, Payment }
 import ./roster { Roster }
-import ./roster_sheets { name_key }
 import ./sheet { Row, parse_money }
 import ./shortfall { Kind }
+import ./spelling { spelling_key }
 
 const columns: [Str] = ["teacher", "date", "claim", "event", "on", "amount"]
 
 pub fn parse(text: Str, roster: Roster) -> Filings {
-  spellings = Map.of(roster.teacher_names(), name => (name_key(name), name))
+  spellings = Map.of(roster.teacher_names(), name => (spelling_key(name), name))
   var filings = Filings()
   for row in sheet.rows("filings.csv", text, columns) {
     typed = row.text("teacher")
-    teacher: Str = spellings.get(name_key(typed)) else typed
+    teacher: Str = spellings.get(spelling_key(typed)) else typed
     entry = Entry {
       date: row.date("date"),
       kind: row.parse(
@@ -31,13 +31,13 @@ pub fn parse(text: Str, roster: Roster) -> Filings {
 }
 
 fn parse_kind(text: Str) -> Kind? {
-  title = name_key(text)
+  title = spelling_key(text)
   Kind.all.first_where(kind => kind.title == title)
 }
 
 fn read_event(row: Row) -> Event {
   typed = row.text("event")
-  event: Event = match name_key(typed) {
+  event: Event = match spelling_key(typed) {
     "filed" => :filed
     "dropped" => :dropped
     "paid" =>

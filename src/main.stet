@@ -13,7 +13,8 @@ import ./grievance { Grievance }
 import ./problem { Problem }
 import ./report
 import ./roster { Roster }
-import ./roster_sheets { Sheets, name_key }
+import ./roster_sheets { Sheets }
+import ./spelling { spelling_key }
 import ./status { Status }
 import ./status_view
 import ./warning { Warning }
@@ -67,7 +68,7 @@ fn read_filings(folder: Path, roster: Roster) -> Filings {
 
 fn teacher_named(typed: Str, roster: Roster) -> Text {
   names = roster.teacher_names()
-  names.first_where(name => name_key(name) == name_key(typed))
+  names.first_where(name => spelling_key(name) == spelling_key(typed))
     else fail Problem.unknown_teacher(typed)
 }
 
@@ -108,7 +109,7 @@ fn run_day(folder: Path, typed_name: Str, date: Date) -> Text {
 
 // cli could read a Status itself, but its message wouldn't say what was typed.
 fn status_named(typed: Str) -> Status {
-  Status.all.first_where(known => known.title == name_key(typed)) else {
+  Status.all.first_where(known => known.title == spelling_key(typed)) else {
     titles = Status.all.map(known => known.title).join(", ")
     message = "--only must be one of {titles}, and not \"{typed}\""
     fail cli.invalid("planning-time", system.unquoted_line(message))

@@ -4,6 +4,7 @@ import unicode
 import ./district { District, Period, SchoolDay }
 import ./roster { Activity, Assignment, Roster, Slot, Task, Weekday }
 import ./sheet { Row, SheetError }
+import ./spelling { spelling_key }
 
 // The text of each CSV file.
 pub data Sheets {
@@ -36,14 +37,11 @@ fn lists_no(file_name: Str, things: Str) -> SheetError {
 // become two, each with plenty of free time.
 type Names { spellings: Map<Text, Text> = Map() }
 
-fn Names.spelling(edit self, name: Str) -> Text { @spellings.get_or_insert(name_key(name), name) }
+fn Names.spelling(edit self, name: Str) -> Text {
+  @spellings.get_or_insert(spelling_key(name), name)
+}
 
 fn Names.cell(edit self, row: Row, column: Str) -> Text { @spelling(row.text(column)) }
-
-// Two names are the same if they differ only in case, spacing and the shape of an apostrophe.
-pub fn name_key(name: Str) -> Text {
-  unicode.words(unicode.name_key(name)).join(" ").replace("’", "'")
-}
 
 fn read_bells(text: Str, edit names: Names, edit district: District) {
   for row in sheet.rows("bells.csv", text, [
@@ -75,7 +73,7 @@ fn read_calendar(text: Str, edit names: Names, edit district: District) {
       [named]
     }
 
-    is_closed = name_key(schedule) == "closed"
+    is_closed = spelling_key(schedule) == "closed"
     var day = SchoolDay { schedule }
     if row.has("rotation") and not is_closed {
       day.rotation = row.parse("rotation", "one word such as A", parse_rotation)
@@ -171,4 +169,4 @@ fn parse_rotation(text: Str) -> Text? {
   rotation
 }
 
-fn list_items(text: Str) -> List<Text> { unicode.words(text.replace(",", " ")).map(name_key) }
+fn list_items(text: Str) -> List<Text> { unicode.words(text.replace(",", " ")).map(spelling_key) }
