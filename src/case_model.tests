@@ -2,9 +2,10 @@
 // from the library's grievances, which model.tests checks, and moves credit a cent at a time.
 import ./calendar { Deadline }
 import ./cases
-import ./contract { Contract, Money }
+import ./contract { Contract }
 import ./filing { Entry, Event, Filings }
 import ./grievance { Grievance }
+import ./money { Money }
 import ./roster { Roster }
 import ./samples {
   january, open_all, roster_of, sample_contract, sample_district, task_of, usual_day,

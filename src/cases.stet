@@ -1,7 +1,7 @@
 // Sets a teacher's grievances against the record, to show what's still to file and to be paid.
 import time { Date }
 import ./calendar { Calendar, Deadline, is_only_missed_after_its_window }
-import ./contract { Contract, Money }
+import ./contract { Contract }
 import ./credit { net_credit, share_a_week }
 import ./filing { Entry, Filings }
 import ./grievance { Grievance, total_pay }

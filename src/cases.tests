@@ -1,4 +1,5 @@
 import ./filing { Event }
+import ./money { Money }
 import ./samples { january, roster_on, sample_contract }
 import ./status { TotalTooLarge }
 import ./shortfall { Kind }

@@ -1,8 +1,8 @@
 // The contract's minimums and rates. A term that's left at its default promises nothing.
 import ./calendar { FilingWindow }
 import ./clock { Minutes, minutes_per_day }
+import ./money { Money }
 
-pub type Money = Decimal(2)
 pub type HourlyRate = Money where it >= 0
 pub type WeekMinutes = Int where 0 <= it <= 7 * minutes_per_day
 pub type Workdays = Int where 1 <= it <= 7

@@ -1,4 +1,4 @@
-import ./contract { Money }
+import ./money { Money }
 import ./samples { january }
 import ./shortfall { Kind }
 

@@ -1,6 +1,6 @@
 // The record of what has been filed, paid and dropped.
 import time { Date }
-import ./contract { Money }
+import ./money { Money }
 import ./problem { Problem }
 import ./roster { Roster }
 import ./shortfall { Kind }

@@ -1,8 +1,9 @@
 // The library's main call: everything that a teacher can grieve, with its pay and its deadline.
 import time { Date }
 import ./calendar { Calendar, Deadline }
-import ./contract { Contract, HourlyRate, Money, PayTooLarge, pay_for }
+import ./contract { Contract, HourlyRate, PayTooLarge, pay_for }
 import ./measured_day { MeasuredDay, measure_days, planning_in }
+import ./money { Money, checked_total }
 import ./roster { Roster }
 import ./shortfall { Kind, Shortfall }
 import ./workday { rebuild }
@@ -188,12 +189,7 @@ pub spec fn Grievance.has_own_deadline(self, calendar: Calendar, contract: Contr
 pub fn total_pay(grievances: [Grievance]) -> Money {
   claim if succeeds { result.units == grievances.sum(found => found.pay.units) }
 
-  var total: Money = 0
-  for grievance in grievances {
-    total = total.checked_add(grievance.pay) else fail PayTooLarge {}
-  }
-
-  total
+  checked_total(grievances.map(found => found.pay)) else fail PayTooLarge {}
 }
 
 fn rate_for(kind: Kind, contract: Contract) -> HourlyRate {

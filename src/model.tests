@@ -1,9 +1,10 @@
 // Compares the library with a slow reading of the rules, on generated weeks. The model asks about
 // each minute in turn, and calls nothing of the library's.
 import ./clock { Span }
-import ./contract { Contract, Money, WeekMinutes, Workdays }
+import ./contract { Contract, WeekMinutes, Workdays }
 import ./district { District, Period, SchoolDay }
 import ./grievance
+import ./money { Money }
 import ./roster { Activity, Assignment, Roster, Task, Weekday }
 import ./samples { january }
 import ./warning

@@ -3,7 +3,7 @@ import csv
 import time { Date }
 import unicode
 import ./clock { Minutes, Span, minutes_per_day, parse_time }
-import ./contract { Money }
+import ./money { Money }
 
 // `line` is none if the sheet lacks something.
 pub data SheetError { sheet: Text, line: Int?, message: Text }

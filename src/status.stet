@@ -1,7 +1,7 @@
 // Where one case stands.
 import time { Date }
 import ./calendar { Deadline }
-import ./contract { Money }
+import ./money { Money, checked_total }
 import ./shortfall { Kind }
 
 pub type Amount = Money where it >= 0
@@ -118,7 +118,5 @@ pub TotalTooLarge is Shown {
 pub fn total(amounts: [Money]) -> Money {
   claim if succeeds { result.units == amounts.sum(amount => amount.units) }
 
-  var sum: Money = 0
-  for amount in amounts { sum = sum.checked_add(amount) else fail TotalTooLarge {} }
-  sum
+  checked_total(amounts) else fail TotalTooLarge {}
 }

@@ -1,6 +1,6 @@
 // Writes cases out for a representative, in the manner of the report.
-import ./contract { Money }
 import ./listing { Line }
+import ./money { Money }
 import ./status { Case, Totals }
 
 const headings: List<Text> = [
