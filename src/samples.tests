@@ -4,6 +4,7 @@ import ./clock { Span, parse_time }
 import ./contract { Contract }
 import ./district { District, Period, SchoolDay }
 import ./roster { Activity, Assignment, Roster, Slot, Task }
+import ./workday { Workday, rebuild }
 
 // The Mondays of January 2027 are the 4th, 11th, 18th and 25th.
 pub fn january(day: Int) -> Date { Date.of(2027, 1, day) else panic("January has that day") }
@@ -90,3 +91,17 @@ pub fn roster_on(regular: [Int], tasks: Str = usual_day, late: [Int] = []) -> Ro
 
 // On regular bells this is exactly what the sample contract promises: 50 minutes of planning a day.
 pub const usual_day = "class North 1, class North 2, class North 4, lunch North L, class North 5"
+
+// Rebuilds Ann's day with these bells at North, and regular ones at South.
+pub fn day_of(tasks: Str, bells: Str = regular_bells) -> Workday {
+  var district = sample_district()
+  add_bells(edit district, "North", "today", bells)
+  district.open("North", january(4), SchoolDay { schedule: "today" })
+  district.open("South", january(4), SchoolDay { schedule: "regular" })
+  rebuild(roster_of(district, tasks), "Ann", january(4)) else panic("it's a workday")
+}
+
+// Lists that day's planning, where a stretch needs 20 minutes to count.
+pub fn planning(tasks: Str, bells: Str = regular_bells) -> Text {
+  day_of(tasks, bells).timeline.planning(20).map(span => "{span}").join(" ")
+}

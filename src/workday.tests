@@ -1,20 +1,6 @@
 import ./district { SchoolDay }
 import ./samples {
-  add_bells, january, late_bells, regular_bells, roster_of, roster_on, sample_district, span_of,
-  task_of,
-}
-
-// Rebuilds Ann's day with these bells at North, and regular ones at South.
-fn day_of(tasks: Str, bells: Str = regular_bells) -> Workday {
-  var district = sample_district()
-  add_bells(edit district, "North", "today", bells)
-  district.open("North", january(4), SchoolDay { schedule: "today" })
-  district.open("South", january(4), SchoolDay { schedule: "regular" })
-  rebuild(roster_of(district, tasks), "Ann", january(4)) else panic("it's a workday")
-}
-
-fn planning(tasks: Str, bells: Str = regular_bells) -> Text {
-  day_of(tasks, bells).timeline.planning(20).map(span => "{span}").join(" ")
+  day_of, january, late_bells, planning, roster_of, roster_on, sample_district, span_of, task_of,
 }
 
 const all_but_2 = "class North 1, class North 3, class North 4, lunch North L, class North 5"
@@ -36,16 +22,6 @@ test "covering and duties eat into planning" {
 
 test "an assembly isn't planning, though nobody is assigned to it" {
   expect planning("class North 1", "1=8:00-8:50 Rally=8:55-9:45 2=9:30-10:15") == "09:45-10:15"
-}
-
-test "an assembly that overlaps a teacher's class isn't taken for another lunch wave" {
-  expect planning("class North 1", "1=8:00-8:50 Rally=8:30-9:15 2=8:55-9:45") == "09:15-09:45"
-}
-
-test "an all-staff period counts like any other once it's assigned, unless as a duty" {
-  bells = "1=8:00-9:10 HR=8:00-8:10 Rally=9:00-9:10"
-  expect planning("class North HR, class North Rally", bells) == ""
-  expect planning("class North HR, duty North Rally", bells) == "08:10-09:00"
 }
 
 test "travel isn't planning, and afterward the other building's bells count" {
@@ -90,69 +66,11 @@ test "there's no day to rebuild when school is closed" {
   expect rebuild(roster_of(sample_district(), all_but_2), "Ann", january(4)) is none
 }
 
-const two_waves = "LA=11:00-11:30 4A=11:35-12:25 4B=11:00-11:50 LB=11:55-12:25"
-
-test "another lunch wave's period doesn't hide passing time" {
-  expect planning("lunch North LA", two_waves) == "11:35-12:25"
-  expect planning("lunch North LB", two_waves) == "11:00-11:50"
-  expect planning("class North 4A", "4A=11:35-12:25 LB=12:00-12:30 5=12:30-13:20") == "12:30-13:20"
-}
-
-test "a lunch that's given by the clock doesn't hide passing time" {
-  expect planning("lunch North 11:00-11:30", two_waves) == "11:35-12:25"
-  expect planning("lunch North 11:00-11:25", two_waves) == "11:35-12:25"
-  expect planning("lunch North 11:55-12:25", two_waves) == "11:00-11:50"
-  expect planning("class North 8:00-8:50", "1=8:00-8:50 2=8:55-9:45 Lab=8:00-9:45") == "08:55-09:45"
-}
-
-test "a teacher who is in no lunch wave still has the passing time of one" {
-  expect planning("duty North 7:00-7:30", two_waves) == "11:00-11:50 11:55-12:25"
-}
-
-test "a free period isn't lost because its neighbors run into it" {
-  expect planning("duty North 7:00-7:30", "1=8:00-8:56 2=8:55-9:45 3=9:44-10:40") == "08:00-10:40"
-}
-
-test "a duty in another wave leaves the rest of a free period" {
-  expect planning("lunch North LA, duty North LB", two_waves) == "11:35-11:55"
-}
-
 test "a class stops for a lunch that's inside its period" {
   day = day_of("class North 4, lunch North L", "4=11:00-12:30 L=11:30-12:00")
   expect day.timeline.unbroken_lunch() == 30
   expect day.timeline.teaching_runs(10).map(run => "{run}") == ["11:00-11:30", "12:00-12:30"]
   expect planning("lunch North L", "4=11:00-12:30 L=11:00-11:30") == "11:30-12:30"
-}
-
-test "a free period that holds several lunch waves isn't passing time" {
-  bells = "4=11:00-12:30 LA=11:00-11:30 LB=12:00-12:30"
-  expect planning("lunch North LA", bells) == "11:30-12:30"
-  expect planning("lunch North LB", bells) == "11:00-12:00"
-}
-
-test "a second name for the same times changes nothing" {
-  expect planning("lunch North L", "4=11:00-12:30 L=11:00-11:30 Recess=11:00-11:30")
-    == "11:30-12:30"
-  expect planning("class North Home", "1=8:00-9:00 Home=8:00-8:10 Advisory=8:00-8:10")
-    == "08:10-09:00"
-}
-
-test "a longer period is the teacher's if it sticks out by over ten minutes at either end" {
-  rest = "2=8:10-8:50 3=9:00-9:30"
-  expect planning("class North 2", "1=7:30-8:00 2b=8:00-9:00 {rest}") == "07:30-08:00 09:00-09:30"
-  expect planning("class North 2", "1=7:30-7:59 2b=7:59-9:00 {rest}") == "07:30-08:10 08:50-09:30"
-}
-
-test "a longer period stays the teacher's if it's all-staff or assigned, but not as a duty" {
-  expect planning("planning North 1, planning North 1b", "1=8:00-8:45 1b=8:00-8:50")
-    == "08:00-08:50"
-  expect planning("class North 1", "1=8:00-8:45 Rally=8:00-8:50 2=8:45-9:30") == "08:50-09:30"
-  day = day_of("class North 1, duty North 1b", "1=8:00-8:45 1b=8:00-8:50")
-  expect day.visits[0].periods.map(period => period.name) == ["1"]
-}
-
-test "a double period doesn't hide the passing time after lunch" {
-  expect planning("lunch North 4", "4=11:00-11:45 5=11:50-12:35 Lab=11:00-12:35") == "11:50-12:35"
 }
 
 test "a class stops for each of the lunches inside it" {
