@@ -56,6 +56,11 @@ test "a longer period is the teacher's if it sticks out by over ten minutes at e
   expect planning("class North 2", "1=7:30-7:59 2b=7:59-9:00 {rest}") == "07:30-08:10 08:50-09:30"
 }
 
+test "fifteen minutes are passing time between two periods, but free if they stick out around one" {
+  expect planning("lunch North 4", "4=11:00-11:45 5=12:00-12:45 Lab=11:00-12:45") == "12:00-12:45"
+  expect planning("lunch North 4", "4=11:00-11:45 5=12:00-12:45 4b=11:00-12:00") == "11:45-12:45"
+}
+
 test "a longer period stays the teacher's if it's all-staff or assigned, but not as a duty" {
   expect planning("planning North 1, planning North 1b", "1=8:00-8:45 1b=8:00-8:50")
     == "08:00-08:50"
