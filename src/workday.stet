@@ -59,10 +59,16 @@ pub spec fn use_at(
   if trips.any(trip => trip.span.covers(minute)) { return :travel }
   if is_due(:lunch, minute, commitments) { return :lunch }
   if is_in_period(minute, hours, visits, is_all_staff: false) { return :free }
-  if visits.any(visit => visit.is_between_bells(minute, hours)) { :passing } else { :off }
+  if is_within_bells(minute, hours, visits) { :passing } else { :off }
 }
 
-pub spec fn Visit.is_between_bells(self, minute: Int, hours: Span) -> Bool {
+// A teacher is within bells while they're in a building during their school day, from the start of
+// their first period there to the end of their last.
+pub spec fn is_within_bells(minute: Int, hours: Span, visits: [Visit]) -> Bool {
+  visits.any(visit => visit.is_within_bells(minute, hours))
+}
+
+pub spec fn Visit.is_within_bells(self, minute: Int, hours: Span) -> Bool {
   hours.covers(minute)
     and @stay.span.covers(minute)
     and @periods.any(period => period.span.start <= minute)
@@ -196,44 +202,6 @@ pub fn workdays_among(dates: [Date], roster: Roster, teacher: Str) -> List<Workd
   workdays
 }
 
-// Returns the length of day that makes lunch due. It's all the time from the teacher's first minute
-// within bells to their last, including any wait between, plus the work and travel outside that.
-pub fn Workday.minutes_at_work(self) -> Int {
-  claim result == range_list(0, minutes_per_day).count(minute => @is_at_work(minute))
-
-  bells = @first_to_last_bell()
-  var total = 0
-  for minute in 0..minutes_per_day {
-    is_between = bells is some(span) and span.covers(minute)
-    if is_between or @timeline.minutes[minute] is :teaching | :duty | :travel { total += 1 }
-  }
-
-  total
-}
-
-// Returns none if the teacher is never within bells.
-fn Workday.first_to_last_bell(self) -> Span? {
-  claim if result is some(span) {
-    @is_within_bells(span.start) and @is_within_bells(span.end - 1)
-  }
-
-  claim every minute: Int {
-    if @is_within_bells(minute) { result is some(span) and span.covers(minute) }
-  }
-
-  Span.around(@visits.filter_map(visit => visit.within_bells(@hours)))
-}
-
-pub spec fn Workday.is_at_work(self, minute: Int) -> Bool {
-  @timeline.minutes.get(minute) is some(:teaching | :duty | :travel)
-    or ((any first: Int { first <= minute and @is_within_bells(first) })
-      and (any last: Int { minute <= last and @is_within_bells(last) }))
-}
-
-pub spec fn Workday.is_within_bells(self, minute: Int) -> Bool {
-  @visits.any(visit => visit.is_between_bells(minute, @hours))
-}
-
 // Names the day's bell schedules, one-time tasks and trips.
 pub fn Workday.events(self) -> Text {
   var events = List<Text>()
@@ -282,11 +250,10 @@ fn lay_out(hours: Span, visits: [Visit], trips: [Trip], commitments: [Commitment
   timeline
 }
 
-// Returns the part of the stay that's in the school day, and between the teacher's first and last
-// bells there.
-fn Visit.within_bells(self, hours: Span) -> Span? {
+// Returns none if no part of the stay is within bells.
+pub fn Visit.span_within_bells(self, hours: Span) -> Span? {
   claim every minute: Int {
-    (result is some(span) and span.covers(minute)) == @is_between_bells(minute, hours)
+    (result is some(span) and span.covers(minute)) == @is_within_bells(minute, hours)
   }
 
   bells = try Span.around(@periods.map(period => period.span))
@@ -295,19 +262,19 @@ fn Visit.within_bells(self, hours: Span) -> Span? {
 
 // What the bells alone make of a minute, once the periods in `marked` have been laid out.
 spec fn Visit.use_by_bells(self, minute: Int, hours: Span, marked: [Period]) -> Use {
-  if not @is_between_bells(minute, hours) { return :off }
+  if not @is_within_bells(minute, hours) { return :off }
   if marked.any(period => period.span.covers(minute) and period.is_all_staff) { return :duty }
   if marked.any(period => period.span.covers(minute)) { :free } else { :passing }
 }
 
-// Whatever lies between the first bell and the last, and isn't in a period, is passing time.
+// Whatever is within bells, and isn't in a period, is passing time.
 fn Visit.mark_bells(self, hours: Span, edit timeline: Timeline) {
   claim every minute in 0..minutes_per_day {
     timeline.minutes[minute].rank
       == max((old timeline).minutes[minute].rank, @use_by_bells(minute, hours, @periods).rank)
   }
 
-  counted = @within_bells(hours) else return
+  counted = @span_within_bells(hours) else return
   timeline.mark(counted, :passing)
 
   for at, period in @periods {

@@ -51,17 +51,6 @@ test "a cover is teaching, even during lunch, an assembly or a trip" {
   expect day_of("class North 1, cover South 2").timeline.teaching_runs(10) == [span_of("8:00-9:45")]
 }
 
-test "the day runs from first bell to last, plus the duties and travel outside them" {
-  expect day_of("class North 1").minutes_at_work() == 305
-  expect day_of("class North 1, duty North 7:30-7:45").minutes_at_work() == 320
-  expect day_of("class North 5, duty South 14:00-14:10").minutes_at_work() == 330
-}
-
-test "a day that's never within bells is as long as its work and travel" {
-  tasks = "class North 12:00-13:00, duty South 13:30-14:00, lunch South 14:00-14:30"
-  expect day_of(tasks, "1=14:00-15:00").minutes_at_work() == 60 + 15 + 30
-}
-
 test "there's no day to rebuild when school is closed" {
   expect rebuild(roster_of(sample_district(), all_but_2), "Ann", january(4)) is none
 }
@@ -80,11 +69,6 @@ test "a class stops for each of the lunches inside it" {
   expect day_of("class North 4, lunch North 11:10-11:30, lunch North 11:20-11:40", bells).timeline
       .unbroken_lunch()
     == 30
-}
-
-test "a class that stops for lunch is still within the day's bells" {
-  day = day_of("class North 2, lunch North 9:30-10:00", "1=8:00-8:50 2=8:55-10:25")
-  expect day.minutes_at_work() == 145
 }
 
 test "a class in place of lunch, or in another building, doesn't stop for it" {

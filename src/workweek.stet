@@ -3,6 +3,7 @@ import ./clock { minutes_per_day }
 import ./contract { Contract }
 import ./measured_day { MeasuredDay, planning_in, planning_minutes }
 import ./shortfall { DayPlanning, Shortfall, in_lunch, in_planning, in_teaching_runs }
+import ./time_at_work { is_at_work, minutes_at_work }
 import ./workday { Workday }
 
 // Takes one week's workdays in order, and lists their shortfalls by date and then by kind.
@@ -112,7 +113,7 @@ pub spec fn lost_by_day(week: [MeasuredDay], contract: Contract) -> Int {
 }
 
 pub spec fn is_lunch_due(day: Workday, contract: Contract) -> Bool {
-  range_list(0, minutes_per_day).count(minute => day.is_at_work(minute))
+  range_list(0, minutes_per_day).count(minute => is_at_work(day, minute))
     >= contract.shortest_day_with_lunch
 }
 
@@ -164,6 +165,6 @@ fn lunch_and_run_shortfalls(day: MeasuredDay, contract: Contract) -> List<Shortf
 
   Workday { date, timeline, .. } = day.workday
   runs = in_teaching_runs(date, timeline, contract)
-  lunch = in_lunch(date, timeline, day.workday.minutes_at_work(), contract) else return runs
+  lunch = in_lunch(date, timeline, minutes_at_work(day.workday), contract) else return runs
   [lunch] + runs
 }
