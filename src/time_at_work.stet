@@ -1,6 +1,7 @@
 // Measures the length of day that makes lunch due.
 import ./clock { Span, minutes_per_day }
-import ./workday { Workday, is_within_bells }
+import ./layout { is_within_bells }
+import ./workday { Workday }
 
 // Counts all the time from the teacher's first minute within bells to their last, including any
 // wait between, plus the work and travel outside that.
