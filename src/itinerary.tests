@@ -1,3 +1,4 @@
+// These follow whole days, so they try the decisions in travel.stet too.
 import ./roster { Activity, Task }
 import ./samples {
   add_bells, january, open_all, regular_bells, roster_of, sample_district, span_of,
