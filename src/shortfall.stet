@@ -182,14 +182,22 @@ pub fn in_teaching_runs(date: Date, timeline: Timeline, contract: Contract) -> L
   }
 
   limit = contract.longest_run
-  overlong =
-    timeline.teaching_runs(contract.shortest_break else 0).filter(run => run.length() > limit)
-  overlong.map(run => Shortfall {
-    kind: :teaching_run,
-    date,
-    limit,
-    actual: run.length(),
-    payable: run.length() - limit,
-    run,
-  })
+  var shortfalls = List<Shortfall>()
+  for at, run in timeline.teaching_runs(contract.shortest_break else 0) {
+    invariant shortfalls.sum(found => found.payable)
+      == runs[..at].sum(done => max(done.end - done.start - limit, 0))
+
+    actual = run.length()
+    if actual <= limit { continue }
+    shortfalls.push(Shortfall {
+      kind: :teaching_run,
+      date,
+      limit,
+      actual,
+      payable: actual - limit,
+      run,
+    })
+  }
+
+  shortfalls
 }
