@@ -122,15 +122,34 @@ They can't catch these typos, so check a few days with `day`:
 - a wrong weekday, activity, travel time or contract value, or a missing row, unless it has one of the effects that are warned of.
 
 ## Limits
+Each of these can give a wrong answer, usually with no warning.
+
+### Names, times and files
+- **Only ' and ’ match as apostrophes, and `Lee, J` isn't `Lee,J`.** Either can split one teacher into two, so spell a name the same way in every row.
+- **A teacher named Snow is printed as `snow` if a schedule has that name.** The pay is right. Spell the schedule `Snow` in bells.csv, or rename it.
+- **A time from 7:00 to 11:59, or with a leading zero, is the morning unless it says pm.** Write 7:00 pm or 19:00 for the evening. `12:15 am` for `12:15 pm` may get no warning, so check a day of each schedule with `day`.
+- **A filings.csv that's a broken link is read as missing,** so nothing shows as filed or paid. Check Paid so far, or keep the file itself in the folder.
+
+### Bells and periods
 - **A cover takes any lunch inside it.** If it stopped for lunch, give it by its real times, with a row for each part.
+- **A class doesn't stop for listed planning.** Give the class a row for each part, before and after the planning.
 - **bells.csv doesn't mark lunch waves,** so a free period that overlaps one of the teacher's classes by even a minute is lost. List it as their planning to keep it.
 - **Ten minutes tell passing time from free time.** A longer period around an assigned class, cover, lunch or planning period isn't the teacher's if that one is planning, or if the longer one sticks out by ten minutes or less at each end. It stays theirs if it's all-staff, or is itself assigned to them as one of those four. So another grade's period that sticks out by eleven minutes at either end of a class, cover or lunch is free at both ends, passing time and all. And ten minutes that really are free at each end are lost, unless the longer period is listed as planning.
+- **An evening event in bells.csv lengthens the school day,** since it's then the last bell. A teacher who covers in a building whose classes end later then gets its later periods as planning, and an after-school duty elsewhere can take the afternoon's planning. List the event in duties.csv instead.
+
+### Teachers who travel
 - **A teacher who has left a building misses its assembly.** If they stayed for it, list it as their duty.
-- **An evening event in bells.csv lengthens the school day,** since it's then the last bell. List it in duties.csv instead.
-- **Another project can't import the library.** Copy the .stet files in src/, apart from main.stet, into that project.
+- **A teacher leaves an unlisted free period to wait at a building that starts late.** List that period as their planning, and they stay for it.
+- **A teacher makes a round trip for a few minutes of lunch.** If they ate where they were, add that lunch to duties.csv, at the same times.
+- **A closed building takes a traveling teacher's lunch with it.** Add that day's lunch in the open building to duties.csv.
+
+### Cases
+- **A case that's dropped and filed again stays `dropped`.** Delete its `dropped` row from filings.csv.
 
 ## The library
-Only src/main.stet reads or prints anything. Build a `District` and then a `Roster`, by hand or with `roster_sheets.parse`. Then call `grievance.find` for a teacher's grievances, `workday.rebuild` for one day, or `warning.find(roster, roster.teacher_names())` for the warnings. From a file in src/, this prints `2027-01-12: $10.50`:
+Another project can't import the library, so copy the .stet files in src/, apart from main.stet, into that project. Only main.stet reads or prints anything.
+
+Build a `District` and then a `Roster`, by hand or with `roster_sheets.parse`. Then call `grievance.find` for a teacher's grievances, `workday.rebuild` for one day, or `warning.find(roster, roster.teacher_names())` for the warnings. From a file in src/, this prints `2027-01-12: $10.50`:
 
 ```stet
 import time { Date }
