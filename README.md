@@ -1,16 +1,19 @@
 # Teachers' Lost Planning Time
 
-Lays a teacher's assignments over changing bell schedules, to find the short planning periods, interrupted lunches and overlong teaching runs that the contract compensates. It lists each shortfall, the pay owed and the last school day to file, and keeps track of what's been filed and paid. It's a library, with a small command that drives it.
+Assemblies, late starts and covering for colleagues all eat into the planning time that a contract promises to teachers. This program is for the union representative who has to claim for it. You give it the bell schedules, the calendar, each teacher's assignments and the contract's minimums. It rebuilds each teacher's real day, and lists the short planning, interrupted lunches and overlong teaching runs, with the pay owed and the last school day to file. It can also keep track of what's been filed and paid.
 
-## Running it
-`stet release -o out/planning-time` builds the command. example/ is a small district to try, and to copy.
+It's a library written in Stet, with a small command that drives it. The rules for planning, pay and deadlines are mostly proved, while reading the files, choosing trips and picking among overlapping periods are mostly just tested. [What's proved, and what's only tested](#whats-proved-and-whats-only-tested) says exactly which.
 
-    out/planning-time report example
-    out/planning-time report example --open-on 2027-01-26 --csv
-    out/planning-time day example Reyes 2027-01-26
+## Finding what a teacher is owed
+Build the command from the top of this project. That takes a few minutes the first time, since it checks the proofs and runs the tests.
+
+    stet release -o out/planning-time
+
+The folder example/ holds a small district. This asks what one of its teachers is owed for one week:
+
     out/planning-time report example --teacher Okafor --from 2027-01-11 --to 2027-01-15
 
-`--open-on` keeps what can be filed on that day, and `day` shows where each minute of one day went. The last line prints:
+It prints:
 
     Okafor is owed $80.50
     Date        Claim            Contract  Actual  Payable    Pay  File by     Circumstances
@@ -21,28 +24,49 @@ Lays a teacher's assignments over changing bell schedules, to find the short pla
 
     Total owed: $80.50
 
-Contract, Actual and Payable are minutes. That week is 70 short, but daily claims pay for 50, so the weekly one pays for 20.
+Each row is a grievance. Contract is the minutes that the contract promises or allows, Actual is the minutes that the teacher had, and Payable is the minutes that are paid. Okafor's week is 70 minutes short, but the daily claims pay for 50 of them, so the weekly claim pays for 20.
 
-File by is the last school day in the filing window. A window of calendar days stays open through its own last day, even if that has no school.
+File by is the last school day in the filing window. A window of calendar days stays open through its own last day, even if that has no school. If the window outlasts the calendar, File by is the calendar's last day, marked with `*`.
+
+With no options, `report` lists every teacher over the whole calendar. `--open-on DATE` keeps just the grievances that can be filed on that day, and `--csv` prints the rows for a spreadsheet.
+
+To see the evidence for a grievance, ask `day` where each minute of that day went:
+
+    out/planning-time day example Okafor 2027-01-14
+
+    Okafor, 2027-01-14: 0 min of planning, 30 min of unbroken lunch
+    08:00-08:50  50  class (Algebra)   High (regular)
+    08:50-08:55   5  passing           High (regular)
+    08:55-09:45  50  class (Algebra)   High (regular)
+    09:45-09:50   5  passing           High (regular)
+    09:50-10:40  50  cover (for Chen)  High (regular)
+    10:40-10:45   5  passing           High (regular)
+    10:45-11:35  50  class (Geometry)  High (regular)
+    11:35-11:40   5  passing           High (regular)
+    11:40-12:10  30  lunch             High (regular)
+    12:10-12:15   5  passing           High (regular)
+    12:15-13:05  50  class (Geometry)  High (regular)
 
 The command exits with 1 for a mistake in a file, and with 2 for one in the command line.
 
-## What you supply
-A folder of seven CSV files, each with its column names in the first row. duties.csv and travel.csv may be empty, and filings.csv may be empty or missing. Columns in brackets are optional, and any file may have a `note` column. Write dates as 2027-01-31, and times as 8:05, 13:05 or 1:05 pm.
+## Describing your own district
+Copy example/, and edit its seven CSV files. Each has its column names in the first row. duties.csv and travel.csv may be empty, and filings.csv may be empty or missing. Columns in brackets are optional, and any file may have a `note` column. Write dates as 2027-01-31, and times as 8:05, 13:05 or 1:05 pm.
 
-| File | Columns | |
+| File | Columns | How to fill it in |
 |-|-|-|
 | bells.csv | building, schedule, period, start, end, [all_staff] | Put `yes` in all_staff for an assembly, or it will count as free time. |
 | calendar.csv | date, schedule, [building], [rotation] | A row with no building is for all that have no row of their own. The schedule `closed` means no school. A rotation is one word, such as A or B. |
 | assignments.csv | teacher, building, activity, period or start and end, [weekdays], [rotations], [first_day], [last_day] | The activity is `class`, `cover`, `duty`, `lunch` or `planning`. Lunch has to be listed. Planning needn't be, except to say in which building it's spent, or which of several overlapping periods it is. Write lists as `Mon Wed` or `A C`. |
-| duties.csv | teacher, date, building, activity, period or start and end | One-time covers and duties. |
+| duties.csv | teacher, date, building, activity, period or start and end | Each row is a one-time task, such as a cover or a duty. It may have any activity that an assignment can. |
 | travel.csv | from, to, minutes | A row serves both ways, unless the way back has its own. |
-| contract.csv | term, value | See below. |
+| contract.csv | term, value | Each row gives one of the terms in the next table. |
 | filings.csv | teacher, date, claim, event, on, [amount] | Only `status` reads it. The claim is `daily planning`, `lunch`, `teaching run` or `weekly planning`. The event is `filed`, `paid` or `dropped` (withdrawn or finally denied). `on` is when that happened, and can't be before the date. A `paid` row needs a positive amount in whole cents, such as $28.00, and no other row may have one. |
 
 **List the whole school year in the calendar,** including days still to come. A date that isn't listed has no school, so a calendar that stops on a Wednesday makes that week look short. Deadlines are counted on it too. The report then includes what those days will lose, so use `--to` or `--open-on` for what's owed so far.
 
 **Where periods overlap, as with lunch waves, list each teacher's planning period.** Otherwise the wave is worked out from the times, which can go wrong. Check one day with `day`.
+
+These are the terms of contract.csv:
 
 | Term | Value | If it's left out |
 |-|-|-|
@@ -52,20 +76,24 @@ A folder of seven CSV files, each with its column names in the first row. duties
 | daily_planning, weekly_planning, lunch | Minutes promised | None are promised |
 | short_weeks | `unreduced`, `prorated`, or the minimum for each number of workdays, as in `4=200 3=150`, none above weekly_planning | unreduced |
 | full_week | Workdays in a full week | 5 |
-| cover_pay | `shortfall`, or `always` to pay for the planning that a cover takes even on a day that meets its minimum | shortfall |
-| shortest_day_with_lunch | Minutes at work from which lunch is due. They run from the teacher's first bell to their last, plus any work and travel outside them | It's always due |
+| cover_pay | `shortfall` or `always`, as "Pay for covers" explains below | shortfall |
+| shortest_day_with_lunch | Minutes at work from which lunch is due | It's always due |
 | longest_run | Most minutes of teaching in a row | No limit |
 | shortest_break | Minutes without teaching that end a run | Required with longest_run |
 | lunch_hourly_rate, run_hourly_rate | Pay for those two claims | hourly_rate |
 
-With `always`, a day's minutes lost to covers are the planning that it would have had without its covers in duties.csv, less the planning that it has. So a cover's travel and the scraps that it leaves count, but duties and covers in assignments.csv don't. A day that lost any has a daily planning claim, even with no daily minimum. It pays the larger of those minutes and the day's shortfall, and its circumstances end as in `; 50 min lost to covers`. A weekly claim doesn't pay those minutes again.
+## How a day is measured
+Planning is the time in a teacher's own school day when they're in a bell period and have nothing to do. Passing time, travel, lunch and assemblies never count, and nor does a stretch that's shorter than `shortest_planning`.
 
-Only time in a teacher's own school day can be planning. It runs from first bell to last in the buildings where assignments.csv puts them before the last bell, so a one-time cover or duty in a building with a longer day doesn't lengthen it.
+NOTES.md has the finer rules, such as where a school day begins and ends, when lunch is due and when a teacher travels. Check its readings of the contract against your own.
 
-NOTES.md has the finer rules, and the readings of the contract to check against your own.
+### Pay for covers
+With `cover_pay` set to `shortfall`, a cover earns planning pay only if it leaves the day or the week short. With `always`, the planning that a one-time cover takes is paid even on a day that meets its minimum.
 
-## What's been filed and paid
-`status FOLDER DAY` sets the report against filings.csv, and ignores grievances and events after DAY. `--teacher NAME` and `--only STATUS`, as in `--only "to file"`, choose rows and never change one. The totals are of the rows shown, and `--csv` prints the rows without them.
+A day's minutes lost to covers are the planning that it would have had without its covers in duties.csv, less the planning that it has. So a cover's travel and the scraps that it leaves count, but duties don't, and nor do covers in assignments.csv. A day that lost any has a daily planning claim, even with no daily minimum. It pays the larger of those minutes and the day's shortfall, and its circumstances end as in `; 50 min lost to covers`. A weekly claim doesn't pay those minutes again.
+
+## Tracking what's been filed and paid
+Add a row to filings.csv whenever a claim is filed, paid or dropped. `status FOLDER DAY` then sets the report against those rows, and ignores grievances and events after DAY. `--teacher NAME` and `--only STATUS`, as in `--only "to file"`, choose rows and never change one. The totals are of the rows shown, and `--csv` prints the rows without them.
 
     out/planning-time status example 2027-01-25 --teacher Okafor
 
@@ -190,11 +218,26 @@ For what's been filed and paid, make a `Filings` with `filing_sheet.parse(text, 
 
 A `Contract` can't list a short week that has a full week's days or more than its minutes, or set `longest_run` without `shortest_break`. Building one that does panics, so check a list from outside with `ShortWeeks.fits` first.
 
-## What's proved, and what isn't
+### Where things are in src/
+| Job | Modules |
+|-|-|
+| Hold what you supply | district, calendar, roster, contract, filing |
+| Read the files | sheet, roster_sheets, contract_sheet, filing_sheet, spelling |
+| Rebuild a day | workday calls itinerary and travel for where the teacher is, waves for which periods are theirs, and layout to fill a timeline |
+| Measure it against the contract | measured_day, time_at_work, shortfall, workweek, grievance |
+| Track cases | cases, credit, status |
+| Find likely typos | warning |
+| Print | report, status_view, listing, day_view |
+
+A module's tests are in the .tests file of the same name, and samples.tests has the helpers that they share. The tests in end_to_end/ run the whole command, with a file for each subject.
+
+## What's proved, and what's only tested
+A rule that's proved holds for every input, and one that's tested holds for the inputs that were tried. `stet prove --thorough` checks the proofs, and `stet test --thorough --scripts` runs the tests.
+
 The proofs are about the answers that the library gives. It's only tested that good input gets an answer, and so are reading the files, warnings, the command's filters and printing.
 
 **A teacher's day.** It's proved that:
-- Each of the day's assignments and one-time duties is in the rebuilt day, and only planning can count as free. A class gives way only to lunch.
+- Each of the day's assignments and one-time tasks is in the rebuilt day, and only planning can count as free. A class gives way only to lunch.
 - A teacher is in one place at a time, and stays to the end of any class, cover or duty that they've begun.
 - Each trip takes its route's whole time, and leads to at least a minute of work, lunch or listed planning.
 - Where things overlap, teaching takes the minute first, then a duty or an assembly, then travel, then lunch. A minute that's left is free exactly when it's in the teacher's school day and in one of their periods, in the building where they are.
@@ -242,7 +285,7 @@ It's only tested that `--open-on` and the status `missed` follow that answer, an
 These are only tested:
 - The rest of the choice of a status, such as whether an unfiled case is `to file` or `missed`.
 - That credit comes only from an overpayment, and how much each case gives or receives. So one case's Credit and Balance aren't proved, and neither are the five totals.
-- That each filing stays with its teacher, which of the four kinds a grievance goes under, and which kinds count as planning.
+- That each filing stays with its teacher, and which kinds count as planning.
 - The order of the cases, and which day of its week a weekly case shows.
 
 **Other checks.** Tests compare every rebuilt minute, every grievance with its pay and its deadline, and the days that get a warning against a separate model. Its generated weeks have two buildings, lunch waves, rotations, half days, closures, assigned planning, several one-time tasks in a day, each rule for short weeks and for covers, and both kinds of filing window. The model follows the same rules for travel and lunch waves as the code, so those are also tried on generated days whose right answer is known. A second model, which moves credit a cent at a time, checks every case, status and total on generated records. A script runs the built command on a year for 1,000 teachers with 108,000 rows of filings, and then with 144,000 covers, where a report or a list of cases takes a few seconds.
