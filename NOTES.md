@@ -18,48 +18,62 @@
 13. Once I've filed a case within the contract's window, it's never shown as late, missed or to file.
 14. With `cover_pay` set to `always`, every minute of planning that my one-time covers cost me is paid under that day's claim.
 15. Without `always`, a daily planning claim pays just the minutes by which my day falls short.
-16. No minute outside my own school day counts as my planning.
-17. Whether my lunch is due goes by my first bell to my last, plus my work and travel outside them.
+16. No minute outside my own school day counts as my planning. That day runs from the earliest first bell to the latest last bell of my own buildings, counting every period in that date's schedules, even an all-staff one.
+    - My own buildings are my assignments' building, which is picked as under Travel, and any other where one of my assignments begins before its last bell. A duty in assignments.csv can add one, and nothing in duties.csv does.
+    - Outside that day I have no passing time or assembly in any building either, but my work, lunch and travel still count. Of a period that's partly inside, that part counts, and has to reach the minimum length.
+17. Whether my lunch is due goes by the time from my first minute within bells to my last, plus my teaching, duties and travel outside it. A wait between those minutes counts, though `day` doesn't show it, and a lunch outside them never does. I'm within bells while I'm in a building during my school day, from the start of my first period there to the end of my last, assigned or free.
 18. An all-staff period that I'm not assigned to never changes which other periods are mine.
 
 ## Other rules
-- A workday is a day on which one of the teacher's assignments applies in an open building, even if that day's bells drop its period. An extra duty on any other day is refused.
+
+### Workdays and weeks
+- A workday is a day on which one of the teacher's assignments applies in an open building, even if that day's bells drop its period. A one-time task on any other day is refused.
 - One contract covers everyone in a folder, even part-time teachers. Every unassigned period of a workday is free, and nobody is absent.
-- On each date, a teacher's own buildings are their assignments' building, which is picked as below, and any other where one of their assignments begins before its last bell. A duty in assignments.csv can add one, and nothing in duties.csv does.
-- A teacher's school day runs from the earliest first bell to the latest last bell of their own buildings, counting every period in that day's schedules, even an all-staff one. Outside it they have no planning, passing time or assembly in any building, but their work, lunch and travel still count. Of a period that's partly inside, that part counts, and has to reach the minimum length.
+- A half day is a whole workday. Extra planning on one day counts toward the week, but never makes up for another day.
+- A prorated minimum is rounded up to a minute. A length of week that the contract's list leaves out keeps the full minimum.
+
+### Planning, lunch and teaching runs
 - Time before the first bell or after the last, in the building where the teacher is, is never planning. Passing time splits two free periods in a row, so each has to reach the minimum length by itself.
-- Where things overlap, teaching takes the minute first, then a duty or an assembly, then travel, then lunch. Free time is never turned into lunch.
-- When work or lunch in another building starts at or after that day's last bell in both buildings, a teacher leaves just in time for it, or when their own work ends if that's later.
-- With nothing earlier that day, they start in their assignments' building. If there are several, it's that of the first assignment that names a period, or else of the earliest that isn't a duty, or else of the earliest duty.
-- For any other trip, a teacher sets out as soon as they're done in a building, which includes any planning that's listed there. They leave lunch or assigned planning early if they'd otherwise be late for work or lunch, but never leave work early, even if it began after they were due elsewhere. Passing time serves as travel time.
-- A teacher who is booked in two buildings at once finishes the work that they're at, and then travels if a minute of the other will be left. Work that they never reach still counts as work, but they don't leave lunch or planning for it.
-- Nobody travels to a lunch or a planning period that begins while they're working in another building, or that they couldn't spend a minute of and still be on time for work or lunch elsewhere. They have that lunch wherever they are. Nobody travels back for work that they stayed to finish. Getting to the day's first building isn't travel.
-- A period that overlaps a teacher's assigned class, cover, lunch or planning period belongs to another lunch wave, and isn't free, unless it only surrounds that one period. A long period that holds the teacher's lunch and other lunches is theirs too, if those leave a gap in it of more than half a lunch. README.md's rule for a longer period around an assigned one comes before both, and neither a duty nor a row of duties.csv makes a period assigned.
+- A class stops for each of the teacher's lunches that lies inside it, in the same building, unless that lunch is the whole class. Either may be a one-time one.
+- Free time is never turned into lunch, even if the listed lunch was lost.
+- Covering is teaching. Gaps that are too short to be a break count toward a run's length. Any long enough gap in teaching ends a run, even a duty or a trip.
+
+### Overlapping periods
+- A period that overlaps a teacher's assigned class, cover, lunch or planning period belongs to another lunch wave, and isn't free, unless it only surrounds that one period. A long period that holds the teacher's lunch and other lunches is theirs too, if those leave a gap in it of more than half a lunch. README.md's rule for a longer period around an assigned one comes before both, and neither a duty nor a one-time task makes a period assigned.
 - Three lunches that fill a long period look like three periods with passing time between them, so they split an unlisted planning period. A long period with nothing of the teacher's in it is free throughout, even if it's a double period.
 - An assignment whose start and end are a period's is the same as one that names it. A teacher whose assignments don't pick a lunch wave follows the one that has the least of their day in its way, or else the one that starts first.
-- A class stops for each of the teacher's lunches that lies inside it, in the same building, unless that lunch is the whole class. Either may be a one-time one.
-- Covering is teaching. Gaps that are too short to be a break count toward a run's length. Any long enough gap in teaching ends a run, even a duty or a trip.
+
+### Travel
+- A teacher starts the day in the building of the first thing that they go to, and getting there isn't travel. If that's after school, or there's nothing, they start in their assignments' building. If the assignments are in several, it's that of the first assignment that names a period, or else of the earliest that isn't a duty, or else of the earliest duty.
+- When work or lunch in another building starts at or after that day's last bell in both buildings, a teacher leaves just in time for it, or when their own work ends if that's later.
+- For any other trip, a teacher sets out as soon as they're done in a building, which includes any planning that's listed there. They leave lunch or assigned planning early if they'd otherwise be late for work or lunch, but never leave work early, even if it began after they were due elsewhere. Passing time serves as travel time.
+- A teacher who is booked in two buildings at once finishes the work that they're at, and then travels if a minute of the other will be left. Work that they never reach still counts as work, but they don't leave lunch or planning for it. Nobody travels back for work that they stayed to finish.
+- Nobody travels to a lunch or a planning period that begins while they're working in another building, or that they couldn't spend a minute of and still be on time for work or lunch elsewhere. They have that lunch wherever they are.
+
+### Claims and pay
 - One cover can be paid both as lost planning or lunch, and as an overlong run.
-- To find the minutes lost to covers, the day is rebuilt with all of its one-time covers left out together, and its trips and lunch wave are worked out afresh. So planning that one cover frees is set against what another takes.
-- With `always`, `report` and `status` need the travel times for that rebuilt day too, even for a trip that was never made.
-- All that a daily claim pays comes off the weekly claim, including minutes lost to covers on a day that met its minimum.
-- An interrupted lunch is paid for the minutes by which its longest unbroken part falls short.
-- Whether lunch is due goes by the time from the teacher's first minute within bells to their last, including any wait between, which `day` doesn't show. Outside that, teaching, duties and travel are added, and lunch never is.
-- A teacher is within bells while they're in a building during their school day, from the start of their first period there to the end of their last, assigned or free.
-- A week runs from Monday to Sunday, and a half day is a whole workday. Extra planning on one day counts toward the week, but never makes up for another day.
-- A prorated minimum is rounded up to a minute. A length of week that the contract's list leaves out keeps the full minimum.
-- A weekly shortfall is dated on the teacher's last workday of that week, and is listed even if daily claims pay for all of it. A daily claim whose deadline was missed still isn't paid under the weekly one.
+- To find the minutes lost to covers, the day is rebuilt with all of its one-time covers left out together, and its trips and lunch wave are worked out afresh. So planning that one cover frees is set against what another takes. With `always`, `report` and `status` need the travel times for that rebuilt day too, even for a trip that was never made.
+- A weekly shortfall is listed even if daily claims pay for all of it. A daily claim whose deadline was missed still isn't paid under the weekly one.
 - Each grievance is rounded by itself, and half a cent rounds up.
-- A filing window starts on the day after the grievance's date, and a school day is one on which any building is open. If it outlasts the calendar, the calendar's last day is shown with a mark, and `--open-on` treats the grievance as still open, unless its window is of calendar days and those have run out.
-- A window of calendar days stays open through its last day, even if that day has no school and File by is earlier. A window of school days closes with its last school day.
-- Names in the files match whatever their case and however many spaces part their words, and ' matches ’. An unknown name, column or term, a calendar rotation of several words, or a missing travel time, stops the whole report.
+
+### Deadlines
+- A filing window starts on the day after the grievance's date, and a school day is one on which any building is open.
+- A window of school days closes with its last school day. If a window outlasts the calendar, `--open-on` treats the grievance as still open, unless the window is of calendar days and those have run out.
+
+### Reading the files
+- A name, a claim, an event and the status after `--only` match whatever their case, and however many spaces part their words.
+- An unknown name, column or term, a calendar rotation of several words, or a missing travel time, stops the whole report.
 - A likely typo is never refused or corrected. A misspelled teacher in assignments.csv is a new teacher, a misspelled rotation in the calendar is a day with no rotating classes, a row of bells.csv with a misspelled schedule or building is left out of the real one, and a period that one bell schedule spells differently is dropped on those days.
+- An amount is written like a rate in contract.csv, with no thousands separator. Amounts that are too large to add up stop `status`.
+
+### Warnings
 - A teacher's day gets at most one warning, for its first double booking or else its first unreached work. A class that stops for lunch is reached if any part of it is. An assembly isn't work for these warnings unless it's listed as a duty.
 - Warnings follow the report or the list of cases, and one that's refused has none. They give a rotation in lower case.
+
+### Cases
 - `status` counts a row of filings.csv if its `on` is DAY or earlier, but a mistake in any row stops it. A row that's repeated counts twice, so two equal payments add up.
-- An amount is written like a rate in contract.csv, with no thousands separator. Amounts that are too large to add up stop `status`.
-- A claim, an event and the status after `--only` match whatever their case and spacing. `--only filed` leaves out `filed late`.
 - A grievance that pays nothing, such as a weekly one that daily claims cover, is a case only if it has an event. It then keeps its own date and deadline.
 - Until the teacher's last workday of a week, its weekly case has no grievance. So an early payment for it is credit, or else overpaid.
 - Only money moves between cases. A filing under a date that's later corrected doesn't file the case on the right date.
+- `--only filed` leaves out `filed late`.
 - In the CSV of cases, a blank File by has `no` under Deadline may be later.
